@@ -1,0 +1,43 @@
+// The owner's drying schedule for one species.
+
+import ./units { Celsius, Climate, Percent, is_air_temperature, is_moisture }
+
+// Keep the air at `climate` until the wood's moisture is down to `until`.
+pub data Stage { climate: Climate, until: Percent }
+
+pub data Schedule {
+  // The species is never dried hotter than this, whatever its stages say.
+  temperature_limit: Celsius,
+  // From wettest to driest.
+  stages: List<Stage>,
+}
+
+// What's wrong with a schedule. A number is a stage's index.
+pub type Flaw =
+  | impossible_limit
+  | impossible_stage(Size)
+  // This stage doesn't end drier than the one before it.
+  | out_of_order(Size)
+  // No stage takes the wood down to the load's final moisture.
+  | ends_too_wet
+
+// Returns the reason why this schedule can't dry wood down to `final_moisture`, if there is one.
+pub fn Schedule.flaw(self, final_moisture: Percent) -> Flaw? {
+  claim if result is none { @reaches(final_moisture) }
+
+  if not is_air_temperature(@temperature_limit) { return :impossible_limit }
+
+  for index, stage in @stages {
+    if not stage.climate.is_possible() or not is_moisture(stage.until) {
+      return :impossible_stage(index)
+    }
+
+    if index > 0 and stage.until >= @stages[index - 1].until { return :out_of_order(index) }
+  }
+
+  if @reaches(final_moisture) { none } else { :ends_too_wet }
+}
+
+pub fn Schedule.reaches(self, moisture: Percent) -> Bool {
+  @stages.any(stage => stage.until <= moisture)
+}
