@@ -1,5 +1,6 @@
 // Made-up schedules that the tests share.
 
+import ./plan { Finish }
 import ./schedule { Schedule, Stage }
 import ./units { Celsius, Climate, Percent }
 
@@ -13,3 +14,9 @@ pub fn peroba() -> Schedule {
     stages: [stage(40, 80, until: 30), stage(50, 60, until: 20), stage(60, 40, until: 10)],
   }
 }
+
+pub fn imbuia() -> Schedule {
+  Schedule { temperature_limit: 65, stages: [stage(45, 85, until: 25), stage(58, 35, until: 8)] }
+}
+
+pub const furniture = Finish { min_moisture: 10, max_moisture: 12, humidity: 68 }

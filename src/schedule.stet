@@ -41,3 +41,14 @@ pub fn Schedule.flaw(self, final_moisture: Percent) -> Flaw? {
 pub fn Schedule.reaches(self, moisture: Percent) -> Bool {
   @stages.any(stage => stage.until <= moisture)
 }
+
+// Returns the stage for wood that's just wetter than `moisture`.
+pub fn Schedule.stage_down_to(self, moisture: Percent) -> Stage? {
+  @stages.first_where(stage => stage.until <= moisture)
+}
+
+// The climate is no harsher than what this schedule gives to wood at that moisture.
+pub spec fn Schedule.allows(self, climate: Climate, moisture: Percent) -> Bool {
+  @stages.first_where(stage => stage.until < moisture) is some(own)
+    and climate.is_as_gentle_as(own.climate)
+}

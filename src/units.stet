@@ -23,3 +23,8 @@ pub data Climate { temperature: Celsius, humidity: Percent }
 pub fn Climate.is_possible(self) -> Bool {
   is_air_temperature(@temperature) and is_humidity(@humidity)
 }
+
+// Air is gentler on wood when it's cooler and damper.
+pub spec fn Climate.is_as_gentle_as(self, other: Climate) -> Bool {
+  @temperature <= other.temperature and @humidity >= other.humidity
+}

@@ -1,0 +1,131 @@
+// Merges the schedules of a load's species into one list of stages that suits them all.
+
+import ./schedule { Flaw, Schedule, Stage }
+import ./units { Climate, Percent, is_humidity, is_moisture }
+
+// How the load should end up.
+pub data Finish {
+  // The range that every sample has to be in.
+  min_moisture: Percent,
+  max_moisture: Percent,
+  // The humidity for evening out. Choose one at which the wood settles inside that range.
+  humidity: Percent,
+}
+
+pub data BadSchedule { index: Size, flaw: Flaw }
+pub type BadPlan = no_schedules | bad_finish | bad_schedule(BadSchedule)
+
+pub type Plan {
+  pub readonly schedules: List<Schedule>,
+  pub readonly finish: Finish,
+  // The last stage evens out the load, and those before it dry it.
+  pub readonly stages: List<Stage>,
+}
+  claim @stages.size >= 2 and @stages[@stages.size - 1].until == @finish.max_moisture
+  // **Temperature limit.**
+  claim every stage in @stages {
+    every schedule in @schedules { stage.climate.temperature <= schedule.temperature_limit }
+  }
+
+// A stage of the plan ends wherever a stage of any schedule does.
+pub fn Plan.new(schedules: [Schedule], finish: Finish) -> Plan fails BadPlan {
+  claim if succeeds { result.schedules == schedules and result.finish == finish }
+
+  // **Gentlest limits.**
+  claim if succeeds {
+    every index in 0..result.stages.size - 1 { is_gentle(result.stages, index, schedules) }
+  }
+
+  claim if succeeds {
+    last = result.stages.size - 1
+    result.stages[last].climate.is_as_gentle_as(result.stages[last - 1].climate)
+  }
+
+  if schedules.is_empty() { fail :no_schedules }
+  if not finish.is_possible() { fail :bad_finish }
+  for index, schedule in schedules {
+    if schedule.flaw(finish.max_moisture) is some(flaw) {
+      fail :bad_schedule(BadSchedule { index, flaw })
+    }
+  }
+
+  var stages = drying_stages(schedules, finish.max_moisture)
+  stages.push(evening_stage(stages[stages.size - 1].climate, finish))
+  Plan { schedules, finish, stages }
+}
+
+fn Finish.is_possible(self) -> Bool {
+  is_moisture(@min_moisture)
+    and is_moisture(@max_moisture)
+    and @min_moisture <= @max_moisture
+    and is_humidity(@humidity)
+}
+
+// At every moisture that this stage covers, it's as gentle as each schedule is at that moisture.
+spec fn is_gentle(stages: [Stage], index: Int, schedules: [Schedule]) -> Bool {
+  every moisture: Percent {
+    if stages[index].until < moisture and (index == 0 or moisture <= stages[index - 1].until) {
+      every schedule in schedules { schedule.allows(stages[index].climate, moisture) }
+    }
+  }
+}
+
+fn drying_stages(schedules: [Schedule], final_moisture: Percent) -> List<Stage> {
+  proved require schedules.size > 0
+  proved require every schedule in schedules { schedule.reaches(final_moisture) }
+
+  var stages = List<Stage>()
+  loop {
+    invariant every index in 0..stages.size { is_gentle(stages, index, schedules) }
+
+    until = next_end(schedules, stages.last()?.until, final_moisture)
+    stages.push(Stage { climate: gentlest_climate(schedules, until), until })
+    if until == final_moisture { return stages }
+  }
+}
+
+// Returns the next moisture below `previous` at which a schedule's stage, or the drying, ends.
+fn next_end(schedules: [Schedule], previous: Percent?, final_moisture: Percent) -> Percent {
+  claim result >= final_moisture
+  claim every schedule in schedules {
+    every stage in schedule.stages {
+      stage.until <= result or (previous is some(start) and stage.until >= start)
+    }
+  }
+
+  var end = final_moisture
+  for schedule in schedules {
+    for stage in schedule.stages {
+      if previous is some(start) and stage.until >= start { continue }
+      end = max(end, stage.until)
+    }
+  }
+
+  end
+}
+
+// Returns the lowest temperature and the highest humidity that any schedule gives to wood that's
+// just wetter than `until`.
+fn gentlest_climate(schedules: [Schedule], until: Percent) -> Climate {
+  proved require schedules.size > 0 and every schedule in schedules { schedule.reaches(until) }
+  claim every schedule in schedules {
+    result.temperature <= schedule.temperature_limit
+      and schedule.stage_down_to(until) is some(own)
+      and result.is_as_gentle_as(own.climate)
+  }
+
+  var temperature = schedules[0].temperature_limit, humidity: Percent = 0
+  for schedule in schedules {
+    own = schedule.stage_down_to(until) else never
+    temperature = min(temperature, min(own.climate.temperature, schedule.temperature_limit))
+    humidity = max(humidity, own.climate.humidity)
+  }
+
+  Climate { temperature, humidity }
+}
+
+// Damper air stops the load from drying further, and lets the driest boards take water back.
+fn evening_stage(last: Climate, finish: Finish) -> Stage {
+  climate = Climate { ..last, humidity: max(last.humidity, finish.humidity) }
+  Stage { climate, until: finish.max_moisture }
+}
