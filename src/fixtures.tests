@@ -1,6 +1,7 @@
 // Made-up schedules that the tests share.
 
 import ./plan { Finish }
+import ./sample { Grams, MoistureTest }
 import ./schedule { Schedule, Stage }
 import ./units { Celsius, Climate, Percent }
 
@@ -20,3 +21,13 @@ pub fn imbuia() -> Schedule {
 }
 
 pub const furniture = Finish { min_moisture: 10, max_moisture: 12, humidity: 68 }
+
+// A time that long after the load was put in the kiln.
+pub fn at(elapsed: Duration) -> Moment { Moment.from_seconds(1_800_000_000) + elapsed }
+
+// The weight of a board that weighs 2 kg when it's oven-dry.
+pub fn grams_at(moisture: Percent) -> Grams { 2000 + 2 * moisture.units }
+
+pub fn tested_at(moisture: Percent) -> MoistureTest {
+  MoistureTest { weight: grams_at(moisture), moisture, weighed_at: at(0h) }
+}

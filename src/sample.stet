@@ -1,0 +1,97 @@
+// Estimates a sample board's moisture from its weight, and decides whether to believe a weight.
+
+import ./settings { Settings }
+import ./units { Percent, is_moisture }
+
+pub type Grams = Int
+
+// What a board weighed when its moisture was measured, as by oven-drying an offcut.
+pub data MoistureTest { weight: Grams, moisture: Percent, weighed_at: Moment }
+
+// Why a weight wasn't believed.
+pub type Doubt =
+  // It's less than the board would weigh oven-dry, or more than it could weigh waterlogged.
+  | impossible
+  | sudden_loss
+  | sudden_gain
+
+pub type Sample {
+  pub readonly calibration: MoistureTest,
+  // These two come from the last weight that was believed.
+  pub readonly moisture: Percent,
+  pub readonly weighed_at: Moment,
+  // Why the latest weight wasn't believed, if it wasn't.
+  pub readonly doubt: Doubt? = none,
+  // The time of the first sudden change since the last weight that was believed.
+  pub readonly jumped_at: Moment? = none,
+}
+  claim @calibration.weight > 0 and is_moisture(@calibration.moisture) and is_moisture(@moisture)
+
+// Returns none if the test's numbers are impossible.
+pub fn Sample.from_test(calibration: MoistureTest) -> Sample? {
+  if calibration.weight <= 0 or not is_moisture(calibration.moisture) { return none }
+  Sample { calibration, moisture: calibration.moisture, weighed_at: calibration.weighed_at }
+}
+
+// Returns the board's moisture at this weight, or none if it couldn't weigh that. It's rounded up,
+// so that a board never passes for drier than it is.
+pub fn Sample.estimate(self, weight: Grams) -> Percent? {
+  // Weight is proportional to 100% plus the moisture, and 100% is 1000 units.
+  spec scaled = weight * (1000 + @calibration.moisture.units)
+  claim (result is not none) == (1000 * @calibration.weight <= scaled <= 6000 * @calibration.weight)
+  claim if result is some(moisture) {
+    is_moisture(moisture)
+      and (999 + moisture.units) * @calibration.weight < scaled
+      and scaled <= (1000 + moisture.units) * @calibration.weight
+  }
+
+  whole = @calibration.moisture + 100
+  low = try whole.mul_div(weight, @calibration.weight, :floor)
+  high = try whole.mul_div(weight, @calibration.weight, :ceiling)
+  if low >= 100 and is_moisture(high - 100) { high - 100 } else { none }
+}
+
+// Takes the weight if it's plausible. Otherwise it only records the doubt.
+pub fn Sample.weigh(edit self, weight: Grams, now: Moment, settings: Settings) {
+  proved require settings.is_usable()
+
+  // **Implausible weights.**
+  claim (@doubt is none) == (old self).is_plausible(weight, now, settings)
+  claim if @doubt is none {
+    @moisture == (old self).estimate(weight) and @weighed_at == now and @jumped_at is none
+  } else {
+    @moisture == old @moisture and @weighed_at == old @weighed_at
+  }
+
+  claim @calibration == old @calibration
+
+  moisture = @estimate(weight) else {
+    @doubt = :impossible
+    return
+  }
+
+  if (moisture - @moisture).abs() > @allowed_change(now, settings) {
+    @doubt = if moisture < @moisture { :sudden_loss } else { :sudden_gain }
+    @jumped_at = @jumped_at else now
+    return
+  }
+
+  self = Sample { calibration: @calibration, moisture, weighed_at: now }
+}
+
+// The allowance stops growing at a sudden change. Otherwise a board that lost a corner would be
+// believed after a few days, and taken for drier than it is from then on.
+fn Sample.allowed_change(self, now: Moment, settings: Settings) -> Percent {
+  proved require settings.is_usable()
+
+  elapsed = max((@jumped_at else now) - @weighed_at, 0s)
+  drying = settings.max_daily_change * elapsed.seconds()
+  settings.weighing_noise + drying.div(24h.seconds(), :floor)
+}
+
+pub spec fn Sample.is_plausible(self, weight: Grams, now: Moment, settings: Settings) -> Bool {
+  moisture = @estimate(weight) else return false
+  seconds = max(((@jumped_at else now) - @weighed_at).seconds(), 0)
+  beyond_noise = (moisture.units - @moisture.units).abs() - settings.weighing_noise.units
+  beyond_noise * 86_400 <= settings.max_daily_change.units * seconds
+}

@@ -1,0 +1,66 @@
+import ./fixtures { at, grams_at, tested_at }
+
+fn board(moisture: Percent) -> Sample {
+  Sample.from_test(tested_at(moisture)) else panic("that test is possible")
+}
+
+fn Sample.doubt_of(edit self, weight: Grams, elapsed: Duration) -> Doubt? {
+  @weigh(weight, at(elapsed), Settings {})
+  @doubt
+}
+
+test "moisture is the water's weight over the dry weight, rounded up" {
+  sample = board(35)
+  expect sample.estimate(2700) == 35
+  expect sample.estimate(2240) == 12
+  expect sample.estimate(2241) == 12.1
+  expect sample.estimate(2000) == 0
+  expect sample.estimate(12_000) == 500
+}
+
+test "a test with impossible numbers makes no sample" {
+  expect Sample.from_test(MoistureTest { ..tested_at(30), weight: each(0, -1) }) is none
+  expect Sample.from_test(tested_at(each(-0.1, 500.1))) is none
+}
+
+test "an impossible weight is never believed" {
+  var sample = board(35)
+  weight = each(1999, 12_001, 0, -2700, Int.max_value(), Int.min_value())
+  expect sample.doubt_of(weight, 10_000h) == :impossible
+  expect sample.moisture == 35
+}
+
+test "a day allows five points and the noise, in either direction" {
+  var drying = board(35), soaking = board(35)
+  expect drying.doubt_of(grams_at(29.4), 24h) == :sudden_loss
+  expect drying.doubt_of(grams_at(29.5), 24h) is none
+  expect soaking.doubt_of(grams_at(40.6), 24h) == :sudden_gain
+  expect soaking.doubt_of(grams_at(40.5), 24h) is none
+  expect drying.moisture == 29.5 and soaking.moisture == 40.5
+}
+
+test "neither repeating a sudden loss nor waiting makes it believable" {
+  var sample = board(35)
+  for day in 1..30 {
+    expect sample.doubt_of(grams_at(25), 24h * day) == :sudden_loss
+  }
+}
+
+test "a good weight after a slip lets the allowance grow again" {
+  var sample = board(35)
+  expect sample.doubt_of(grams_at(25), 24h) == :sudden_loss
+  expect sample.doubt_of(grams_at(33), 24h) is none
+  expect sample.doubt_of(grams_at(25), 72h) is none
+}
+
+test "the board goes on drying while a broken scale reads zero" {
+  var sample = board(35)
+  expect sample.doubt_of(0, 1h) == :impossible
+  expect sample.doubt_of(grams_at(25), 48h) is none
+}
+
+test "a clock that went back allows only the noise" {
+  var sample = board(35)
+  expect sample.doubt_of(grams_at(34.4), -24h) == :sudden_loss
+  expect sample.doubt_of(grams_at(34.5), -24h) is none
+}
