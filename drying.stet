@@ -3,3 +3,189 @@
 
 // A panic would abort the kiln program, perhaps with the heater on.
 must not panic
+
+import ./src/plan { BadPlan, Finish, Plan }
+import ./src/sample { Doubt, Grams, MoistureTest, Sample }
+import ./src/schedule { Schedule }
+import ./src/settings { Settings }
+import ./src/units { Climate, Percent }
+
+// A number is a sample's index.
+pub type BadLoad = bad_plan(BadPlan) | bad_settings | no_samples | bad_test(Size)
+pub type Refusal = unknown_sample | already_finished
+pub type Verdict = accepted(Percent) | weigh_again(Doubt)
+pub type Phase = drying | evening_out | finished
+
+pub data Instructions {
+  phase: Phase,
+  // Stages count from 0, and the last one evens out the load.
+  stage: Size,
+  stage_count: Size,
+  target: Climate,
+}
+
+// One load in the kiln.
+pub type Load {
+  plan: Plan,
+  settings: Settings,
+  samples: List<Sample>,
+  stage: Size = 0,
+  stage_began: Moment,
+  is_finished: Bool = false,
+}
+  claim @settings.is_usable() and @samples.size > 0 and @stage < @plan.stages.size
+  // The load is never in a stage that's meant for drier wood than its wettest sample.
+  claim @stage == 0
+    or every sample in @samples { sample.moisture <= @plan.stages[@stage - 1].until }
+  // **Evened out.**
+  claim if @is_finished {
+    @stage == @plan.stages.size - 1 and every sample in @samples {
+      @plan.finish.min_moisture <= sample.moisture <= @plan.finish.max_moisture
+    }
+  }
+  claim every method { identical(@plan, old @plan) and @settings == old @settings }
+  claim every pub method except [step] { @stage <= old @stage and @is_finished == old @is_finished }
+
+// Begins drying, at the first stage. Pass a schedule for each species in the load, and a moisture
+// test for each sample board. Other calls name a sample by its index in `tests`.
+export fn Load.new(
+  schedules: [Schedule],
+  tests: [MoistureTest],
+  finish: Finish,
+  settings: Settings,
+  now: Moment,
+) -> Load fails BadLoad {
+  claim if succeeds {
+    result.plan.schedules == schedules
+      and result.plan.finish == finish
+      and result.settings == settings
+      and result.samples.size == tests.size
+      and result.stage == 0
+  }
+
+  plan = Plan.new(schedules, finish) catch problem { fail BadLoad.bad_plan(problem) }
+  if not settings.is_usable() { fail :bad_settings }
+  if tests.is_empty() { fail :no_samples }
+
+  var samples = List<Sample>()
+  for index, calibration in tests {
+    samples.push(Sample.from_test(calibration) else fail :bad_test(index))
+  }
+
+  Load { plan, settings, samples, stage_began: now }
+}
+
+// Reports what a sample weighs now. The next `step` decides whether the load moves on.
+export fn Load.weigh(edit self, index: Int, weight: Grams, now: Moment) -> Verdict fails Refusal {
+  claim fails == (@is_finished or not 0 <= index < @samples.size)
+  claim if fails { identical(self, old self) }
+  claim @samples.size == old @samples.size
+  claim every other in 0..@samples.size {
+    other == index or identical(@samples[other], (old @samples)[other])
+  }
+
+  // **Implausible weights.**
+  claim if succeeds {
+    before = (old @samples)[index]
+    after = @samples[index]
+    if before.is_plausible(weight, now, @settings) {
+      result == :accepted(after.moisture)
+        and after.moisture == before.estimate(weight)
+        and after.weighed_at == now
+    } else {
+      result is :weigh_again(doubt)
+        and after.doubt == doubt
+        and after.moisture == before.moisture
+        and @stage == old @stage
+    }
+  }
+
+  if @is_finished { fail :already_finished }
+  var sample = @samples.get(index) else fail :unknown_sample
+  sample.weigh(weight, now, @settings)
+  @put_sample(index, sample, now)
+  if sample.doubt is some(doubt) { :weigh_again(doubt) } else { :accepted(sample.moisture) }
+}
+
+// A sample that turns out too wet for this stage takes the load back to one that suits it.
+fn Load.put_sample(edit self, index: Int, take sample: Sample, now: Moment) {
+  proved require 0 <= index < @samples.size and not @is_finished
+
+  while @stage > 0 and sample.moisture > @plan.stages[@stage - 1].until {
+    (@stage, @stage_began) = (@stage - 1, now)
+  }
+
+  @samples[index] = sample
+}
+
+// Call this every few seconds, or at least every minute or so.
+export fn Load.step(edit self, now: Moment) -> Instructions {
+  // **Fresh weights.** The load moves on exactly when it may, and by one stage.
+  claim @position() == old @position() + (if (old self).may_move_on(now) { 1 } else { 0 })
+  claim if @position() != old @position() {
+    every sample in @samples { not sample.counts }
+  }
+
+  claim result.stage == @stage and (result.phase is :finished) == @is_finished
+
+  // **Temperature limit.**
+  claim result.target == @plan.stages[@stage].climate
+  claim every schedule in @plan.schedules {
+    result.target.temperature <= schedule.temperature_limit
+  }
+
+  // If the clock was set back, the stage needn't wait for it to catch up.
+  @stage_began = min(@stage_began, now)
+  moves_on = @looks_ready(now) and @is_freshly_weighed(now)
+  if moves_on { @advance(now) }
+  for edit sample in @samples {
+    if moves_on or not sample.is_fresh(now, @settings) { sample.expire() }
+  }
+
+  target = @plan.stages[@stage].climate
+  Instructions { phase: @phase(), stage: @stage, stage_count: @plan.stages.size, target }
+}
+
+// How many stages are behind the load.
+spec fn Load.position(self) -> Int {
+  if @is_finished { @stage + 1 } else { @stage }
+}
+
+spec fn Load.may_move_on(self, now: Moment) -> Bool {
+  not @is_finished
+    and max(now - @stage_began, 0s) >= @settings.min_stage_time
+    and every sample in @samples {
+      sample.counts
+        and sample.doubt is none
+        and 0s <= now - sample.weighed_at <= @settings.weight_fresh_for
+        and sample.moisture <= @plan.stages[@stage].until
+        and (@stage < @plan.stages.size - 1 or sample.moisture >= @plan.finish.min_moisture)
+    }
+}
+
+fn Load.phase(self) -> Phase {
+  if @is_finished { return :finished }
+  if @stage == @plan.stages.size - 1 { :evening_out } else { :drying }
+}
+
+// Says whether the stage is done, going by the latest estimates, however old they are.
+fn Load.looks_ready(self, now: Moment) -> Bool {
+  if now - @stage_began < @settings.min_stage_time { return false }
+
+  match @phase() {
+    :drying => @samples.all(sample => sample.moisture <= @plan.stages[@stage].until)
+    :evening_out => @samples.all(sample => @plan.finish.accepts(sample.moisture))
+    :finished => false
+  }
+}
+
+fn Load.is_freshly_weighed(self, now: Moment) -> Bool {
+  @samples.all(sample => sample.is_fresh(now, @settings))
+}
+
+fn Load.advance(edit self, now: Moment) {
+  proved require @looks_ready(now)
+
+  if @phase() is :drying { @stage += 1 } else { @is_finished = true }
+  @stage_began = now
+}

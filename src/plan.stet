@@ -22,6 +22,7 @@ pub type Plan {
   pub readonly stages: List<Stage>,
 }
   claim @stages.size >= 2 and @stages[@stages.size - 1].until == @finish.max_moisture
+  claim every index in 1..@stages.size { @stages[index].until <= @stages[index - 1].until }
   // **Temperature limit.**
   claim every stage in @stages {
     every schedule in @schedules { stage.climate.temperature <= schedule.temperature_limit }
@@ -52,6 +53,10 @@ pub fn Plan.new(schedules: [Schedule], finish: Finish) -> Plan fails BadPlan {
   var stages = drying_stages(schedules, finish.max_moisture)
   stages.push(evening_stage(stages[stages.size - 1].climate, finish))
   Plan { schedules, finish, stages }
+}
+
+pub fn Finish.accepts(self, moisture: Percent) -> Bool {
+  @min_moisture <= moisture <= @max_moisture
 }
 
 fn Finish.is_possible(self) -> Bool {

@@ -20,6 +20,8 @@ pub type Sample {
   // These two come from the last weight that was believed.
   pub readonly moisture: Percent,
   pub readonly weighed_at: Moment,
+  // False once that weight has been used to advance a stage, or has gone stale.
+  pub readonly counts: Bool = false,
   // Why the latest weight wasn't believed, if it wasn't.
   pub readonly doubt: Doubt? = none,
   // The time of the first sudden change since the last weight that was believed.
@@ -29,6 +31,10 @@ pub type Sample {
 
 // Returns none if the test's numbers are impossible.
 pub fn Sample.from_test(calibration: MoistureTest) -> Sample? {
+  claim if result is some(sample) {
+    sample.moisture == calibration.moisture and not sample.counts
+  }
+
   if calibration.weight <= 0 or not is_moisture(calibration.moisture) { return none }
   Sample { calibration, moisture: calibration.moisture, weighed_at: calibration.weighed_at }
 }
@@ -76,8 +82,15 @@ pub fn Sample.weigh(edit self, weight: Grams, now: Moment, settings: Settings) {
     return
   }
 
-  self = Sample { calibration: @calibration, moisture, weighed_at: now }
+  self = Sample { calibration: @calibration, moisture, weighed_at: now, counts: true }
 }
+
+pub fn Sample.is_fresh(self, now: Moment, settings: Settings) -> Bool {
+  @counts and @doubt is none and @weighed_at.is_within_last(settings.weight_fresh_for, now)
+}
+
+// The moisture estimate stays, but it takes a new weight for the sample to be fresh again.
+pub fn Sample.expire(edit self) { @counts = false }
 
 // The allowance stops growing at a sudden change. Otherwise a board that lost a corner would be
 // believed after a few days, and taken for drier than it is from then on.

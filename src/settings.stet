@@ -3,12 +3,25 @@
 import ./units { Percent, is_moisture }
 
 pub data Settings {
+  // How often to ask for every sample to be weighed.
+  weigh_every: Duration = 24h,
+  // How long a weight stays fresh. It has to be long enough to weigh all the samples, and at most
+  // `weigh_every`.
+  weight_fresh_for: Duration = 2h,
+  // The least time in each stage, however dry the wood is.
+  min_stage_time: Duration = 12h,
   // A weight is plausible if it moves the sample's moisture by no more than `weighing_noise`, plus
   // `max_daily_change` for each day since its last good weight. Both are in points of moisture.
   weighing_noise: Percent = 0.5,
   max_daily_change: Percent = 5,
 }
 
+export fn Settings.defaults() -> Settings { Settings {} }
+
 pub fn Settings.is_usable(self) -> Bool {
-  is_moisture(@weighing_noise) and is_moisture(@max_daily_change) and @max_daily_change > 0
+  0s < @weight_fresh_for <= @weigh_every
+    and @min_stage_time >= 0s
+    and is_moisture(@weighing_noise)
+    and is_moisture(@max_daily_change)
+    and @max_daily_change > 0
 }

@@ -1,0 +1,106 @@
+import ./src/fixtures { at, furniture, grams_at, imbuia, peroba, tested_at }
+
+// Its drying stages end at 30%, 25%, 20% and 12%, and stage 4 evens it out to between 10% and 12%.
+fn load_of(moistures: [Percent], settings: Settings = Settings {}) -> Load {
+  Load.new([peroba(), imbuia()], moistures.map(tested_at), furniture, settings, at(0h))
+}
+
+fn Load.step_at(edit self, elapsed: Duration) -> Instructions { @step(at(elapsed)) }
+
+// Weighs every sample, and then takes a step.
+fn Load.round(edit self, moistures: [Percent], elapsed: Duration) -> Instructions {
+  for index, moisture in moistures {
+    expect @weigh(index, grams_at(moisture), at(elapsed)) == :accepted(moisture)
+  }
+
+  @step_at(elapsed)
+}
+
+// It has just begun to even out, at 48 hours.
+fn evening_load() -> Load {
+  var load = load_of([12, 8])
+  for stage in 1..=4 { expect load.round([12, 8], 12h * stage).stage == stage }
+  load
+}
+
+test "the wettest sample decides" {
+  var load = load_of([20, 33])
+  expect load.round([18, 30.1], 24h).stage == 0
+
+  instructions = load.round([18, 30], 25h)
+  expect instructions.stage == 1
+  expect instructions.target == Climate { temperature: 45, humidity: 85 }
+}
+
+test "the moisture tests alone advance nothing" {
+  var load = load_of([15, 15], Settings { min_stage_time: 0s })
+  expect load.step_at(0h).stage == 0 and load.step_at(1000h).stage == 0
+}
+
+test "every sample's weight has to be fresh, even the driest's" {
+  var load = load_of([20, 33])
+  (delay, stage) = each((2h, 1), (2h + 1s, 0))
+  _ = load.weigh(0, grams_at(18), at(24h))
+  _ = load.weigh(1, grams_at(30), at(24h + delay))
+  expect load.step_at(24h + delay).stage == stage
+}
+
+test "a round of weights advances only one stage" {
+  var load = load_of([15, 15], Settings { min_stage_time: 0s })
+  expect load.round([15, 15], 1h).stage == 1
+  expect load.step_at(1h).stage == 1
+}
+
+test "a stage lasts its minimum time" {
+  var load = load_of([15, 15])
+  expect load.round([15, 15], 11h).stage == 0
+  expect load.step_at(12h).stage == 1
+  expect load.round([15, 15], 23h).stage == 1
+}
+
+test "an implausible weight holds the load until the board is weighed again" {
+  var load = load_of([31])
+  _ = load.weigh(0, grams_at(29), at(24h))
+  expect load.weigh(0, grams_at(19), at(24h)) == :weigh_again(:sudden_loss)
+  expect load.step_at(24h).stage == 0
+  expect load.round([29], 24h).stage == 1
+}
+
+test "a sample that takes up water sends the load back" {
+  var load = load_of([31, 20])
+  expect load.round([29, 20], 24h).stage == 1
+  _ = load.weigh(0, grams_at(30.1), at(48h))
+  expect load.step_at(48h).stage == 0
+}
+
+test "evening out lasts until the driest sample has come up" {
+  var load = evening_load()
+  expect load.step_at(48h).target == Climate { temperature: 55, humidity: 68 }
+  expect load.round([11.5, 9.9], 72h).phase == :evening_out
+  expect load.round([11.5, 10], 96h).phase == :finished
+  expect load.weigh(0, grams_at(13), at(120h)) fails :already_finished
+  expect load.step_at(120h).phase == :finished
+}
+
+test "weights don't become fresh again when a clock that was set back catches up" {
+  var load = load_of([15])
+  expect load.round([15], 1h).stage == 0
+  expect load.step_at(-100h).stage == 0
+  expect load.step_at(1h).stage == 0
+  expect load.round([15], 1h).stage == 1
+}
+
+test "a load that can't be dried is refused" {
+  expect load_of([]) fails :no_samples
+  expect load_of([30, -1]) fails :bad_test(1)
+  expect load_of([30], Settings { weight_fresh_for: each(0s, 25h) }) fails :bad_settings
+  expect load_of([30], Settings { max_daily_change: 0 }) fails :bad_settings
+  expect Load.new([], [tested_at(30)], furniture, Settings {}, at(0h)) fails :bad_plan(
+    :no_schedules
+  )
+}
+
+test "an unknown sample is refused" {
+  var load = load_of([30])
+  expect load.weigh(each(-1, 1), grams_at(30), at(0h)) fails :unknown_sample
+}
