@@ -22,6 +22,17 @@ pub data Instructions {
   stage: Size,
   stage_count: Size,
   target: Climate,
+  // How many samples should be weighed now. `Load.report` says which.
+  weighings_wanted: Size,
+}
+
+pub data SampleReport {
+  // The estimate from the last weight that was believed, and when that was taken.
+  moisture: Percent,
+  weighed_at: Moment,
+  needs_weighing: Bool,
+  // Why the latest weight wasn't believed, if it wasn't.
+  doubt: Doubt?,
 }
 
 // One load in the kiln.
@@ -31,6 +42,8 @@ pub type Load {
   samples: List<Sample>,
   stage: Size = 0,
   stage_began: Moment,
+  // When a weighing last left every sample fresh, or else when the load began.
+  last_round: Moment,
   is_finished: Bool = false,
 }
   claim @settings.is_usable() and @samples.size > 0 and @stage < @plan.stages.size
@@ -72,7 +85,7 @@ export fn Load.new(
     samples.push(Sample.from_test(calibration) else fail :bad_test(index))
   }
 
-  Load { plan, settings, samples, stage_began: now }
+  Load { plan, settings, samples, stage_began: now, last_round: now }
 }
 
 // Reports what a sample weighs now. The next `step` decides whether the load moves on.
@@ -104,6 +117,7 @@ export fn Load.weigh(edit self, index: Int, weight: Grams, now: Moment) -> Verdi
   var sample = @samples.get(index) else fail :unknown_sample
   sample.weigh(weight, now, @settings)
   @put_sample(index, sample, now)
+  if @is_freshly_weighed(now) { @last_round = now }
   if sample.doubt is some(doubt) { :weigh_again(doubt) } else { :accepted(sample.moisture) }
 }
 
@@ -134,6 +148,9 @@ export fn Load.step(edit self, now: Moment) -> Instructions {
     result.target.temperature <= schedule.temperature_limit
   }
 
+  // **Implausible weights.**
+  claim every sample in @samples { sample.doubt is none or result.weighings_wanted > 0 }
+
   // If the clock was set back, the stage needn't wait for it to catch up.
   @stage_began = min(@stage_began, now)
   moves_on = @looks_ready(now) and @is_freshly_weighed(now)
@@ -142,8 +159,41 @@ export fn Load.step(edit self, now: Moment) -> Instructions {
     if moves_on or not sample.is_fresh(now, @settings) { sample.expire() }
   }
 
-  target = @plan.stages[@stage].climate
-  Instructions { phase: @phase(), stage: @stage, stage_count: @plan.stages.size, target }
+  Instructions {
+    phase: @phase(),
+    stage: @stage,
+    stage_count: @plan.stages.size,
+    target: @plan.stages[@stage].climate,
+    weighings_wanted: @weighings_wanted(now),
+  }
+}
+
+// Returns what's known of a sample, or none if there's no such index.
+export fn Load.report(self, index: Int, now: Moment) -> SampleReport? {
+  claim (result is not none) == (0 <= index < @samples.size)
+  claim if result is some(report) { report.moisture == @samples[index].moisture }
+
+  // **Implausible weights.**
+  claim if result is some(report) and @samples[index].doubt is not none { report.needs_weighing }
+
+  sample = try @samples.get(index)
+  SampleReport {
+    moisture: sample.moisture,
+    weighed_at: sample.weighed_at,
+    needs_weighing: sample.needs_weighing(@is_round_due(now), now, @settings),
+    doubt: sample.doubt,
+  }
+}
+
+fn Load.weighings_wanted(self, now: Moment) -> Size {
+  is_round_due = @is_round_due(now)
+  @samples.count(sample => sample.needs_weighing(is_round_due, now, @settings))
+}
+
+// A round comes early if fresh weights are all that the stage is waiting for.
+fn Load.is_round_due(self, now: Moment) -> Bool {
+  if @is_finished { return false }
+  @looks_ready(now) or not 0s <= now - @last_round < @settings.weigh_every
 }
 
 // How many stages are behind the load.

@@ -104,3 +104,58 @@ test "an unknown sample is refused" {
   var load = load_of([30])
   expect load.weigh(each(-1, 1), grams_at(30), at(0h)) fails :unknown_sample
 }
+
+// Takes a step, and returns the samples that it asks for.
+fn Load.wanted(edit self, elapsed: Duration) -> List<Int> {
+  instructions = @step_at(elapsed)
+  var indexes = List<Int>()
+  for index in 0..@samples.size {
+    if @report(index, at(elapsed))?.needs_weighing == true { indexes.push(index) }
+  }
+
+  expect instructions.weighings_wanted == indexes.size
+  indexes
+}
+
+test "every sample is asked for once a day" {
+  var load = load_of([40, 35])
+  expect load.wanted(23h) == [] and load.wanted(24h) == [0, 1]
+  _ = load.weigh(0, grams_at(39), at(24h))
+  expect load.wanted(24h) == [1]
+  _ = load.weigh(1, grams_at(34), at(25h))
+  expect load.wanted(48h) == [] and load.wanted(49h) == [0, 1]
+}
+
+test "a weight that goes stale before the round is over is asked for again" {
+  var load = load_of([40, 35])
+  _ = load.weigh(0, grams_at(39), at(24h))
+  _ = load.weigh(1, grams_at(34), at(27h))
+  expect load.wanted(27h) == [0]
+}
+
+test "wood that's already dry is asked for as soon as its stage may end" {
+  var load = load_of([15])
+  expect load.wanted(11h) == [] and load.wanted(12h) == [0]
+}
+
+test "a doubted sample is asked for until it has a good weight, even between rounds" {
+  var load = load_of([40, 35])
+  expect load.weigh(1, 270, at(1h)) == :weigh_again(:impossible)
+  expect load.wanted(1h) == [1] and load.wanted(9h) == [1]
+  expect load.report(1, at(9h))
+    == SampleReport { moisture: 35, weighed_at: at(0h), needs_weighing: true, doubt: :impossible }
+
+  expect load.weigh(1, 2700, at(9h)) == :accepted(35)
+  expect load.wanted(9h) == []
+}
+
+test "a clock that was set back doesn't put off the next round" {
+  var load = load_of([40])
+  expect load.wanted(-1000h) == [0]
+}
+
+test "a finished load asks for no weights" {
+  var load = evening_load()
+  expect load.round([11, 10], 72h).phase == :finished
+  expect load.wanted(1000h) == []
+}

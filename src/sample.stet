@@ -89,6 +89,10 @@ pub fn Sample.is_fresh(self, now: Moment, settings: Settings) -> Bool {
   @counts and @doubt is none and @weighed_at.is_within_last(settings.weight_fresh_for, now)
 }
 
+pub fn Sample.needs_weighing(self, is_round_due: Bool, now: Moment, settings: Settings) -> Bool {
+  @doubt is not none or (is_round_due and not @is_fresh(now, settings))
+}
+
 // The moisture estimate stays, but it takes a new weight for the sample to be fresh again.
 pub fn Sample.expire(edit self) { @counts = false }
 
