@@ -12,7 +12,7 @@ import ./src/units { Climate, Percent }
 
 // A number is a sample's index.
 pub type BadLoad = bad_plan(BadPlan) | bad_settings | no_samples | bad_test(Size)
-pub type Refusal = unknown_sample | already_finished
+pub type Refusal = unknown_sample | already_finished | bad_test
 pub type Verdict = accepted(Percent) | weigh_again(Doubt)
 pub type Phase = drying | evening_out | finished
 
@@ -119,6 +119,25 @@ export fn Load.weigh(edit self, index: Int, weight: Grams, now: Moment) -> Verdi
   @put_sample(index, sample, now)
   if @is_freshly_weighed(now) { @last_round = now }
   if sample.doubt is some(doubt) { :weigh_again(doubt) } else { :accepted(sample.moisture) }
+}
+
+// Starts a sample over from a new moisture test, as when its board has lost a piece or a nail, or
+// has been swapped for another. It has to be weighed again before the load moves on.
+export fn Load.retest(edit self, index: Int, calibration: MoistureTest, now: Moment) fails Refusal {
+  claim if fails { identical(self, old self) }
+  claim @samples.size == old @samples.size
+  claim every other in 0..@samples.size {
+    other == index or identical(@samples[other], (old @samples)[other])
+  }
+
+  claim if succeeds {
+    @samples[index].moisture == calibration.moisture and not @samples[index].counts
+  }
+
+  if @is_finished { fail :already_finished }
+  if not 0 <= index < @samples.size { fail :unknown_sample }
+  sample = Sample.from_test(calibration) else fail :bad_test
+  @put_sample(index, sample, now)
 }
 
 // A sample that turns out too wet for this stage takes the load back to one that suits it.

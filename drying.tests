@@ -159,3 +159,25 @@ test "a finished load asks for no weights" {
   expect load.round([11, 10], 72h).phase == :finished
   expect load.wanted(1000h) == []
 }
+
+test "a board that lost a tenth of its wood is believed again after a new test" {
+  var load = load_of([30])
+  expect load.weigh(0, 2340, at(24h)) == :weigh_again(:sudden_loss)
+
+  load.retest(0, MoistureTest { weight: 2340, moisture: 30, weighed_at: at(24h) }, at(48h))
+  expect load.wanted(48h) == [0] and load.step_at(48h).stage == 0
+  expect load.weigh(0, 2304, at(48h)) == :accepted(28)
+  expect load.step_at(48h).stage == 1
+}
+
+test "a test that finds much wetter wood sends the load back as far as it needs" {
+  var load = evening_load()
+  load.retest(1, tested_at(27), at(50h))
+  expect load.step_at(50h).stage == 1
+}
+
+test "a bad test is refused" {
+  var load = load_of([30])
+  expect load.retest(0, tested_at(-1), at(1h)) fails :bad_test
+  expect load.retest(1, tested_at(30), at(1h)) fails :unknown_sample
+}
