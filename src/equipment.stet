@@ -1,0 +1,68 @@
+// Decides which equipment to run to bring the air to its target.
+
+import ./units { Celsius, Climate, Percent }
+
+pub data Equipment { heat: Bool, vent: Bool, humidify: Bool }
+
+pub const all_off = Equipment { heat: false, vent: false, humidify: false }
+
+// So that relays don't chatter, each starts this far from the target, and runs until it's reached.
+const temperature_band: Celsius = 1
+const humidity_band: Percent = 3
+
+// The vent also opens this far above the target temperature, and stays open down to the second.
+const cooling_starts: Celsius = 3
+const cooling_stops: Celsius = 1
+
+// Warming the air makes it drier still, so the heat waits for the humidifier if the air is this far
+// below the target humidity, and goes on waiting until it's within the second.
+const heat_pauses: Percent = 10
+const heat_resumes: Percent = 7
+
+// Returns what should run from now on, where `self` is what has been running.
+pub fn Equipment.next(self, air: Climate, target: Climate) -> Equipment {
+  proved require air.is_possible()
+  claim if result.heat { air.temperature < target.temperature }
+  claim if result.humidify { air.humidity < target.humidity }
+  claim if result.vent {
+    air.humidity > target.humidity or air.temperature > target.temperature
+  }
+
+  Equipment {
+    heat: @should_heat(air, target),
+    vent: @should_vent(air, target),
+    humidify: @should_humidify(air, target),
+  }
+}
+
+fn Equipment.should_heat(self, air: Climate, target: Climate) -> Bool {
+  proved require air.is_possible()
+
+  if @heat {
+    air.temperature < target.temperature and air.humidity + heat_pauses > target.humidity
+  } else {
+    air.temperature + temperature_band <= target.temperature
+      and air.humidity + heat_resumes >= target.humidity
+  }
+}
+
+fn Equipment.should_vent(self, air: Climate, target: Climate) -> Bool {
+  proved require air.is_possible()
+
+  if @vent {
+    air.humidity > target.humidity or air.temperature - cooling_stops > target.temperature
+  } else {
+    air.humidity - humidity_band >= target.humidity
+      or air.temperature - cooling_starts >= target.temperature
+  }
+}
+
+fn Equipment.should_humidify(self, air: Climate, target: Climate) -> Bool {
+  proved require air.is_possible()
+
+  if @humidify {
+    air.humidity < target.humidity
+  } else {
+    air.humidity + humidity_band <= target.humidity
+  }
+}
