@@ -4,9 +4,11 @@
 // A panic would abort the kiln program, perhaps with the heater on.
 must not panic
 
+import ./src/equipment { Equipment, all_off }
 import ./src/plan { BadPlan, Finish, Plan }
 import ./src/sample { Doubt, Grams, MoistureTest, Sample }
 import ./src/schedule { Schedule }
+import ./src/sensors { AirFault, AirReading, SensorWatch, is_sound }
 import ./src/settings { Settings }
 import ./src/units { Climate, Percent }
 
@@ -17,6 +19,10 @@ pub type Verdict = accepted(Percent) | weigh_again(Doubt)
 pub type Phase = drying | evening_out | finished
 
 pub data Instructions {
+  // Set the relays to this.
+  equipment: Equipment,
+  // While there's a fault, everything is off.
+  air_fault: AirFault?,
   phase: Phase,
   // Stages count from 0, and the last one evens out the load.
   stage: Size,
@@ -45,6 +51,8 @@ pub type Load {
   // When a weighing last left every sample fresh, or else when the load began.
   last_round: Moment,
   is_finished: Bool = false,
+  sensors: SensorWatch,
+  running: Equipment = all_off,
 }
   claim @settings.is_usable() and @samples.size > 0 and @stage < @plan.stages.size
   // The load is never in a stage that's meant for drier wood than its wettest sample.
@@ -85,7 +93,7 @@ export fn Load.new(
     samples.push(Sample.from_test(calibration) else fail :bad_test(index))
   }
 
-  Load { plan, settings, samples, stage_began: now, last_round: now }
+  Load { plan, settings, samples, stage_began: now, last_round: now, sensors: SensorWatch.new(now) }
 }
 
 // Reports what a sample weighs now. The next `step` decides whether the load moves on.
@@ -151,8 +159,9 @@ fn Load.put_sample(edit self, index: Int, take sample: Sample, now: Moment) {
   @samples[index] = sample
 }
 
-// Call this every few seconds, or at least every minute or so.
-export fn Load.step(edit self, now: Moment) -> Instructions {
+// Call this at least once a minute with the latest air reading, or with none if either sensor gave
+// no answer.
+export fn Load.step(edit self, air: AirReading?, now: Moment) -> Instructions {
   // **Fresh weights.** The load moves on exactly when it may, and by one stage.
   claim @position() == old @position() + (if (old self).may_move_on(now) { 1 } else { 0 })
   claim if @position() != old @position() {
@@ -170,15 +179,31 @@ export fn Load.step(edit self, now: Moment) -> Instructions {
   // **Implausible weights.**
   claim every sample in @samples { sample.doubt is none or result.weighings_wanted > 0 }
 
-  // If the clock was set back, the stage needn't wait for it to catch up.
-  @stage_began = min(@stage_began, now)
-  moves_on = @looks_ready(now) and @is_freshly_weighed(now)
-  if moves_on { @advance(now) }
-  for edit sample in @samples {
-    if moves_on or not sample.is_fresh(now, @settings) { sample.expire() }
+  // **Failed sensor.**
+  claim (result.air_fault is none or result.air_fault == :stuck) == is_sound(air, now, @settings)
+  claim if result.air_fault is not none or @is_finished { result.equipment == all_off }
+
+  // The heat is only ever on in air that's known to be under every species' limit.
+  claim if result.equipment.heat {
+    result.air_fault is none and air is some(reading) and every schedule in @plan.schedules {
+      reading.climate.temperature < schedule.temperature_limit
+    }
+  }
+
+  @review_weights(now)
+  target = @plan.stages[@stage].climate
+  air_fault = @sensors.find_fault(air, @running.heat, now, @settings)
+
+  // A closed kiln with nothing running cools slowly and keeps its humidity.
+  @running = if air is some(reading) and air_fault is none and not @is_finished {
+    @running.next(reading.climate, target)
+  } else {
+    all_off
   }
 
   Instructions {
+    equipment: @running,
+    air_fault,
     phase: @phase(),
     stage: @stage,
     stage_count: @plan.stages.size,
@@ -235,6 +260,17 @@ spec fn Load.may_move_on(self, now: Moment) -> Bool {
 fn Load.phase(self) -> Phase {
   if @is_finished { return :finished }
   if @stage == @plan.stages.size - 1 { :evening_out } else { :drying }
+}
+
+// Moves the load on if it may, and retires the weights that were used or have gone stale.
+fn Load.review_weights(edit self, now: Moment) {
+  // If the clock was set back, the stage needn't wait for it to catch up.
+  @stage_began = min(@stage_began, now)
+  moves_on = @looks_ready(now) and @is_freshly_weighed(now)
+  if moves_on { @advance(now) }
+  for edit sample in @samples {
+    if moves_on or not sample.is_fresh(now, @settings) { sample.expire() }
+  }
 }
 
 // Says whether the stage is done, going by the latest estimates, however old they are.

@@ -1,11 +1,18 @@
 import ./src/fixtures { at, furniture, grams_at, imbuia, peroba, tested_at }
+import ./src/units { Celsius }
 
 // Its drying stages end at 30%, 25%, 20% and 12%, and stage 4 evens it out to between 10% and 12%.
 fn load_of(moistures: [Percent], settings: Settings = Settings {}) -> Load {
   Load.new([peroba(), imbuia()], moistures.map(tested_at), furniture, settings, at(0h))
 }
 
-fn Load.step_at(edit self, elapsed: Duration) -> Instructions { @step(at(elapsed)) }
+fn Load.step_at(edit self, elapsed: Duration) -> Instructions {
+  @step(air_at(elapsed, 25), at(elapsed))
+}
+
+fn air_at(elapsed: Duration, temperature: Celsius, humidity: Percent = 80) -> AirReading {
+  AirReading { climate: Climate { temperature, humidity }, taken_at: at(elapsed) }
+}
 
 // Weighs every sample, and then takes a step.
 fn Load.round(edit self, moistures: [Percent], elapsed: Duration) -> Instructions {
@@ -180,4 +187,56 @@ test "a bad test is refused" {
   var load = load_of([30])
   expect load.retest(0, tested_at(-1), at(1h)) fails :bad_test
   expect load.retest(1, tested_at(30), at(1h)) fails :unknown_sample
+}
+
+const warming = Equipment { heat: true, vent: false, humidify: true }
+
+test "a failed sensor turns everything off, until the next good reading" {
+  failures: List<(AirReading?, AirFault)> = [
+    (none, :no_reading),
+    (air_at(5m, -20.1), :out_of_range),
+    (air_at(5m, 150.1), :out_of_range),
+    (air_at(5m, 25, -0.1), :out_of_range),
+    (air_at(5m, 25, 100.1), :out_of_range),
+    (air_at(3m - 1s, 25), :stale),
+    (air_at(7m + 1s, 25), :stale),
+  ]
+
+  for (air, fault) in failures {
+    var load = load_of([35])
+    expect load.step_at(0m).equipment == warming
+
+    instructions = load.step(air, at(5m))
+    expect instructions.equipment == all_off and instructions.air_fault == fault
+    expect load.step(air_at(4m, 25), at(6m)).equipment == warming
+  }
+}
+
+test "a thermometer that only jitters under heat is stuck, until it moves" {
+  var load = load_of([35])
+  for minute in 0..120 {
+    instructions = load.step(air_at(1m * minute, Celsius.units(250 + minute % 5)), at(1m * minute))
+    expect instructions.equipment.heat == (minute < 30)
+    expect (instructions.air_fault == :stuck) == (minute >= 30)
+  }
+
+  expect load.step(none, at(120m)).air_fault == :no_reading
+  expect load.step_at(121m).air_fault == :stuck
+  expect load.step(air_at(122m, 24.5), at(122m)).equipment == warming
+}
+
+test "a steady temperature with the heat off is no fault" {
+  var load = load_of([35])
+  for hour in 0..5 {
+    expect load.step(air_at(1h * hour, 40), at(1h * hour)).air_fault is none
+  }
+}
+
+test "nothing runs once the load is finished" {
+  var load = evening_load()
+  expect load.step(air_at(49h, 30, 65), at(49h)).equipment == warming
+  expect load.round([11, 10], 72h).phase == :finished
+
+  instructions = load.step(air_at(73h, 35, 65), at(73h))
+  expect instructions.equipment == all_off and instructions.air_fault is none
 }

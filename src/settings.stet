@@ -14,6 +14,10 @@ pub data Settings {
   // `max_daily_change` for each day since its last good weight. Both are in points of moisture.
   weighing_noise: Percent = 0.5,
   max_daily_change: Percent = 5,
+  // An air reading that's older than this counts as a failed sensor.
+  air_fresh_for: Duration = 2m,
+  // So does a thermometer that hasn't moved by half a degree after this much heating.
+  stuck_after: Duration = 30m,
 }
 
 export fn Settings.defaults() -> Settings { Settings {} }
@@ -24,4 +28,6 @@ pub fn Settings.is_usable(self) -> Bool {
     and is_moisture(@weighing_noise)
     and is_moisture(@max_daily_change)
     and @max_daily_change > 0
+    and @air_fresh_for > 0s
+    and @stuck_after > 0s
 }
