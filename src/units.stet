@@ -8,6 +8,11 @@ pub type Celsius = Decimal(1)
 // wood's moisture is the weight of its water over its oven-dry weight.
 pub type Percent = Decimal(1)
 
+// C counts times and durations in microseconds, so it multiplies by these.
+export const second: Duration = 1s
+export const minute: Duration = 1m
+export const hour: Duration = 1h
+
 // Even waterlogged timber holds less than this.
 pub const max_moisture: Percent = 500
 
