@@ -4,6 +4,8 @@
 // A panic would abort the kiln program, perhaps with the heater on.
 must not panic
 
+import bytes { Bytes }
+import crc
 import ./src/equipment { Equipment, all_off }
 import ./src/plan { BadPlan, Finish, Plan }
 import ./src/sample { Doubt, Grams, MoistureTest, Sample }
@@ -15,6 +17,7 @@ import ./src/units { Climate, Percent }
 // A number is a sample's index.
 pub type BadLoad = bad_plan(BadPlan) | bad_settings | no_samples | bad_test(Size)
 pub type Refusal = unknown_sample | already_finished | bad_test
+pub type BadSave = damaged | unreadable
 pub type Verdict = accepted(Percent) | weigh_again(Doubt)
 pub type Phase = drying | evening_out | finished
 
@@ -66,6 +69,8 @@ pub type Load {
   }
   claim every method { identical(@plan, old @plan) and @settings == old @settings }
   claim every pub method except [step] { @stage <= old @stage and @is_finished == old @is_finished }
+
+Load is Bytes
 
 // Begins drying, at the first stage. Pass a schedule for each species in the load, and a moisture
 // test for each sample board. Other calls name a sample by its index in `tests`.
@@ -227,6 +232,25 @@ export fn Load.report(self, index: Int, now: Moment) -> SampleReport? {
     needs_weighing: sample.needs_weighing(@is_round_due(now), now, @settings),
     doubt: sample.doubt,
   }
+}
+
+// Drying takes weeks, so keep these bytes somewhere that outlasts a power cut. They end with a
+// checksum, since a damaged byte could otherwise raise a temperature limit.
+export fn Load.save(self) -> List<u8> {
+  var saved = bytes.encode(self)
+  saved.put_le32(crc.crc32(0, saved))
+  saved
+}
+
+// Carries on from a `save`.
+export fn Load.restore(saved: [u8]) -> Load fails BadSave {
+  if saved.size < 4 { fail :damaged }
+  body = saved[..saved.size - 4]
+  if saved.le32(body.size) != crc.crc32(0, body) { fail :damaged }
+  load = bytes.try_decode<Load>(body) else fail :unreadable
+
+  // The relays were off while the program was down, so that time mustn't count as heating.
+  Load { ..load, running: all_off }
 }
 
 fn Load.weighings_wanted(self, now: Moment) -> Size {

@@ -240,3 +240,39 @@ test "nothing runs once the load is finished" {
   instructions = load.step(air_at(73h, 35, 65), at(73h))
   expect instructions.equipment == all_off and instructions.air_fault is none
 }
+
+test "a restored load keeps its stage, its estimates and its doubts" {
+  var load = evening_load()
+  expect load.weigh(0, grams_at(5), at(49h)) == :weigh_again(:sudden_loss)
+
+  var restored = Load.restore(load.save())
+  for index in 0..2 {
+    expect restored.report(index, at(50h)) == load.report(index, at(50h))
+  }
+
+  expect restored.step_at(50h) == load.step_at(50h)
+  expect restored.weigh(0, grams_at(5), at(500h)) == :weigh_again(:sudden_loss)
+}
+
+test "a power cut neither counts as heating nor keeps weights fresh" {
+  var load = load_of([15])
+  expect load.round([15], 1h).equipment == warming
+
+  var restored = Load.restore(load.save())
+  instructions = restored.step_at(13h)
+  expect instructions.equipment == warming
+  expect instructions.stage == 0 and instructions.weighings_wanted == 1
+}
+
+test "a save that's cut short or damaged anywhere is refused" {
+  saved = evening_load().save()
+  for position in 0..saved.size {
+    var damaged = copy saved
+    damaged[position] ^= 1
+    expect Load.restore(damaged) fails :damaged
+    expect Load.restore(saved[..position]) fails :damaged
+  }
+
+  // This is the right checksum for no bytes.
+  expect Load.restore([0, 0, 0, 0]) fails :unreadable
+}

@@ -1,5 +1,6 @@
 // Merges the schedules of a load's species into one list of stages that suits them all.
 
+import bytes { Bytes }
 import ./schedule { Flaw, Schedule, Stage }
 import ./units { Climate, Percent, is_humidity, is_moisture }
 
@@ -24,9 +25,12 @@ pub type Plan {
   claim @stages.size >= 2 and @stages[@stages.size - 1].until == @finish.max_moisture
   claim every index in 1..@stages.size { @stages[index].until <= @stages[index - 1].until }
   // **Temperature limit.**
+  // allow(slow-guard): a save is the kiln's own, and has a few species and stages.
   claim every stage in @stages {
     every schedule in @schedules { stage.climate.temperature <= schedule.temperature_limit }
   }
+
+pub Plan is Bytes
 
 // A stage of the plan ends wherever a stage of any schedule does.
 pub fn Plan.new(schedules: [Schedule], finish: Finish) -> Plan fails BadPlan {

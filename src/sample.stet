@@ -1,5 +1,6 @@
 // Estimates a sample board's moisture from its weight, and decides whether to believe a weight.
 
+import bytes { Bytes }
 import ./settings { Settings }
 import ./units { Percent, is_moisture }
 
@@ -28,6 +29,8 @@ pub type Sample {
   pub readonly jumped_at: Moment? = none,
 }
   claim @calibration.weight > 0 and is_moisture(@calibration.moisture) and is_moisture(@moisture)
+
+pub Sample is Bytes
 
 // Returns none if the test's numbers are impossible.
 pub fn Sample.from_test(calibration: MoistureTest) -> Sample? {

@@ -1,5 +1,6 @@
 // Decides whether the air sensors can be trusted.
 
+import bytes { Bytes }
 import ./settings { Settings }
 import ./units { Celsius, Climate }
 
@@ -22,6 +23,8 @@ pub type SensorWatch {
   moved_to: Celsius? = none,
   heated_for: Duration = 0s,
 }
+
+pub SensorWatch is Bytes
 
 pub fn SensorWatch.new(now: Moment) -> SensorWatch { SensorWatch { checked_at: now } }
 
