@@ -12,3 +12,6 @@ compile() {
 compile kiln
 dist/kiln > dist/kiln.log
 diff hosts/c/kiln.expected dist/kiln.log
+
+compile tests
+dist/tests

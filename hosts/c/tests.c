@@ -1,0 +1,155 @@
+// Tests what only a C caller can show: that each call works across the boundary, that wild numbers
+// come back as answers and not as aborts, and that a very large load is handled.
+#include "drying.h"
+
+#include <stdio.h>
+#include <stdlib.h>
+
+#define CHECK(condition)                                                      \
+  do {                                                                        \
+    if (!(condition)) {                                                       \
+      fprintf(stderr, "%s:%d: failed: %s\n", __FILE__, __LINE__, #condition); \
+      exit(1);                                                                \
+    }                                                                         \
+  } while (0)
+
+static const drying_Finish finish = {.min_moisture = 100, .max_moisture = 120, .humidity = 680};
+
+// One sample at 31%, which weighs 2 kg oven-dry. The arguments are on the stack, so the load has
+// to keep its own copies.
+static drying_LoadOrBadLoad begin(int64_t second_stage_humidity) {
+  drying_Stage stages[] = {
+      {.climate = {.temperature = 400, .humidity = 800}, .until = 300},
+      {.climate = {.temperature = 600, .humidity = second_stage_humidity}, .until = 100},
+  };
+  drying_Schedule schedule = {.temperature_limit = 500, .stages = {.data = stages, .size = 2}};
+  drying_MoistureTest test = {.weight = 2620, .moisture = 310, .weighed_at = 0};
+  drying_Settings settings = drying_Settings_defaults();
+  return drying_Load_new((drying_ScheduleSlice){&schedule, 1}, (drying_MoistureTestSlice){&test, 1},
+                         &finish, &settings, 0);
+}
+
+static drying_Load new_load(void) {
+  drying_LoadOrBadLoad begun = begin(500);
+  CHECK(begun.kind == drying_LoadOrBadLoad_ok);
+  return begun.ok;
+}
+
+static drying_Instructions step(drying_Load *load, int64_t temperature, int64_t humidity,
+                                drying_Moment now) {
+  drying_Climate climate = {.temperature = temperature, .humidity = humidity};
+  drying_AirReadingOrNone air = {.is_some = true, .value = {.climate = climate, .taken_at = now}};
+  return drying_Load_step(load, air, now);
+}
+
+static void a_bad_schedule_is_pointed_out(int64_t wild) {
+  drying_LoadOrBadLoad begun = begin(wild);
+  CHECK(begun.kind == drying_LoadOrBadLoad_failed && begun.failed.kind == drying_BadLoad_bad_plan);
+  CHECK(begun.failed.bad_plan.kind == drying_BadPlan_bad_schedule);
+
+  drying_BadSchedule bad = begun.failed.bad_plan.bad_schedule;
+  CHECK(bad.index == 0);
+  CHECK(bad.flaw.kind == drying_Flaw_impossible_stage && bad.flaw.impossible_stage == 1);
+}
+
+static void a_failed_sensor_turns_off_the_heat(int64_t wild) {
+  drying_Load load = new_load();
+  CHECK(step(&load, 250, 800, 0).equipment.heat);
+  CHECK(!step(&load, wild, 800, 0).equipment.heat);
+  CHECK(!step(&load, 250, wild, 0).equipment.heat);
+  CHECK(step(&load, 250, 800, 0).equipment.heat);
+
+  drying_Instructions next = drying_Load_step(&load, (drying_AirReadingOrNone){0}, 0);
+  CHECK(!next.equipment.heat);
+  CHECK(next.air_fault.is_some && next.air_fault.value == drying_AirFault_no_reading);
+  drying_drop_Load(&load);
+}
+
+static void a_wild_weight_is_doubted_until_a_retest(int64_t wild) {
+  drying_Load load = new_load();
+  drying_VerdictOrRefusal verdict = drying_Load_weigh(&load, 0, wild, 0);
+  CHECK(verdict.kind == drying_VerdictOrRefusal_ok);
+  CHECK(verdict.ok.kind == drying_Verdict_weigh_again);
+  CHECK(step(&load, 250, 800, 0).weighings_wanted == 1);
+
+  drying_MoistureTest test = {.weight = 2500, .moisture = wild, .weighed_at = 0};
+  CHECK(drying_Load_retest(&load, 0, &test, 0).kind == drying_NothingOrRefusal_failed);
+  test.moisture = 320;
+  CHECK(drying_Load_retest(&load, 0, &test, 0).kind == drying_NothingOrRefusal_ok);
+  CHECK(step(&load, 250, 800, 0).weighings_wanted == 0);
+  drying_drop_Load(&load);
+}
+
+static void an_unknown_sample_is_refused(int64_t wild) {
+  drying_Load load = new_load();
+  CHECK(drying_Load_weigh(&load, wild, 2620, 0).kind == drying_VerdictOrRefusal_failed);
+  CHECK(!drying_Load_report(&load, wild, 0).is_some);
+  drying_drop_Load(&load);
+}
+
+static void a_restored_load_carries_on(void) {
+  drying_Load load = new_load();
+  drying_Moment now = 24 * drying_hour;
+  CHECK(drying_Load_weigh(&load, 0, 2580, now).ok.accepted == 290);
+  CHECK(step(&load, 400, 800, now).stage == 1);
+
+  drying_U8List saved = drying_Load_save(&load);
+  drying_drop_Load(&load);
+  drying_LoadOrBadSave restored = drying_Load_restore((drying_Bytes){saved.data, saved.size});
+  drying_drop_U8List(&saved);
+  CHECK(restored.kind == drying_LoadOrBadSave_ok);
+
+  drying_Instructions next = step(&restored.ok, 400, 800, now + drying_hour);
+  CHECK(next.stage == 1 && next.target.temperature == 500);
+  drying_drop_Load(&restored.ok);
+}
+
+// No two stages end at the same moisture, so the plan is nearly as long as one can be.
+static void a_very_large_load_finishes(void) {
+  enum { species = 100, stages_each = 48, samples = 1000 };
+  static drying_Stage stages[species][stages_each];
+  static drying_Schedule schedules[species];
+  static drying_MoistureTest tests[samples];
+  for (int s = 0; s < species; s++) {
+    for (int i = 0; i < stages_each; i++) {
+      stages[s][i] = (drying_Stage){.climate = {.temperature = 400 + 5 * i, .humidity = 500},
+                                    .until = 4820 - species * i - s};
+    }
+
+    schedules[s] = (drying_Schedule){.temperature_limit = 599 - s,
+                                     .stages = {.data = stages[s], .size = stages_each}};
+  }
+
+  for (int i = 0; i < samples; i++) tests[i] = (drying_MoistureTest){.weight = 2220, .moisture = 110};
+
+  drying_Settings settings = drying_Settings_defaults();
+  drying_LoadOrBadLoad begun =
+      drying_Load_new((drying_ScheduleSlice){schedules, species},
+                      (drying_MoistureTestSlice){tests, samples}, &finish, &settings, 0);
+  CHECK(begun.kind == drying_LoadOrBadLoad_ok);
+
+  drying_Instructions next = step(&begun.ok, 600, 500, 0);
+  CHECK(next.stage_count == 4702);
+  for (int64_t stage = 0; stage < next.stage_count; stage++) {
+    CHECK(next.stage == stage && next.target.temperature <= 500);
+    drying_Moment now = (stage + 1) * settings.min_stage_time;
+    for (int i = 0; i < samples; i++) drying_Load_weigh(&begun.ok, i, 2220, now);
+    next = step(&begun.ok, 600, 500, now);
+  }
+
+  CHECK(next.phase == drying_Phase_finished);
+  drying_drop_Load(&begun.ok);
+}
+
+int main(void) {
+  const int64_t wild[] = {INT64_MIN, -32768, 65535, INT64_MAX};
+  for (size_t i = 0; i < sizeof wild / sizeof *wild; i++) {
+    a_bad_schedule_is_pointed_out(wild[i]);
+    a_failed_sensor_turns_off_the_heat(wild[i]);
+    a_wild_weight_is_doubted_until_a_retest(wild[i]);
+    an_unknown_sample_is_refused(wild[i]);
+  }
+
+  a_restored_load_carries_on();
+  a_very_large_load_finishes();
+}
