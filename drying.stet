@@ -86,7 +86,8 @@ export fn Load.new(
       and result.plan.finish == finish
       and result.settings == settings
       and result.samples.size == tests.size
-      and result.stage == 0
+      and result.position() == 0
+      and every index in 0..tests.size { result.samples[index].is_just_tested(tests[index]) }
   }
 
   plan = Plan.new(schedules, finish) catch problem { fail BadLoad.bad_plan(problem) }
@@ -143,9 +144,7 @@ export fn Load.retest(edit self, index: Int, calibration: MoistureTest, now: Mom
     other == index or identical(@samples[other], (old @samples)[other])
   }
 
-  claim if succeeds {
-    @samples[index].moisture == calibration.moisture and not @samples[index].counts
-  }
+  claim if succeeds { @samples[index].is_just_tested(calibration) }
 
   if @is_finished { fail :already_finished }
   if not 0 <= index < @samples.size { fail :unknown_sample }
@@ -174,6 +173,11 @@ export fn Load.step(edit self, air: AirReading?, now: Moment) -> Instructions {
   }
 
   claim result.stage == @stage and (result.phase is :finished) == @is_finished
+
+  // Without a weighing, no sample becomes fresh, drier or free of doubt.
+  claim @samples.size == old @samples.size and every index in 0..@samples.size {
+    @samples[index].has_only_aged_since((old @samples)[index])
+  }
 
   // **Temperature limit.**
   claim result.target == @plan.stages[@stage].climate

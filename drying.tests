@@ -276,3 +276,51 @@ test "a save that's cut short or damaged anywhere is refused" {
   // This is the right checksum for no bytes.
   expect Load.restore([0, 0, 0, 0]) fails :unreadable
 }
+
+type Hours = Int where 0 <= it <= 30
+type Change = Percent where -7 <= it <= 2
+
+// Two samples' moistures change by these amounts. With none, a sample isn't weighed.
+data Visit { after: Hours, changes: [Change?; 2], restarts: Bool }
+
+// What the owner would write down about a sample.
+data Logged { moisture: Percent, good_weight_at: Duration? = none }
+
+test "the load never gets ahead of the owner's logbook" (visits: List<Visit>) {
+  var load = load_of([31, 26]), elapsed = 0h, stage = 0
+  var logbook = [Logged { moisture: 31 }, Logged { moisture: 26 }]
+  for visit in visits {
+    elapsed += 1h * visit.after
+    if visit.restarts { load = Load.restore(load.save()) }
+    for index, change in visit.changes {
+      moisture = logbook[index].moisture + (change else continue)
+      if load.weigh(index, grams_at(moisture), at(elapsed)) is :accepted(_) {
+        logbook[index] = Logged { moisture, good_weight_at: elapsed }
+      } else {
+        logbook[index].good_weight_at = none
+      }
+    }
+
+    instructions = load.step_at(elapsed)
+    if instructions.stage > stage or instructions.phase is :finished {
+      for entry in logbook {
+        expect entry.good_weight_at is some(time) and elapsed - time <= 2h
+      }
+    }
+
+    wettest = max(logbook[0].moisture, logbook[1].moisture)
+    for schedule in [peroba(), imbuia()] {
+      expect instructions.target.temperature <= schedule.temperature_limit
+      own = schedule.stages.first_where(each => each.until < wettest) else continue
+      expect instructions.target.temperature <= own.climate.temperature
+      expect instructions.target.humidity >= own.climate.humidity
+    }
+
+    if instructions.phase is :finished {
+      expect logbook.all(entry => 10 <= entry.moisture <= 12)
+      return
+    }
+
+    stage = instructions.stage
+  }
+}

@@ -34,9 +34,7 @@ pub Sample is Bytes
 
 // Returns none if the test's numbers are impossible.
 pub fn Sample.from_test(calibration: MoistureTest) -> Sample? {
-  claim if result is some(sample) {
-    sample.moisture == calibration.moisture and not sample.counts
-  }
+  claim if result is some(sample) { sample.is_just_tested(calibration) }
 
   if calibration.weight <= 0 or not is_moisture(calibration.moisture) { return none }
   Sample { calibration, moisture: calibration.moisture, weighed_at: calibration.weighed_at }
@@ -114,4 +112,15 @@ pub spec fn Sample.is_plausible(self, weight: Grams, now: Moment, settings: Sett
   seconds = max(((@jumped_at else now) - @weighed_at).seconds(), 0)
   beyond_noise = (moisture.units - @moisture.units).abs() - settings.weighing_noise.units
   beyond_noise * 86_400 <= settings.max_daily_change.units * seconds
+}
+
+pub spec fn Sample.is_just_tested(self, calibration: MoistureTest) -> Bool {
+  @calibration == calibration
+    and @moisture == calibration.moisture
+    and @weighed_at == calibration.weighed_at
+    and not @counts
+}
+
+pub spec fn Sample.has_only_aged_since(self, before: Sample) -> Bool {
+  self == before or self == Sample { ..before, counts: false }
 }
