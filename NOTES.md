@@ -13,3 +13,18 @@
 4. An implausible weight is never used, and I'm asked to weigh that board again.
 5. When an air sensor has failed, the heat is off.
 6. The load isn't called finished until it has been evened out, and every sample is in the final range.
+
+## Other rules
+- A load always begins at the first stage, even if its wood is already drier.
+- A stage that's hotter than a species' limit is capped, and not refused.
+- A load is refused if any of its schedules stops short of the final moisture.
+- Evening out keeps the last drying stage's temperature, and is never drier than that stage. It has no time limit, so a humidity that can't bring the wood into range never finishes.
+- A moisture test doesn't count as a fresh weight.
+- Moisture is possible from 0% to 500%, air from -20 to 150 degrees, and humidity from 0% to 100%. If a hygrometer reads over 100% in saturated air, the program has to cap it, or it counts as failed.
+- The heat starts 1 degree under the target, the humidifier 3 points under and the vent 3 points over. Each runs until the target is reached.
+- The vent also opens 3 degrees over the target, until the air is within 1 degree.
+- The heat pauses when the air is 10 points drier than the target, and only starts when it's within 7.
+- A stuck thermometer stays failed until its reading moves by half a degree.
+- Weights can still advance a stage while an air sensor has failed.
+- If the clock is set back, weights from its future are stale. A jump forward counts as time that passed.
+- A finished load stays finished, and refuses weights and retests.
