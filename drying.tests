@@ -286,9 +286,14 @@ data Visit { after: Hours, changes: [Change?; 2], restarts: Bool }
 // What the owner would write down about a sample.
 data Logged { moisture: Percent, good_weight_at: Duration? = none }
 
-test "the load never gets ahead of the owner's logbook" (visits: List<Visit>) {
-  var load = load_of([31, 26]), elapsed = 0h, stage = 0
-  var logbook = [Logged { moisture: 31 }, Logged { moisture: 26 }]
+test "the load never gets ahead of the owner's logbook" (
+  is_nearly_done: Bool,
+  visits: List<Visit>,
+) {
+  // Random visits seldom take a wet load all the way, so some runs start near the end.
+  var load = if is_nearly_done { evening_load() } else { load_of([31, 26]) }
+  var logbook = load.samples.map(sample => Logged { moisture: sample.moisture })
+  var elapsed = 48h, stage = load.stage
   for visit in visits {
     elapsed += 1h * visit.after
     if visit.restarts { load = Load.restore(load.save()) }
