@@ -115,16 +115,17 @@ export fn Load.weigh(edit self, index: Int, weight: Grams, now: Moment) -> Verdi
   claim if succeeds {
     before = (old @samples)[index]
     after = @samples[index]
-    if before.is_plausible(weight, now, @settings) {
-      result == :accepted(after.moisture)
-        and after.moisture == before.estimate(weight)
-        and after.weighed_at == now
-    } else {
-      result is :weigh_again(doubt)
-        and after.doubt == doubt
-        and after.moisture == before.moisture
-        and @stage == old @stage
-    }
+    after.is_after_weighing(before, weight, now, @settings)
+      and if before.is_plausible(weight, now, @settings) {
+        result == :accepted(after.moisture)
+      } else {
+        result is :weigh_again(doubt) and after.doubt == doubt and @stage == old @stage
+      }
+  }
+
+  // Neither repeating a doubted weight nor waiting gets it believed.
+  claim if succeeds and result is :weigh_again(_) {
+    @samples[index].holds_out_against(weight, (old @samples)[index], @settings)
   }
 
   if @is_finished { fail :already_finished }

@@ -63,14 +63,8 @@ pub fn Sample.weigh(edit self, weight: Grams, now: Moment, settings: Settings) {
   proved require settings.is_usable()
 
   // **Implausible weights.**
-  claim (@doubt is none) == (old self).is_plausible(weight, now, settings)
-  claim if @doubt is none {
-    @moisture == (old self).estimate(weight) and @weighed_at == now and @jumped_at is none
-  } else {
-    @moisture == old @moisture and @weighed_at == old @weighed_at
-  }
-
-  claim @calibration == old @calibration
+  claim @is_after_weighing(old self, weight, now, settings)
+  claim if @doubt is not none { @holds_out_against(weight, old self, settings) }
 
   moisture = @estimate(weight) else {
     @doubt = :impossible
@@ -112,6 +106,41 @@ pub spec fn Sample.is_plausible(self, weight: Grams, now: Moment, settings: Sett
   seconds = max(((@jumped_at else now) - @weighed_at).seconds(), 0)
   beyond_noise = (moisture.units - @moisture.units).abs() - settings.weighing_noise.units
   beyond_noise * 86_400 <= settings.max_daily_change.units * seconds
+}
+
+// A plausible weight is taken. Any other only records why it wasn't, and when the first jump was.
+pub spec fn Sample.is_after_weighing(
+  self,
+  before: Sample,
+  weight: Grams,
+  now: Moment,
+  settings: Settings,
+) -> Bool {
+  moisture = before.estimate(weight) else return self == Sample { ..before, doubt: :impossible }
+  if before.is_plausible(weight, now, settings) {
+    self
+      == Sample { ..before, moisture, weighed_at: now, counts: true, doubt: none, jumped_at: none }
+  } else {
+    doubt: Doubt = if moisture < before.moisture { :sudden_loss } else { :sudden_gain }
+    self == Sample { ..before, doubt, jumped_at: before.jumped_at else now }
+  }
+}
+
+// No wait gets this weight believed, nor any other that was already ruled out. So a damaged board
+// can't pass for a dry one, whatever bad readings come in between.
+pub spec fn Sample.holds_out_against(
+  self,
+  weight: Grams,
+  before: Sample,
+  settings: Settings,
+) -> Bool {
+  @rules_out(weight, settings) and every other: Grams {
+    if before.rules_out(other, settings) { @rules_out(other, settings) }
+  }
+}
+
+spec fn Sample.rules_out(self, weight: Grams, settings: Settings) -> Bool {
+  every time: Moment { not @is_plausible(weight, time, settings) }
 }
 
 pub spec fn Sample.is_just_tested(self, calibration: MoistureTest) -> Bool {

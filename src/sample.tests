@@ -46,6 +46,15 @@ test "neither repeating a sudden loss nor waiting makes it believable" {
   }
 }
 
+test "nor does another bad reading in between" {
+  var sample = board(35)
+  expect sample.doubt_of(grams_at(25), 24h) == :sudden_loss
+
+  (weight, doubt) = each((0, Doubt.impossible), (grams_at(90), Doubt.sudden_gain))
+  expect sample.doubt_of(weight, 100h) == doubt
+  expect sample.doubt_of(grams_at(25), 200h) == :sudden_loss
+}
+
 test "a good weight after a slip lets the allowance grow again" {
   var sample = board(35)
   expect sample.doubt_of(grams_at(25), 24h) == :sudden_loss
