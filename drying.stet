@@ -87,6 +87,7 @@ export fn Load.new(
       and result.settings == settings
       and result.samples.size == tests.size
       and result.position() == 0
+      and result.stage_began == now
       and every index in 0..tests.size { result.samples[index].is_just_tested(tests[index]) }
   }
 
@@ -128,6 +129,8 @@ export fn Load.weigh(edit self, index: Int, weight: Grams, now: Moment) -> Verdi
     @samples[index].holds_out_against(weight, (old @samples)[index], @settings)
   }
 
+  claim if succeeds { @is_back_only_for(@samples[index], old self, now) }
+
   if @is_finished { fail :already_finished }
   var sample = @samples.get(index) else fail :unknown_sample
   sample.weigh(weight, now, @settings)
@@ -146,6 +149,7 @@ export fn Load.retest(edit self, index: Int, calibration: MoistureTest, now: Mom
   }
 
   claim if succeeds { @samples[index].is_just_tested(calibration) }
+  claim if succeeds { @is_back_only_for(@samples[index], old self, now) }
 
   if @is_finished { fail :already_finished }
   if not 0 <= index < @samples.size { fail :unknown_sample }
@@ -172,6 +176,10 @@ export fn Load.step(edit self, air: AirReading?, now: Moment) -> Instructions {
   claim if @position() != old @position() {
     every sample in @samples { not sample.counts }
   }
+
+  // A new stage's minimum time starts now. Only a clock that was set back changes it otherwise.
+  claim @stage_began
+    == if @position() != old @position() { now } else { min(old @stage_began, now) }
 
   claim result.stage == @stage and (result.phase is :finished) == @is_finished
 
@@ -284,6 +292,16 @@ spec fn Load.may_move_on(self, now: Moment) -> Bool {
         and sample.moisture <= @plan.stages[@stage].until
         and (@stage < @plan.stages.size - 1 or sample.moisture >= @plan.finish.min_moisture)
     }
+}
+
+// If the load went back, it's in a stage that this sample has yet to finish, and the whole of that
+// stage's minimum time is ahead of it.
+spec fn Load.is_back_only_for(self, sample: Sample, before: Load, now: Moment) -> Bool {
+  if @stage == before.stage {
+    @stage_began == before.stage_began
+  } else {
+    @stage < before.stage and sample.moisture > @plan.stages[@stage].until and @stage_began == now
+  }
 }
 
 fn Load.phase(self) -> Phase {

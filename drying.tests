@@ -80,6 +80,19 @@ test "a sample that takes up water sends the load back" {
   expect load.step_at(48h).stage == 0
 }
 
+test "a stage that the load goes back to lasts its minimum time again" {
+  var load = load_of([31])
+  expect load.round([30], 24h).stage == 1
+  if each(true, false) {
+    _ = load.weigh(0, grams_at(30.1), at(48h))
+  } else {
+    load.retest(0, tested_at(30.1), at(48h))
+  }
+
+  expect load.round([30], 60h - 1s).stage == 0
+  expect load.step_at(60h).stage == 1
+}
+
 test "evening out lasts until the driest sample has come up" {
   var load = evening_load()
   expect load.step_at(48h).target == Climate { temperature: 55, humidity: 68 }
