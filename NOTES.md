@@ -22,7 +22,7 @@
 - A moisture test doesn't count as a fresh weight.
 - Moisture is possible from 0% to 500%, air from -20 to 150 degrees, and humidity from 0% to 100%. If a hygrometer reads over 100% in saturated air, the program has to cap it, or it counts as failed.
 - The heat starts 1 degree under the target, the humidifier 3 points under and the vent 3 points over. Each runs until the target is reached.
-- The vent also opens 3 degrees over the target, until the air is within 1 degree.
+- The vent also opens 3 degrees over the target. Whatever opened it, it stays open until the air is no damper than the target, and at most 1 degree over it.
 - The heat pauses when the air is 10 points drier than the target, and only starts when it's within 7.
 - A stuck thermometer stays failed until its reading moves by half a degree.
 - Weights can still advance a stage while an air sensor has failed.

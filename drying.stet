@@ -88,6 +88,7 @@ export fn Load.new(
       and result.samples.size == tests.size
       and result.position() == 0
       and result.stage_began == now
+      and result.running == all_off
       and every index in 0..tests.size { result.samples[index].is_just_tested(tests[index]) }
   }
 
@@ -206,6 +207,13 @@ export fn Load.step(edit self, air: AirReading?, now: Moment) -> Instructions {
     result.air_fault is none and air is some(reading) and every schedule in @plan.schedules {
       reading.climate.temperature < schedule.temperature_limit
     }
+  }
+
+  // Otherwise the relays work toward the target that's reported, and no other.
+  claim @running == result.equipment
+  claim if air is some(reading) and result.air_fault is none and not @is_finished {
+    result.equipment.follows(old @running, reading.climate, result.target)
+      and result.equipment.is_harmless(reading.climate, result.target)
   }
 
   @review_weights(now)

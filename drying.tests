@@ -204,6 +204,18 @@ test "a bad test is refused" {
 
 const warming = Equipment { heat: true, vent: false, humidify: true }
 
+test "the relays aim at the current stage's target, from the step that enters it" {
+  var load = load_of([12, 8])
+  targets: List<(Celsius, Percent)> = [(45, 85), (50, 60), (55, 40), (55, 68)]
+  for index, (temperature, humidity) in targets {
+    now = 12h * (index + 1)
+    _ = load.weigh(0, grams_at(12), at(now))
+    _ = load.weigh(1, grams_at(8), at(now))
+    expect load.step(air_at(now, temperature - 1, humidity - 3), at(now)).equipment == warming
+    expect load.step(air_at(now, temperature, humidity), at(now)).equipment == all_off
+  }
+}
+
 test "a failed sensor turns everything off, until the next good reading" {
   failures: List<(AirReading?, AirFault)> = [
     (none, :no_reading),

@@ -22,11 +22,8 @@ const heat_resumes: Percent = 7
 // Returns what should run from now on, where `self` is what has been running.
 pub fn Equipment.next(self, air: Climate, target: Climate) -> Equipment {
   proved require air.is_possible()
-  claim if result.heat { air.temperature < target.temperature }
-  claim if result.humidify { air.humidity < target.humidity }
-  claim if result.vent {
-    air.humidity > target.humidity or air.temperature > target.temperature
-  }
+  claim result.follows(self, air, target)
+  claim result.is_harmless(air, target)
 
   Equipment {
     heat: @should_heat(air, target),
@@ -65,4 +62,26 @@ fn Equipment.should_humidify(self, air: Climate, target: Climate) -> Bool {
   } else {
     air.humidity + humidity_band <= target.humidity
   }
+}
+
+// Each relay starts and stops where NOTES.md says. The numbers are written out, so that a slip in
+// a constant above can't change the claim too.
+pub spec fn Equipment.follows(self, before: Equipment, air: Climate, target: Climate) -> Bool {
+  // These are in tenths, and negative when the air is under the target.
+  warmer = air.temperature.units - target.temperature.units
+  damper = air.humidity.units - target.humidity.units
+
+  @heat
+      == (if before.heat { warmer < 0 and damper > -100 } else { warmer <= -10 and damper >= -70 })
+    and @vent
+      == (if before.vent { damper > 0 or warmer > 10 } else { damper >= 30 or warmer >= 30 })
+    and @humidify == (if before.humidify { damper < 0 } else { damper <= -30 })
+}
+
+// Nothing runs unless it brings the air toward the target, and much too dry air is never heated.
+pub spec fn Equipment.is_harmless(self, air: Climate, target: Climate) -> Bool {
+  (not @heat or air.temperature < target.temperature)
+    and (not @heat or air.humidity.units > target.humidity.units - 100)
+    and (not @humidify or air.humidity < target.humidity)
+    and (not @vent or air.humidity > target.humidity or air.temperature > target.temperature)
 }
