@@ -89,6 +89,7 @@ export fn Load.new(
       and result.position() == 0
       and result.stage_began == now
       and result.running == all_off
+      and result.sensors == SensorWatch.new(now)
       and every index in 0..tests.size { result.samples[index].is_just_tested(tests[index]) }
   }
 
@@ -200,7 +201,15 @@ export fn Load.step(edit self, air: AirReading?, now: Moment) -> Instructions {
 
   // **Failed sensor.**
   claim (result.air_fault is none or result.air_fault == :stuck) == is_sound(air, now, @settings)
+  claim @sensors.is_after_check(old @sensors, air, old @running.heat, now, @settings)
+  claim result.air_fault == @sensors.fault_in(air, now, @settings)
   claim if result.air_fault is not none or @is_finished { result.equipment == all_off }
+
+  // A stuck thermometer gets no more heat, however long the wait, until its reading moves.
+  claim if (old @sensors).is_stuck(@settings) {
+    (@sensors.is_stuck(@settings) and not result.equipment.heat)
+      or (air is some(reading) and (old @sensors).sees_move(reading.climate))
+  }
 
   // The heat is only ever on in air that's known to be under every species' limit.
   claim if result.equipment.heat {
@@ -209,7 +218,7 @@ export fn Load.step(edit self, air: AirReading?, now: Moment) -> Instructions {
     }
   }
 
-  // Otherwise the relays work toward the target that's reported, and no other.
+  // With no fault, the relays work toward the target that's reported, and no other.
   claim @running == result.equipment
   claim if air is some(reading) and result.air_fault is none and not @is_finished {
     result.equipment.follows(old @running, reading.climate, result.target)

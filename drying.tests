@@ -250,6 +250,17 @@ test "a thermometer that only jitters under heat is stuck, until it moves" {
   expect load.step(air_at(122m, 24.5), at(122m)).equipment == warming
 }
 
+test "a stuck thermometer gets half an hour of heat, even if it keeps dropping out" {
+  var load = load_of([35]), heated = 0m
+  lapse: AirReading? = each(none, air_at(0m, 999), air_at(-1h, 90))
+  for minute in 0..200 {
+    air = if minute % 4 == 3 { lapse } else { air_at(1m * minute, 25) }
+    if load.step(air, at(1m * minute)).equipment.heat { heated += 1m }
+  }
+
+  expect heated == 30m
+}
+
 test "a steady temperature with the heat off is no fault" {
   var load = load_of([35])
   for hour in 0..5 {

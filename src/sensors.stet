@@ -26,7 +26,11 @@ pub type SensorWatch {
 
 pub SensorWatch is Bytes
 
-pub fn SensorWatch.new(now: Moment) -> SensorWatch { SensorWatch { checked_at: now } }
+pub fn SensorWatch.new(now: Moment) -> SensorWatch {
+  claim result.checked_at == now and result.moved_to is none and result.heated_for == 0s
+
+  SensorWatch { checked_at: now }
+}
 
 // `was_heating` says whether the heat has been on since the last check.
 pub fn SensorWatch.find_fault(
@@ -37,6 +41,8 @@ pub fn SensorWatch.find_fault(
   settings: Settings,
 ) -> AirFault? {
   claim (result is none or result == :stuck) == is_sound(air, now, settings)
+  claim @is_after_check(old self, air, was_heating, now, settings)
+  claim result == @fault_in(air, now, settings)
 
   if was_heating { @heated_for += max(now - @checked_at, 0s) }
   @checked_at = now
@@ -60,4 +66,50 @@ pub spec fn is_sound(air: AirReading?, now: Moment, settings: Settings) -> Bool 
     and -20 <= reading.climate.temperature <= 150
     and 0 <= reading.climate.humidity <= 100
     and -settings.air_fresh_for <= now - reading.taken_at <= settings.air_fresh_for
+}
+
+// All heating adds up, until a sound reading is half a degree from where the thermometer last was.
+pub spec fn SensorWatch.is_after_check(
+  self,
+  before: SensorWatch,
+  air: AirReading?,
+  was_heating: Bool,
+  now: Moment,
+  settings: Settings,
+) -> Bool {
+  if @checked_at != now { return false }
+  if air is some(reading) and is_sound(air, now, settings) and before.sees_move(reading.climate) {
+    @moved_to == reading.climate.temperature and @heated_for == 0s
+  } else {
+    heating = if was_heating and now > before.checked_at { now - before.checked_at } else { 0s }
+    @moved_to == before.moved_to and @heated_for == before.heated_for + heating
+  }
+}
+
+pub spec fn SensorWatch.sees_move(self, air: Climate) -> Bool {
+  last = @moved_to else return true
+  (air.temperature.units - last.units).abs() >= 5
+}
+
+pub spec fn SensorWatch.is_stuck(self, settings: Settings) -> Bool {
+  @heated_for >= settings.stuck_after
+}
+
+// The fault to report, once the watch has seen this reading.
+pub spec fn SensorWatch.fault_in(
+  self,
+  air: AirReading?,
+  now: Moment,
+  settings: Settings,
+) -> AirFault? {
+  reading = air else return :no_reading
+  if is_sound(air, now, settings) {
+    return if @is_stuck(settings) { :stuck } else { none }
+  }
+
+  if -20 <= reading.climate.temperature <= 150 and 0 <= reading.climate.humidity <= 100 {
+    :stale
+  } else {
+    :out_of_range
+  }
 }
