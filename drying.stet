@@ -267,6 +267,9 @@ export fn Load.report(self, index: Int, now: Moment) -> SampleReport? {
 // Drying takes weeks, so keep these bytes somewhere that outlasts a power cut. They end with a
 // checksum, since a damaged byte could otherwise raise a temperature limit.
 export fn Load.save(self) -> List<u8> {
+  // These bytes are always restored, to this very load with its relays off.
+  claim identical(Load.restore(result), Load { ..self, running: all_off })
+
   var saved = bytes.encode(self)
   saved.put_le32(crc.crc32(0, saved))
   saved
@@ -274,6 +277,10 @@ export fn Load.save(self) -> List<u8> {
 
 // Carries on from a `save`.
 export fn Load.restore(saved: [u8]) -> Load fails BadSave {
+  claim if succeeds {
+    saved.le32(saved.size - 4) == crc.crc32(0, saved[..saved.size - 4])
+  }
+
   if saved.size < 4 { fail :damaged }
   body = saved[..saved.size - 4]
   if saved.le32(body.size) != crc.crc32(0, body) { fail :damaged }

@@ -290,6 +290,38 @@ test "a restored load keeps its stage, its estimates and its doubts" {
   expect restored.weigh(0, grams_at(5), at(500h)) == :weigh_again(:sudden_loss)
 }
 
+// No setting has its default, and nor does anything else that a save holds.
+fn busy_load() -> Load {
+  var load = load_of([31, 20], Settings {
+    weigh_every: 20h,
+    weight_fresh_for: 3h,
+    min_stage_time: 6h,
+    weighing_noise: 0.3,
+    max_daily_change: 4,
+    air_fresh_for: 90s,
+    stuck_after: 20m,
+  })
+
+  expect load.round([29, 19], 24h).stage == 1
+  expect load.weigh(0, grams_at(29.1), at(24h + 5m)) == :accepted(29.1)
+  expect load.weigh(1, grams_at(9), at(24h + 5m)) == :weigh_again(:sudden_loss)
+  expect load.step_at(24h + 10m).equipment == warming
+  load
+}
+
+test "a restored load is wholly the one that was saved, with its relays off" {
+  load = busy_load()
+  expect Load.restore(load.save()) == Load { ..load, running: all_off }
+}
+
+// The first release wrote this. Don't write it again, since a load may be in the kiln during an
+// upgrade, and the round trip would still hold if the format changed at both ends.
+const first_release_save: [u8] = embed "golden/busy_load.bin"
+
+test "a save from the first release is still read" {
+  expect Load.restore(first_release_save) == Load { ..busy_load(), running: all_off }
+}
+
 test "a power cut neither counts as heating nor keeps weights fresh" {
   var load = load_of([15])
   expect load.round([15], 1h).equipment == warming
