@@ -67,8 +67,10 @@ pub type Load {
       @plan.finish.min_moisture <= sample.moisture <= @plan.finish.max_moisture
     }
   }
-  claim every method { identical(@plan, old @plan) and @settings == old @settings }
-  claim every pub method except [step] { @stage <= old @stage and @is_finished == old @is_finished }
+  // These two also cover methods that are added later. The C header doesn't list them as
+  // proved, so each export that changes a load makes them again.
+  claim every method { @keeps_setup_of(old self) }
+  claim every pub method except [step] { @takes_no_step_from(old self) }
 
 Load is Bytes
 
@@ -107,6 +109,9 @@ export fn Load.new(
 
 // Reports what a sample weighs now. The next `step` decides whether the load moves on.
 export fn Load.weigh(edit self, index: Int, weight: Grams, now: Moment) -> Verdict fails Refusal {
+  // The plan, the settings and the relays stay as they are, and the load doesn't move on.
+  claim @keeps_setup_of(old self) and @takes_no_step_from(old self)
+
   claim fails == (@is_finished or not 0 <= index < @samples.size)
   claim if fails { identical(self, old self) }
   claim @samples.size == old @samples.size
@@ -144,6 +149,9 @@ export fn Load.weigh(edit self, index: Int, weight: Grams, now: Moment) -> Verdi
 // Starts a sample over from a new moisture test, as when its board has lost a piece or a nail, or
 // has been swapped for another. It has to be weighed again before the load moves on.
 export fn Load.retest(edit self, index: Int, calibration: MoistureTest, now: Moment) fails Refusal {
+  // The plan, the settings and the relays stay as they are, and the load doesn't move on.
+  claim @keeps_setup_of(old self) and @takes_no_step_from(old self)
+
   claim if fails { identical(self, old self) }
   claim @samples.size == old @samples.size
   claim every other in 0..@samples.size {
@@ -173,6 +181,9 @@ fn Load.put_sample(edit self, index: Int, take sample: Sample, now: Moment) {
 // Call this at least once a minute with the latest air reading, or with none if either sensor gave
 // no answer.
 export fn Load.step(edit self, air: AirReading?, now: Moment) -> Instructions {
+  // The plan and the settings stay as they are.
+  claim @keeps_setup_of(old self)
+
   // **Fresh weights.** The load moves on exactly when it may, and by one stage.
   claim @position() == old @position() + (if (old self).may_move_on(now) { 1 } else { 0 })
   claim if @position() != old @position() {
@@ -299,6 +310,18 @@ fn Load.weighings_wanted(self, now: Moment) -> Size {
 fn Load.is_round_due(self, now: Moment) -> Bool {
   if @is_finished { return false }
   @looks_ready(now) or not 0s <= now - @last_round < @settings.weigh_every
+}
+
+spec fn Load.keeps_setup_of(self, before: Load) -> Bool {
+  identical(@plan, before.plan) and @settings == before.settings
+}
+
+// The load hasn't moved on, and nothing has switched a relay or cleared a stuck thermometer.
+spec fn Load.takes_no_step_from(self, before: Load) -> Bool {
+  @stage <= before.stage
+    and @is_finished == before.is_finished
+    and @running == before.running
+    and @sensors == before.sensors
 }
 
 // How many stages are behind the load.
