@@ -7,7 +7,7 @@ must not panic
 import bytes { Bytes }
 import crc
 import ./src/equipment { Equipment, all_off }
-import ./src/plan { BadPlan, Finish, Plan }
+import ./src/plan { BadPlan, Finish, Plan, can_plan }
 import ./src/sample { Doubt, Grams, MoistureTest, Sample }
 import ./src/schedule { Schedule }
 import ./src/sensors { AirFault, AirReading, SensorWatch, is_sound }
@@ -83,6 +83,12 @@ export fn Load.new(
   settings: Settings,
   now: Moment,
 ) -> Load fails BadLoad {
+  claim succeeds
+    == (can_plan(schedules, finish)
+      and settings.is_usable()
+      and tests.size > 0
+      and every calibration in tests { calibration.is_possible() })
+
   claim if succeeds {
     result.plan.schedules == schedules
       and result.plan.finish == finish
@@ -152,6 +158,7 @@ export fn Load.retest(edit self, index: Int, calibration: MoistureTest, now: Mom
   // The plan, the settings and the relays stay as they are, and the load doesn't move on.
   claim @keeps_setup_of(old self) and @takes_no_step_from(old self)
 
+  claim succeeds == (not @is_finished and 0 <= index < @samples.size and calibration.is_possible())
   claim if fails { identical(self, old self) }
   claim @samples.size == old @samples.size
   claim every other in 0..@samples.size {

@@ -99,6 +99,7 @@ test "evening out lasts until the driest sample has come up" {
   expect load.round([11.5, 9.9], 72h).phase == :evening_out
   expect load.round([11.5, 10], 96h).phase == :finished
   expect load.weigh(0, grams_at(13), at(120h)) fails :already_finished
+  expect load.retest(0, tested_at(13), at(120h)) fails :already_finished
   expect load.step_at(120h).phase == :finished
 }
 

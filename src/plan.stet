@@ -34,6 +34,7 @@ pub Plan is Bytes
 
 // A stage of the plan ends wherever a stage of any schedule does.
 pub fn Plan.new(schedules: [Schedule], finish: Finish) -> Plan fails BadPlan {
+  claim succeeds == can_plan(schedules, finish)
   claim if succeeds { result.schedules == schedules and result.finish == finish }
 
   // **Gentlest limits.**
@@ -70,6 +71,13 @@ fn Finish.is_possible(self) -> Bool {
     and is_humidity(@humidity)
 }
 
+pub spec fn can_plan(schedules: [Schedule], finish: Finish) -> Bool {
+  schedules.size > 0
+    and 0 <= finish.min_moisture <= finish.max_moisture <= 500
+    and 0 <= finish.humidity <= 100
+    and every schedule in schedules { schedule.can_dry_to(finish.max_moisture) }
+}
+
 // At every moisture that this stage covers, it's as gentle as each schedule is at that moisture.
 spec fn is_gentle(stages: [Stage], index: Int, schedules: [Schedule]) -> Bool {
   every moisture: Percent {
@@ -82,6 +90,7 @@ spec fn is_gentle(stages: [Stage], index: Int, schedules: [Schedule]) -> Bool {
 fn drying_stages(schedules: [Schedule], final_moisture: Percent) -> List<Stage> {
   proved require schedules.size > 0
   proved require every schedule in schedules { schedule.reaches(final_moisture) }
+  claim every index in 0..result.size { is_gentle(result, index, schedules) }
 
   var stages = List<Stage>()
   loop {

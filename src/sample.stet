@@ -34,6 +34,7 @@ pub Sample is Bytes
 
 // Returns none if the test's numbers are impossible.
 pub fn Sample.from_test(calibration: MoistureTest) -> Sample? {
+  claim (result is not none) == calibration.is_possible()
   claim if result is some(sample) { sample.is_just_tested(calibration) }
 
   if calibration.weight <= 0 or not is_moisture(calibration.moisture) { return none }
@@ -148,7 +149,11 @@ pub spec fn Sample.is_just_tested(self, calibration: MoistureTest) -> Bool {
     and @moisture == calibration.moisture
     and @weighed_at == calibration.weighed_at
     and not @counts
+    and @doubt is none
+    and @jumped_at is none
 }
+
+pub spec fn MoistureTest.is_possible(self) -> Bool { @weight > 0 and 0 <= @moisture <= 500 }
 
 pub spec fn Sample.has_only_aged_since(self, before: Sample) -> Bool {
   self == before or self == Sample { ..before, counts: false }

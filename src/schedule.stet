@@ -24,6 +24,7 @@ pub type Flaw =
 // Returns the reason why this schedule can't dry wood down to `final_moisture`, if there is one.
 pub fn Schedule.flaw(self, final_moisture: Percent) -> Flaw? {
   claim if result is none { @reaches(final_moisture) }
+  claim (result is none) == @can_dry_to(final_moisture)
 
   if not is_air_temperature(@temperature_limit) { return :impossible_limit }
 
@@ -51,4 +52,15 @@ pub fn Schedule.stage_down_to(self, moisture: Percent) -> Stage? {
 pub spec fn Schedule.allows(self, climate: Climate, moisture: Percent) -> Bool {
   @stages.first_where(stage => stage.until < moisture) is some(own)
     and climate.is_as_gentle_as(own.climate)
+}
+
+pub spec fn Schedule.can_dry_to(self, final_moisture: Percent) -> Bool {
+  -20 <= @temperature_limit <= 150
+    and (every stage in @stages {
+      -20 <= stage.climate.temperature <= 150
+        and 0 <= stage.climate.humidity <= 100
+        and 0 <= stage.until <= 500
+    })
+    and (every index in 1..@stages.size { @stages[index].until < @stages[index - 1].until })
+    and any stage in @stages { stage.until <= final_moisture }
 }
