@@ -92,6 +92,7 @@ export fn Load.new(
   claim if succeeds {
     result.plan.schedules == schedules
       and result.plan.finish == finish
+      and result.plan.is_merged()
       and result.settings == settings
       and result.samples.size == tests.size
       and result.position() == 0

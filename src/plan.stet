@@ -38,14 +38,8 @@ pub fn Plan.new(schedules: [Schedule], finish: Finish) -> Plan fails BadPlan {
   claim if succeeds { result.schedules == schedules and result.finish == finish }
 
   // **Gentlest limits.**
-  claim if succeeds {
-    every index in 0..result.stages.size - 1 { is_gentle(result.stages, index, schedules) }
-  }
-
-  claim if succeeds {
-    last = result.stages.size - 1
-    result.stages[last].climate.is_as_gentle_as(result.stages[last - 1].climate)
-  }
+  claim if succeeds { result.is_merged() }
+  claim terminates
 
   if schedules.is_empty() { fail :no_schedules }
   if not finish.is_possible() { fail :bad_finish }
@@ -78,6 +72,33 @@ pub spec fn can_plan(schedules: [Schedule], finish: Finish) -> Bool {
     and every schedule in schedules { schedule.can_dry_to(finish.max_moisture) }
 }
 
+// The drying stages go all the way down to the final moisture. Evening out keeps the last one's
+// temperature, and takes the owner's humidity unless that's drier.
+pub spec fn Plan.is_merged(self) -> Bool {
+  evening = @stages[@stages.size - 1]
+  last = @stages[@stages.size - 2]
+  (every index in 0..@stages.size - 1 {
+    is_gentle(@stages, index, @schedules) and is_called_for(@stages, index, @schedules)
+  })
+    and last.until == @finish.max_moisture
+    and evening.climate.temperature == last.climate.temperature
+    and evening.climate.humidity == max(last.climate.humidity, @finish.humidity)
+}
+
+// This stage isn't empty, and some schedule asks for air that cool, and some for air that damp.
+spec fn is_called_for(stages: [Stage], index: Int, schedules: [Schedule]) -> Bool {
+  (index == 0 or stages[index].until < stages[index - 1].until)
+    and is_gentlest(stages[index].climate, stages[index].until, schedules)
+}
+
+// The climate is exactly the coolest and dampest for wood that's just wetter than `until`.
+spec fn is_gentlest(climate: Climate, until: Percent, schedules: [Schedule]) -> Bool {
+  (every schedule in schedules { climate.is_as_gentle_as(schedule.asks_for(until)) })
+    and (any schedule in schedules { climate.temperature == schedule.asks_for(until).temperature })
+    and (climate.humidity == 0
+      or any schedule in schedules { climate.humidity == schedule.asks_for(until).humidity })
+}
+
 // At every moisture that this stage covers, it's as gentle as each schedule is at that moisture.
 spec fn is_gentle(stages: [Stage], index: Int, schedules: [Schedule]) -> Bool {
   every moisture: Percent {
@@ -91,10 +112,18 @@ fn drying_stages(schedules: [Schedule], final_moisture: Percent) -> List<Stage> 
   proved require schedules.size > 0
   proved require every schedule in schedules { schedule.reaches(final_moisture) }
   claim every index in 0..result.size { is_gentle(result, index, schedules) }
+  claim every index in 0..result.size { is_called_for(result, index, schedules) }
+  claim result.size > 0 and result[result.size - 1].until == final_moisture
 
   var stages = List<Stage>()
   loop {
     invariant every index in 0..stages.size { is_gentle(stages, index, schedules) }
+    invariant every index in 0..stages.size { is_called_for(stages, index, schedules) }
+    invariant stages.is_empty() or stages[stages.size - 1].until > final_moisture
+    decreases (
+      if stages.is_empty() { 1 } else { 0 },
+      (stages.last()?.until else final_moisture).units - final_moisture.units,
+    )
 
     until = next_end(schedules, stages.last()?.until, final_moisture)
     stages.push(Stage { climate: gentlest_climate(schedules, until), until })
@@ -105,6 +134,7 @@ fn drying_stages(schedules: [Schedule], final_moisture: Percent) -> List<Stage> 
 // Returns the next moisture below `previous` at which a schedule's stage, or the drying, ends.
 fn next_end(schedules: [Schedule], previous: Percent?, final_moisture: Percent) -> Percent {
   claim result >= final_moisture
+  claim result == final_moisture or previous is none or (previous is some(start) and result < start)
   claim every schedule in schedules {
     every stage in schedule.stages {
       stage.until <= result or (previous is some(start) and stage.until >= start)
@@ -132,8 +162,18 @@ fn gentlest_climate(schedules: [Schedule], until: Percent) -> Climate {
       and result.is_as_gentle_as(own.climate)
   }
 
+  claim is_gentlest(result, until, schedules)
+
   var temperature = schedules[0].temperature_limit, humidity: Percent = 0
-  for schedule in schedules {
+  for index, schedule in schedules {
+    invariant (index == 0 and temperature == schedules[0].temperature_limit)
+      or any earlier in 0..index {
+        temperature == schedules[earlier].asks_for(until).temperature
+      }
+
+    invariant humidity == 0
+      or any earlier in 0..index { humidity == schedules[earlier].asks_for(until).humidity }
+
     own = schedule.stage_down_to(until) else never
     temperature = min(temperature, min(own.climate.temperature, schedule.temperature_limit))
     humidity = max(humidity, own.climate.humidity)
