@@ -2,6 +2,7 @@
 
 ## Open questions for the owner
 - **Does every species get a sample board?** The library doesn't insist, since a lone beam may have no offcut. Every schedule is read at the moisture of the load's wettest sample, so wood that's wetter than all the samples would be rushed.
+- **Will any schedule get cooler or damper as the wood dries?** Such a schedule is accepted, and followed in order. Wood that's already past a harsher early stage then still gets that stage's air, for at least its minimum time. If you have such schedules, we should refuse them or soften their early stages.
 - **Should a repeated weight be believed?** Here it isn't: a board that lost a corner weighs the same twice, and would pass for drier than it is. The way out is a new moisture test.
 - **Should the heat come back by itself after a sensor failure?** Here it does, at the next good reading.
 - **Is the humidifier a water mist or steam?** Mist is assumed, so it may run while the kiln is too hot. Steam would add heat.

@@ -9,7 +9,7 @@ import crc
 import ./src/equipment { Equipment, all_off }
 import ./src/plan { BadPlan, Finish, Plan, can_plan }
 import ./src/sample { Doubt, Grams, MoistureTest, Sample }
-import ./src/schedule { Schedule }
+import ./src/schedule { Schedule, suits_drier_wood }
 import ./src/sensors { AirFault, AirReading, SensorWatch, is_sound }
 import ./src/settings { Settings }
 import ./src/units { Climate, Percent }
@@ -395,4 +395,20 @@ fn Load.advance(edit self, now: Moment) {
 
   if @phase() is :drying { @stage += 1 } else { @is_finished = true }
   @stage_began = now
+}
+
+// Weights lag behind the wood, and most samples are drier than the wettest. Even so, no sample that
+// has yet to reach the final moisture is given air that's harsher than a schedule has for it. That
+// only holds of a schedule that never eases (see NOTES.md).
+pub proof fn no_sample_is_rushed(load: Load, sample: Sample, schedule: Schedule) {
+  require load.plan.is_merged(), load.samples.has(sample), load.plan.schedules.has(schedule)
+  require sample.moisture > load.plan.finish.max_moisture, schedule.never_eases()
+  claim schedule.allows(load.plan.stages[load.stage].climate, sample.moisture)
+
+  stage = load.plan.stages[load.stage]
+  prove schedule.can_dry_to(load.plan.finish.max_moisture)
+  prove load.stage < load.plan.stages.size - 1
+  if sample.moisture <= stage.until {
+    suits_drier_wood(schedule, stage.climate, stage.until, sample.moisture)
+  }
 }

@@ -39,6 +39,17 @@ test "the wettest sample decides" {
   expect instructions.target == Climate { temperature: 45, humidity: 85 }
 }
 
+test "dry wood passes through the early stages, even of a schedule that eases later" {
+  easing = Schedule {
+    temperature_limit: 60,
+    stages: [fixtures.stage(60, 40, until: 30), fixtures.stage(40, 80, until: 10)],
+  }
+
+  var load = Load.new([easing], [tested_at(15)], furniture, Settings {}, at(0h))
+  expect load.step_at(0h).target == Climate { temperature: 60, humidity: 40 }
+  expect load.round([15], 12h).target == Climate { temperature: 40, humidity: 80 }
+}
+
 test "the moisture tests alone advance nothing" {
   var load = load_of([15, 15], Settings { min_stage_time: 0s })
   expect load.step_at(0h).stage == 0 and load.step_at(1000h).stage == 0

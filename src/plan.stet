@@ -80,6 +80,7 @@ pub spec fn Plan.is_merged(self) -> Bool {
   (every index in 0..@stages.size - 1 {
     is_gentle(@stages, index, @schedules) and is_called_for(@stages, index, @schedules)
   })
+    and can_plan(@schedules, @finish)
     and last.until == @finish.max_moisture
     and evening.climate.temperature == last.climate.temperature
     and evening.climate.humidity == max(last.climate.humidity, @finish.humidity)
