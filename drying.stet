@@ -97,6 +97,7 @@ export fn Load.new(
       and result.samples.size == tests.size
       and result.position() == 0
       and result.stage_began == now
+      and result.last_round == now
       and result.running == all_off
       and result.sensors == SensorWatch.new(now)
       and every index in 0..tests.size { result.samples[index].is_just_tested(tests[index]) }
@@ -145,6 +146,11 @@ export fn Load.weigh(edit self, index: Int, weight: Grams, now: Moment) -> Verdi
 
   claim if succeeds { @is_back_only_for(@samples[index], old self, now) }
 
+  // Only a weighing that leaves every sample fresh puts off the next round.
+  claim if succeeds {
+    @last_round == if @has_fresh_weights(now) { now } else { old @last_round }
+  }
+
   if @is_finished { fail :already_finished }
   var sample = @samples.get(index) else fail :unknown_sample
   sample.weigh(weight, now, @settings)
@@ -167,6 +173,7 @@ export fn Load.retest(edit self, index: Int, calibration: MoistureTest, now: Mom
   }
 
   claim if succeeds { @samples[index].is_just_tested(calibration) }
+  claim @last_round == old @last_round
   claim if succeeds { @is_back_only_for(@samples[index], old self, now) }
 
   if @is_finished { fail :already_finished }
@@ -202,12 +209,27 @@ export fn Load.step(edit self, air: AirReading?, now: Moment) -> Instructions {
   claim @stage_began
     == if @position() != old @position() { now } else { min(old @stage_began, now) }
 
-  claim result.stage == @stage and (result.phase is :finished) == @is_finished
+  claim result.stage == @stage and result.stage_count == @plan.stages.size
+  claim (result.phase is :finished) == @is_finished
+  claim (result.phase is :drying) == (@stage < @plan.stages.size - 1)
 
   // Without a weighing, no sample becomes fresh, drier or free of doubt.
   claim @samples.size == old @samples.size and every index in 0..@samples.size {
     @samples[index].has_only_aged_since((old @samples)[index])
   }
+
+  // A fresh weight stays fresh until the load moves on.
+  claim if @position() == old @position() {
+    every index in 0..@samples.size {
+      @samples[index].counts == @is_fresh((old @samples)[index], now)
+    }
+  }
+
+  claim @last_round == old @last_round
+  claim result.weighings_wanted == @samples.count(sample => @wants(sample, now))
+
+  // A stage is never left waiting for weights that nobody was asked for.
+  claim if @seems_done(now) { result.weighings_wanted > 0 }
 
   // **Temperature limit.**
   claim result.target == @plan.stages[@stage].climate
@@ -269,7 +291,13 @@ export fn Load.step(edit self, air: AirReading?, now: Moment) -> Instructions {
 // Returns what's known of a sample, or none if there's no such index.
 export fn Load.report(self, index: Int, now: Moment) -> SampleReport? {
   claim (result is not none) == (0 <= index < @samples.size)
-  claim if result is some(report) { report.moisture == @samples[index].moisture }
+  claim if result is some(report) {
+    sample = @samples[index]
+    report.moisture == sample.moisture
+      and report.weighed_at == sample.weighed_at
+      and report.doubt == sample.doubt
+      and report.needs_weighing == @wants(sample, now)
+  }
 
   // **Implausible weights.**
   claim if result is some(report) and @samples[index].doubt is not none { report.needs_weighing }
@@ -337,16 +365,34 @@ spec fn Load.position(self) -> Int {
   if @is_finished { @stage + 1 } else { @stage }
 }
 
-spec fn Load.may_move_on(self, now: Moment) -> Bool {
+spec fn Load.may_move_on(self, now: Moment) -> Bool { @seems_done(now) and @has_fresh_weights(now) }
+
+// The minimum time is up, and every estimate is ready, however old it is.
+spec fn Load.seems_done(self, now: Moment) -> Bool {
   not @is_finished
     and max(now - @stage_began, 0s) >= @settings.min_stage_time
     and every sample in @samples {
-      sample.counts
-        and sample.doubt is none
-        and 0s <= now - sample.weighed_at <= @settings.weight_fresh_for
-        and sample.moisture <= @plan.stages[@stage].until
+      sample.moisture <= @plan.stages[@stage].until
         and (@stage < @plan.stages.size - 1 or sample.moisture >= @plan.finish.min_moisture)
     }
+}
+
+spec fn Load.has_fresh_weights(self, now: Moment) -> Bool {
+  every sample in @samples { @is_fresh(sample, now) }
+}
+
+spec fn Load.is_fresh(self, sample: Sample, now: Moment) -> Bool {
+  sample.counts
+    and sample.doubt is none
+    and 0s <= now - sample.weighed_at <= @settings.weight_fresh_for
+}
+
+// A doubted sample is always asked for. So is any without a fresh weight, once the stage seems done
+// or the next round is due.
+spec fn Load.wants(self, sample: Sample, now: Moment) -> Bool {
+  is_overdue = now < @last_round or now - @last_round >= @settings.weigh_every
+  sample.doubt is not none
+    or (not @is_finished and not @is_fresh(sample, now) and (@seems_done(now) or is_overdue))
 }
 
 // If the load went back, it's in a stage that this sample has yet to finish, and the whole of that
@@ -377,7 +423,7 @@ fn Load.review_weights(edit self, now: Moment) {
 
 // Says whether the stage is done, going by the latest estimates, however old they are.
 fn Load.looks_ready(self, now: Moment) -> Bool {
-  if now - @stage_began < @settings.min_stage_time { return false }
+  if max(now - @stage_began, 0s) < @settings.min_stage_time { return false }
 
   match @phase() {
     :drying => @samples.all(sample => sample.moisture <= @plan.stages[@stage].until)

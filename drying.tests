@@ -186,6 +186,14 @@ test "a clock that was set back doesn't put off the next round" {
   expect load.wanted(-1000h) == [0]
 }
 
+test "a report agrees with the next step, just after the clock was set back" {
+  var load = load_of([15], Settings { min_stage_time: 0s })
+  _ = load.weigh(0, grams_at(15), at(1h))
+  expect load.step_at(2h).stage == 1
+  expect load.report(0, at(90m))?.needs_weighing == true
+  expect load.wanted(90m) == [0]
+}
+
 test "a finished load asks for no weights" {
   var load = evening_load()
   expect load.round([11, 10], 72h).phase == :finished
