@@ -1,7 +1,8 @@
 // Steps a mixed load of salvaged timber through drying. The kiln program keeps the sensors, the
 // relays and the clock. It reports air readings and weights, and does what it's told in return.
 
-// A panic would abort the kiln program, perhaps with the heater on.
+// A panic would abort the kiln program, perhaps with the heater on. A call that never returned
+// would leave it on too, so the exports claim that they terminate.
 must not panic
 
 import bytes { Bytes }
@@ -83,6 +84,8 @@ export fn Load.new(
   settings: Settings,
   now: Moment,
 ) -> Load fails BadLoad {
+  claim terminates
+
   claim succeeds
     == (can_plan(schedules, finish)
       and settings.is_usable()
@@ -117,6 +120,8 @@ export fn Load.new(
 
 // Reports what a sample weighs now. The next `step` decides whether the load moves on.
 export fn Load.weigh(edit self, index: Int, weight: Grams, now: Moment) -> Verdict fails Refusal {
+  claim terminates
+
   // The plan, the settings and the relays stay as they are, and the load doesn't move on.
   claim @keeps_setup_of(old self) and @takes_no_step_from(old self)
 
@@ -162,6 +167,8 @@ export fn Load.weigh(edit self, index: Int, weight: Grams, now: Moment) -> Verdi
 // Starts a sample over from a new moisture test, as when its board has lost a piece or a nail, or
 // has been swapped for another. It has to be weighed again before the load moves on.
 export fn Load.retest(edit self, index: Int, calibration: MoistureTest, now: Moment) fails Refusal {
+  claim terminates
+
   // The plan, the settings and the relays stay as they are, and the load doesn't move on.
   claim @keeps_setup_of(old self) and @takes_no_step_from(old self)
 
@@ -196,6 +203,8 @@ fn Load.put_sample(edit self, index: Int, take sample: Sample, now: Moment) {
 // Call this at least once a minute with the latest air reading, or with none if either sensor gave
 // no answer.
 export fn Load.step(edit self, air: AirReading?, now: Moment) -> Instructions {
+  claim terminates
+
   // The plan and the settings stay as they are.
   claim @keeps_setup_of(old self)
 
@@ -290,6 +299,8 @@ export fn Load.step(edit self, air: AirReading?, now: Moment) -> Instructions {
 
 // Returns what's known of a sample, or none if there's no such index.
 export fn Load.report(self, index: Int, now: Moment) -> SampleReport? {
+  claim terminates
+
   claim (result is not none) == (0 <= index < @samples.size)
   claim if result is some(report) {
     sample = @samples[index]
@@ -314,6 +325,8 @@ export fn Load.report(self, index: Int, now: Moment) -> SampleReport? {
 // Drying takes weeks, so keep these bytes somewhere that outlasts a power cut. They end with a
 // checksum, since a damaged byte could otherwise raise a temperature limit.
 export fn Load.save(self) -> List<u8> {
+  claim terminates
+
   // These bytes are always restored, to this very load with its relays off.
   claim identical(Load.restore(result), Load { ..self, running: all_off })
 
@@ -324,6 +337,8 @@ export fn Load.save(self) -> List<u8> {
 
 // Carries on from a `save`.
 export fn Load.restore(saved: [u8]) -> Load fails BadSave {
+  claim terminates
+
   claim if succeeds {
     saved.le32(saved.size - 4) == crc.crc32(0, saved[..saved.size - 4])
   }
