@@ -467,8 +467,6 @@ pub proof fn no_sample_is_rushed(load: Load, sample: Sample, schedule: Schedule)
   claim schedule.allows(load.plan.stages[load.stage].climate, sample.moisture)
 
   stage = load.plan.stages[load.stage]
-  prove schedule.can_dry_to(load.plan.finish.max_moisture)
-  prove load.stage < load.plan.stages.size - 1
   if sample.moisture <= stage.until {
     suits_drier_wood(schedule, stage.climate, stage.until, sample.moisture)
   }

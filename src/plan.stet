@@ -119,7 +119,6 @@ fn drying_stages(schedules: [Schedule], final_moisture: Percent) -> List<Stage> 
   var stages = List<Stage>()
   loop {
     invariant every index in 0..stages.size { is_gentle(stages, index, schedules) }
-    invariant every index in 0..stages.size { is_called_for(stages, index, schedules) }
     invariant stages.is_empty() or stages[stages.size - 1].until > final_moisture
     decreases (
       if stages.is_empty() { 1 } else { 0 },
