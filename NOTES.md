@@ -28,4 +28,5 @@
 - A stuck thermometer stays failed until its reading moves by half a degree.
 - Weights can still advance a stage while an air sensor has failed.
 - If the clock is set back, weights from its future are stale. A jump forward counts as time that passed.
+- A retest clears a doubt, and the board is next asked for in the usual round.
 - A finished load stays finished, and refuses weights and retests.
