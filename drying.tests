@@ -39,15 +39,41 @@ test "the wettest sample decides" {
   expect instructions.target == Climate { temperature: 45, humidity: 85 }
 }
 
-test "dry wood passes through the early stages, even of a schedule that eases later" {
+// Its schedule is cooler from 30% down, and damper from 20% down. The last stage is never reached.
+fn easing_load(moistures: [Percent]) -> Load {
   easing = Schedule {
     temperature_limit: 60,
-    stages: [fixtures.stage(60, 40, until: 30), fixtures.stage(40, 80, until: 10)],
+    stages: [
+      fixtures.stage(60, 40, until: 30),
+      fixtures.stage(40, 40, until: 20),
+      fixtures.stage(50, 55, until: 12),
+      fixtures.stage(30, 90, until: 8),
+    ],
   }
 
-  var load = Load.new([easing], [tested_at(15)], furniture, Settings {}, at(0h))
-  expect load.step_at(0h).target == Climate { temperature: 60, humidity: 40 }
-  expect load.round([15], 12h).target == Climate { temperature: 40, humidity: 80 }
+  Load.new([easing], moistures.map(tested_at), furniture, Settings {}, at(0h))
+}
+
+test "wood that's past a harsh early stage is spared its air, even beside wetter wood" {
+  targets: List<(Percent, Celsius, Percent)> = [
+    (30.1, 60, 40),
+    (30, 40, 40),
+    (20.1, 40, 40),
+    (20, 40, 55),
+    (9, 40, 55),
+  ]
+  for (driest, temperature, humidity) in targets {
+    var mixed = easing_load([35, driest]), alone = easing_load([driest])
+    expect mixed.step_at(0h).target == Climate { temperature, humidity }
+    expect alone.step_at(0h).target == Climate { temperature, humidity }
+  }
+}
+
+test "the heat stops as soon as one sample dries into a cooler stage" {
+  var load = easing_load([35, 30.1])
+  expect load.step(air_at(0m, 45), at(0m)).equipment.heat
+  expect load.weigh(1, grams_at(30), at(1m)) == :accepted(30)
+  expect not load.step(air_at(1m, 45), at(1m)).equipment.heat
 }
 
 test "the moisture tests alone advance nothing" {
