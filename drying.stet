@@ -10,7 +10,7 @@ import crc
 import ./src/equipment { Equipment, all_off }
 import ./src/plan { BadPlan, Finish, Plan, can_plan }
 import ./src/sample { Doubt, Grams, MoistureTest, Sample }
-import ./src/schedule { Schedule, suits_drier_wood }
+import ./src/schedule { Schedule }
 import ./src/sensors { AirFault, AirReading, SensorWatch, is_sound }
 import ./src/settings { Settings }
 import ./src/units { Climate, Percent }
@@ -246,6 +246,12 @@ export fn Load.step(edit self, air: AirReading?, now: Moment) -> Instructions {
     result.target.temperature <= schedule.temperature_limit
   }
 
+  // **Gentlest limits.** The air suits every sample, and not just the wettest. `new` claims that
+  // the plan is merged, and no call changes it.
+  claim if @plan.is_merged() {
+    every sample in @samples { @plan.suits(result.target, sample.moisture) }
+  }
+
   // **Implausible weights.**
   claim every sample in @samples { sample.doubt is none or result.weighings_wanted > 0 }
 
@@ -456,18 +462,4 @@ fn Load.advance(edit self, now: Moment) {
 
   if @phase() is :drying { @stage += 1 } else { @is_finished = true }
   @stage_began = now
-}
-
-// Weights lag behind the wood, and most samples are drier than the wettest. Even so, no sample that
-// has yet to reach the final moisture is given air that's harsher than a schedule has for it. That
-// only holds of a schedule that never eases (see NOTES.md).
-pub proof fn no_sample_is_rushed(load: Load, sample: Sample, schedule: Schedule) {
-  require load.plan.is_merged(), load.samples.has(sample), load.plan.schedules.has(schedule)
-  require sample.moisture > load.plan.finish.max_moisture, schedule.never_eases()
-  claim schedule.allows(load.plan.stages[load.stage].climate, sample.moisture)
-
-  stage = load.plan.stages[load.stage]
-  if sample.moisture <= stage.until {
-    suits_drier_wood(schedule, stage.climate, stage.until, sample.moisture)
-  }
 }

@@ -86,6 +86,14 @@ pub spec fn Plan.is_merged(self) -> Bool {
     and evening.climate.humidity == max(last.climate.humidity, @finish.humidity)
 }
 
+// The climate is no harsher than any schedule has for wood at this moisture. Wood that's down to
+// the final moisture counts as just above it, since a schedule's stages below that are left out.
+pub spec fn Plan.suits(self, climate: Climate, moisture: Percent) -> Bool {
+  every schedule in @schedules {
+    schedule.allows(climate, max(moisture, @finish.max_moisture + 0.1))
+  }
+}
+
 // This stage isn't empty, and some schedule asks for air that cool, and some for air that damp.
 spec fn is_called_for(stages: [Stage], index: Int, schedules: [Schedule]) -> Bool {
   (index == 0 or stages[index].until < stages[index - 1].until)

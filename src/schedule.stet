@@ -61,15 +61,6 @@ pub spec fn Schedule.asks_for(self, moisture: Percent) -> Climate {
   Climate { ..own.climate, temperature: min(own.climate.temperature, @temperature_limit) }
 }
 
-// No stage is cooler or damper than one before it, as is usual.
-pub spec fn Schedule.never_eases(self) -> Bool {
-  every later in 0..@stages.size {
-    every earlier in 0..later {
-      @stages[earlier].climate.is_as_gentle_as(@stages[later].climate)
-    }
-  }
-}
-
 pub spec fn Schedule.can_dry_to(self, final_moisture: Percent) -> Bool {
   -20 <= @temperature_limit <= 150
     and (every stage in @stages {
@@ -79,18 +70,4 @@ pub spec fn Schedule.can_dry_to(self, final_moisture: Percent) -> Bool {
     })
     and (every index in 1..@stages.size { @stages[index].until < @stages[index - 1].until })
     and any stage in @stages { stage.until <= final_moisture }
-}
-
-// Air that such a schedule gives to wetter wood suits drier wood too.
-pub proof fn suits_drier_wood(
-  schedule: Schedule,
-  climate: Climate,
-  wetter: Percent,
-  drier: Percent,
-) {
-  require schedule.never_eases(),
-    drier <= wetter,
-    any stage in schedule.stages { stage.until < drier }
-  require climate.is_as_gentle_as(schedule.asks_for(wetter))
-  claim schedule.allows(climate, drier)
 }
