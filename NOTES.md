@@ -1,8 +1,7 @@
 # Notes
 
 ## Open questions for the owner
-- **Does every species get a sample board?** The library doesn't insist, since a lone beam may have no offcut. Every schedule is read at the moisture of the load's wettest sample, so wood that's wetter than all the samples would be rushed.
-- **Will any schedule get cooler or damper as the wood dries?** Such a schedule is accepted, and followed in order. Wood that's already past a harsher early stage then still gets that stage's air, for at least its minimum time. If you have such schedules, we should refuse them or soften their early stages.
+- **Does every species get a sample board?** The library doesn't insist, since a lone beam may have no offcut. Every schedule is read at the moistures of all the load's samples, so wood that's wetter than all the samples would be rushed.
 - **Should a repeated weight be believed?** Here it isn't: a board that lost a corner weighs the same twice, and would pass for drier than it is. The way out is a new moisture test.
 - **Should the heat come back by itself after a sensor failure?** Here it does, at the next good reading.
 - **Is the humidifier a water mist or steam?** Mist is assumed, so it may run while the kiln is too hot. Steam would add heat.
@@ -10,7 +9,7 @@
 ## Rules that must always hold
 1. The load moves on only when fresh weights of every sample show that the wettest is ready.
 2. The temperature target never exceeds the limit of any species in the load.
-3. No stage is hotter or drier than any species' schedule allows at that moisture.
+3. The target is never hotter or drier than any species' schedule allows at any sample's moisture.
 4. An implausible weight is never used, and I'm asked to weigh that board again.
 5. When an air sensor has failed, the heat is off.
 6. The load isn't called finished until it has been evened out, and every sample is in the final range.
@@ -18,7 +17,7 @@
 ## Other rules
 - A load always begins at the first stage, even if its wood is already drier.
 - A stage that's hotter than a species' limit is capped, and not refused.
-- A load is refused if any of its schedules stops short of the final moisture.
+- A load is refused if any of its schedules stops short of the final moisture. Stages below that moisture are left out, even for a sample that has got there.
 - Evening out keeps the last drying stage's temperature, and is never drier than that stage. It has no time limit, so a humidity that can't bring the wood into range never finishes.
 - A moisture test doesn't count as a fresh weight.
 - Moisture is possible from 0% to 500%, air from -20 to 150 degrees, and humidity from 0% to 100%. If a hygrometer reads over 100% in saturated air, the program has to cap it, or it counts as failed.

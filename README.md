@@ -35,7 +35,7 @@ Temperatures are in tenths of a degree Celsius, humidity and moisture in tenths 
 
 The numbers in brackets are the default settings.
 
-- **Stages.** The schedules are merged into one, which takes the lowest temperature and the highest humidity at each moisture. The wettest sample sets the pace, so cut samples from the wettest and thickest wood of each species. A stage has a minimum time (12 hours), and a sample that turns out too wet for it sends the load back.
+- **Stages.** The schedules are merged into one, which takes the lowest temperature and the highest humidity at each moisture. The wettest sample sets the pace, so cut samples from the wettest and thickest wood of each species. If the driest has reached a later stage that's cooler or damper, that holds the air back too. A stage has a minimum time (12 hours), and a sample that turns out too wet for it sends the load back.
 - **Weights.** Every sample is asked for regularly (daily), or sooner if a stage looks done. A weight is fresh for a while (2 hours), and advances one stage at most.
 - **Doubts.** A weight is implausible if the board couldn't weigh that, or if its moisture moved too fast (half a point, plus 5 points a day). Neither repeating it nor waiting gets it believed.
 - **Sensors.** Everything is off while the air reading is missing, impossible or old (2 minutes), or if heating (30 minutes of it) hasn't moved the thermometer.
@@ -45,7 +45,7 @@ The numbers in brackets are the default settings.
 
 - **Fresh weights.** The load moves on, by one stage, exactly when the minimum time is up and every sample has a fresh, undoubted weight that shows it's ready. It goes back just as far as a wetter sample needs. Either way, the minimum time starts again.
 - **Temperature limit.** The temperature target never exceeds any species' limit, and the heat is only on when the reading is under all of them.
-- **Gentlest limits.** The drying stages reach the final moisture. Each has the lowest temperature and the highest humidity that the schedules have for the moistures that it covers, within the limits. Evening out is no harsher than the stage before it. The load is never in a stage that's meant for drier wood than its wettest sample's estimate.
+- **Gentlest limits.** The drying stages reach the final moisture. Each has the lowest temperature and the highest humidity that the schedules have for the moistures that it covers, within the limits. Evening out is no harsher than the stage before it. The load is never in a stage that's meant for drier wood than its wettest sample's estimate. The target is no harsher than any schedule has for any sample's estimate, and it's exactly the gentlest of the stages from the load's to the driest sample's.
 - **Relays.** They work toward the target that's reported, and each starts and stops exactly where NOTES.md says.
 - **Estimates.** A moisture estimate is the exact figure for the weight and the moisture test, rounded up to a tenth of a percent.
 - **Implausible weights.** Such a weight leaves the estimate as it was, holds the load, and has that board asked for again. Until the board has a good weight or a new test, no wait, repeat or other bad reading gets it believed. A plausible weight is always taken until the load is finished.
@@ -59,7 +59,7 @@ The numbers in brackets are the default settings.
 ### Where the proofs stop
 
 - They're about the Stet source, and each is about one call, or a save and its restore. They take your times, weights and moisture tests as given, and don't say that the wood will ever dry.
-- A load can be in a stage that's meant for wetter wood than a sample. That stage's air is proved to suit the sample too, but only by a schedule that never gets cooler or damper as the wood dries, and only above the final moisture. NOTES.md has a question about the other schedules.
+- A sample that's down to the final moisture is treated as just above it, since a schedule's stages below that are left out.
 - A restored load knows nothing of what happened after its save, such as more heating on a stuck thermometer.
 - A release's out/drying.h lists two `every method` claims on `drying_Load` as "not proved": that the plan and the settings never change, and that only `step` moves the load on. `stet prove` does prove them for each method that changes a load, but they can't cover a function that makes a new one. So `weigh`, `retest` and `step` make them again, `new` and `save` have claims of their own, and the header lists all of those as proved. A header from `stet build` lists every claim as not proved, since a build proves none.
 

@@ -8,7 +8,7 @@ must not panic
 import bytes { Bytes }
 import crc
 import ./src/equipment { Equipment, all_off }
-import ./src/plan { BadPlan, Finish, Plan, can_plan }
+import ./src/plan { BadPlan, Finish, Plan, can_plan, suits_wood }
 import ./src/sample { Doubt, Grams, MoistureTest, Sample }
 import ./src/schedule { Schedule }
 import ./src/sensors { AirFault, AirReading, SensorWatch, is_sound }
@@ -240,8 +240,9 @@ export fn Load.step(edit self, air: AirReading?, now: Moment) -> Instructions {
   // A stage is never left waiting for weights that nobody was asked for.
   claim if @seems_done(now) { result.weighings_wanted > 0 }
 
+  claim @plan.is_gentlest_for(result.target, @stage, @driest())
+
   // **Temperature limit.**
-  claim result.target == @plan.stages[@stage].climate
   claim every schedule in @plan.schedules {
     result.target.temperature <= schedule.temperature_limit
   }
@@ -282,7 +283,7 @@ export fn Load.step(edit self, air: AirReading?, now: Moment) -> Instructions {
   }
 
   @review_weights(now)
-  target = @plan.stages[@stage].climate
+  target = @target()
   air_fault = @sensors.find_fault(air, @running.heat, now, @settings)
 
   // A closed kiln with nothing running cools slowly and keeps its humidity.
@@ -298,7 +299,7 @@ export fn Load.step(edit self, air: AirReading?, now: Moment) -> Instructions {
     phase: @phase(),
     stage: @stage,
     stage_count: @plan.stages.size,
-    target: @plan.stages[@stage].climate,
+    target,
     weighings_wanted: @weighings_wanted(now),
   }
 }
@@ -356,6 +357,30 @@ export fn Load.restore(saved: [u8]) -> Load fails BadSave {
 
   // The relays were off while the program was down, so that time mustn't count as heating.
   Load { ..load, running: all_off }
+}
+
+fn Load.target(self) -> Climate {
+  claim if @plan.is_merged() {
+    every sample in @samples { @plan.suits(result, sample.moisture) }
+  }
+
+  driest = @driest()
+  target = @plan.target(@stage, driest)
+  prove every sample in @samples {
+    if @plan.is_merged() { @plan.suits(target, sample.moisture) }
+  } by {
+    suits_wood(@plan, target, @stage, driest, sample.moisture)
+  }
+
+  target
+}
+
+fn Load.driest(self) -> Percent {
+  claim every sample in @samples { result <= sample.moisture }
+  claim any sample in @samples { result == sample.moisture }
+
+  driest = @samples.min_by(sample => sample.moisture) else never
+  driest.moisture
 }
 
 fn Load.weighings_wanted(self, now: Moment) -> Size {

@@ -54,6 +54,23 @@ pub fn Plan.new(schedules: [Schedule], finish: Finish) -> Plan fails BadPlan {
   Plan { schedules, finish, stages }
 }
 
+// Returns the air for a load in this stage. A schedule may get cooler or damper as the wood dries,
+// so every later drying stage that the driest wood has reached applies too.
+pub fn Plan.target(self, stage: Size, driest: Percent) -> Climate {
+  proved require stage < @stages.size
+  claim @is_gentlest_for(result, stage, driest)
+
+  var target = @stages[stage].climate
+  for later in stage + 1..@stages.size - 1 {
+    if driest <= @stages[later - 1].until {
+      target.temperature = min(target.temperature, @stages[later].climate.temperature)
+      target.humidity = max(target.humidity, @stages[later].climate.humidity)
+    }
+  }
+
+  target
+}
+
 pub fn Finish.accepts(self, moisture: Percent) -> Bool {
   @min_moisture <= moisture <= @max_moisture
 }
@@ -92,6 +109,23 @@ pub spec fn Plan.suits(self, climate: Climate, moisture: Percent) -> Bool {
   every schedule in @schedules {
     schedule.allows(climate, max(moisture, @finish.max_moisture + 0.1))
   }
+}
+
+// The climate is exactly the coolest and dampest of the stages that apply.
+pub spec fn Plan.is_gentlest_for(self, climate: Climate, stage: Int, driest: Percent) -> Bool {
+  (every index, other in @stages {
+    if @applies(index, stage, driest) { climate.is_as_gentle_as(other.climate) }
+  })
+    and (any index, other in @stages {
+      @applies(index, stage, driest) and climate.temperature == other.climate.temperature
+    })
+    and any index, other in @stages {
+      @applies(index, stage, driest) and climate.humidity == other.climate.humidity
+    }
+}
+
+spec fn Plan.applies(self, index: Int, stage: Int, driest: Percent) -> Bool {
+  index == stage or (0 <= stage < index < @stages.size - 1 and driest <= @stages[index - 1].until)
 }
 
 // This stage isn't empty, and some schedule asks for air that cool, and some for air that damp.
@@ -194,4 +228,25 @@ fn gentlest_climate(schedules: [Schedule], until: Percent) -> Climate {
 fn evening_stage(last: Climate, finish: Finish) -> Stage {
   climate = Climate { ..last, humidity: max(last.humidity, finish.humidity) }
   Stage { climate, until: finish.max_moisture }
+}
+
+// Each sample's moisture falls in one of the stages that apply, and that stage suits it.
+pub proof fn suits_wood(
+  plan: Plan,
+  climate: Climate,
+  stage: Int,
+  driest: Percent,
+  moisture: Percent,
+) {
+  require plan.is_merged(), 0 <= stage < plan.stages.size
+  require plan.is_gentlest_for(climate, stage, driest)
+  require driest <= moisture, stage == 0 or moisture <= plan.stages[stage - 1].until
+  claim plan.suits(climate, moisture)
+
+  own = plan.stages.find_where(other => other.until < moisture) else (plan.stages.size - 2)
+  prove own < plan.stages.size - 1
+  prove is_gentle(plan.stages, own, plan.schedules)
+    and is_called_for(plan.stages, own, plan.schedules)
+  prove plan.suits(plan.stages[own].climate, moisture)
+  prove climate.is_as_gentle_as(plan.stages[own].climate)
 }
