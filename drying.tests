@@ -14,8 +14,17 @@ fn air_at(elapsed: Duration, temperature: Celsius, humidity: Percent = 80) -> Ai
   AirReading { climate: Climate { temperature, humidity }, taken_at: at(elapsed) }
 }
 
-// Weighs every sample, and then takes a step.
+// Takes a step each minute up to that time, with the air on target.
+fn Load.run_until(edit self, elapsed: Duration) {
+  while @sensors.checked_at < at(elapsed) {
+    now = min(@sensors.checked_at + 1m, at(elapsed))
+    _ = @step(AirReading { climate: @target(), taken_at: now }, now)
+  }
+}
+
+// Runs the kiln until that time, weighs every sample, and then takes a step.
 fn Load.round(edit self, moistures: [Percent], elapsed: Duration) -> Instructions {
+  @run_until(elapsed)
   for index, moisture in moistures {
     expect @weigh(index, grams_at(moisture), at(elapsed)) == :accepted(moisture)
   }
@@ -102,6 +111,26 @@ test "a stage lasts its minimum time" {
   expect load.round([15, 15], 23h).stage == 1
 }
 
+test "a clock that reads 1970 for one step doesn't cut the stage short" {
+  var load = load_of([15])
+  _ = load.step_at(Moment.epoch() - at(0h))
+  _ = load.step_at(1m)
+  expect load.round([15], 1m).stage == 0
+}
+
+test "a load isn't evened out by sitting in a kiln that's off" {
+  var load = evening_load()
+  if each(true, false) {
+    load = Load.restore(load.save())
+  } else {
+    for minute in 0..24 * 60 { _ = load.step(none, at(48h + 1m * minute)) }
+  }
+
+  _ = load.step_at(72h)
+  expect load.round([11, 10], 72h).phase == :evening_out
+  expect load.round([11, 10], 84h).phase == :finished
+}
+
 test "an implausible weight holds the load until the board is weighed again" {
   var load = load_of([31])
   _ = load.weigh(0, grams_at(29), at(24h))
@@ -120,6 +149,7 @@ test "a sample that takes up water sends the load back" {
 test "a stage that the load goes back to lasts its minimum time again" {
   var load = load_of([31])
   expect load.round([30], 24h).stage == 1
+  load.run_until(48h)
   if each(true, false) {
     _ = load.weigh(0, grams_at(30.1), at(48h))
   } else {
@@ -325,6 +355,7 @@ test "nothing runs once the load is finished" {
 
 test "a restored load keeps its stage, its estimates and its doubts" {
   var load = evening_load()
+  load.run_until(49h)
   expect load.weigh(0, grams_at(5), at(49h)) == :weigh_again(:sudden_loss)
 
   var restored = Load.restore(load.save())

@@ -18,7 +18,7 @@ pub type AirFault =
 const least_movement: Celsius = 0.5
 
 pub type SensorWatch {
-  checked_at: Moment,
+  pub readonly checked_at: Moment,
   // What the thermometer read when it last moved, and how long the heat has run since.
   moved_to: Celsius? = none,
   heated_for: Duration = 0s,
