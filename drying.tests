@@ -422,6 +422,42 @@ test "a save that's cut short or damaged anywhere is refused" {
   expect Load.restore([0, 0, 0, 0]) fails :unreadable
 }
 
+type Minutes = Int where 1 <= it <= 40
+type Spell = running(Minutes) | no_sensor(Minutes) | power_cut(Minutes) | clock_jump(i16)
+
+test "a stage gets its minimum time in a running kiln, whatever interrupts it" (
+  spells: List<Spell>,
+) {
+  // This wood is ready for every stage and is weighed all the time, so only the minimum holds it.
+  var load = load_of([11], Settings { min_stage_time: 1h })
+  var clock = 0m, stage = 0, ran_for = 0m, gaps = 0
+  for spell in spells {
+    (steps, interval) = match spell {
+      :running(minutes) | :no_sensor(minutes) => (minutes, 1m)
+      :power_cut(minutes) => (1, 1m * minutes)
+      :clock_jump(hours) => (1, 1h * hours)
+    }
+
+    if spell is :power_cut(_) { load = Load.restore(load.save()) }
+    if spell is :power_cut(_) | :clock_jump(_) { gaps += 1 }
+    for _ in 0..steps {
+      clock += interval
+      if spell is :running(_) { ran_for += interval }
+      _ = load.weigh(0, grams_at(11), at(clock))
+      next = load.step(if spell is :no_sensor(_) { none } else { air_at(clock, 60) }, at(clock))
+      if next.stage == stage and next.phase is not :finished {
+        expect ran_for < 1h
+        continue
+      }
+
+      // The start of a gap can't be told from a step that came a little late.
+      expect ran_for + 2m * gaps >= 1h
+      if next.phase is :finished { return }
+      (stage, ran_for, gaps) = (next.stage, 0m, 0)
+    }
+  }
+}
+
 type Hours = Int where 0 <= it <= 30
 type Change = Percent where -7 <= it <= 2
 
