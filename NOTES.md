@@ -25,7 +25,9 @@
 - The vent also opens 3 degrees over the target. Whatever opened it, it stays open until the air is no damper than the target, and at most 1 degree over it.
 - The heat pauses when the air is 10 points drier than the target, and only starts when it's within 7.
 - A stuck thermometer stays failed until its reading moves by half a degree.
-- Weights can still advance a stage while an air sensor has failed.
-- If the clock is set back, weights from its future are stale. A jump forward counts as time that passed.
+- A stage's minimum time stands still while an air sensor has failed. If it's already up, weights can still advance the stage.
+- A gap between steps counts toward that time for two minutes at most, so neither a power cut nor a jump of the clock uses it up.
+- A load that the first release saved starts its stage's minimum time again when it's restored. That release can't read today's saves.
+- If the clock is set back, weights from its future are stale. A jump forward ages them as if the time had passed.
 - A retest clears a doubt, and the board is next asked for in the usual round.
 - A finished load stays finished, and refuses weights and retests.

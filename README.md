@@ -35,7 +35,7 @@ Temperatures are in tenths of a degree Celsius, humidity and moisture in tenths 
 
 The numbers in brackets are the default settings.
 
-- **Stages.** The schedules are merged into one, which takes the lowest temperature and the highest humidity at each moisture. The wettest sample sets the pace, so cut samples from the wettest and thickest wood of each species. If the driest has reached a later stage that's cooler or damper, that holds the air back too. A stage has a minimum time (12 hours), and a sample that turns out too wet for it sends the load back.
+- **Stages.** The schedules are merged into one, which takes the lowest temperature and the highest humidity at each moisture. The wettest sample sets the pace, so cut samples from the wettest and thickest wood of each species. If the driest has reached a later stage that's cooler or damper, that holds the air back too. A stage has a minimum time (12 hours), which only passes while the kiln is running. A sample that turns out too wet for a stage sends the load back.
 - **Weights.** Every sample is asked for regularly (daily), or sooner if a stage looks done. A weight is fresh for a while (2 hours), and advances one stage at most.
 - **Doubts.** A weight is implausible if the board couldn't weigh that, or if its moisture moved too fast (half a point, plus 5 points a day). Neither repeating it nor waiting gets it believed.
 - **Sensors.** Everything is off while the air reading is missing, impossible or old (2 minutes), or if heating (30 minutes of it) hasn't moved the thermometer.
@@ -43,7 +43,7 @@ The numbers in brackets are the default settings.
 
 ## What's proved
 
-- **Fresh weights.** The load moves on, by one stage, exactly when the minimum time is up and every sample has a fresh, undoubted weight that shows it's ready. It goes back just as far as a wetter sample needs. Either way, the minimum time starts again.
+- **Fresh weights.** The load moves on, by one stage, exactly when the minimum time is up and every sample has a fresh, undoubted weight that shows it's ready. It goes back just as far as a wetter sample needs. Either way, the minimum time starts again. Only a step with no air fault counts toward it, and for two minutes at most.
 - **Temperature limit.** The temperature target never exceeds any species' limit, and the heat is only on when the reading is under all of them.
 - **Gentlest limits.** The drying stages reach the final moisture. Each has the lowest temperature and the highest humidity that the schedules have for the moistures that it covers, within the limits. Evening out is no harsher than the stage before it. The load is never in a stage that's meant for drier wood than its wettest sample's estimate. The target is no harsher than any schedule has for any sample's estimate, and it's exactly the gentlest of the stages from the load's to the driest sample's.
 - **Relays.** They work toward the target that's reported, and each starts and stops exactly where NOTES.md says.

@@ -45,13 +45,17 @@ pub data SampleReport {
   doubt: Doubt?,
 }
 
+// A longer gap between steps means that the program was down, or that its clock jumped.
+const longest_step: Duration = 2m
+
 // One load in the kiln.
 pub type Load {
   plan: Plan,
   settings: Settings,
   samples: List<Sample>,
   stage: Size = 0,
-  stage_began: Moment,
+  // How long the kiln has run in this stage.
+  time_in_stage: Duration = 0s,
   // When a weighing last left every sample fresh, or else when the load began.
   last_round: Moment,
   is_finished: Bool = false,
@@ -73,7 +77,8 @@ pub type Load {
   claim every method { @keeps_setup_of(old self) }
   claim every pub method except [step] { @takes_no_step_from(old self) }
 
-Load is Bytes
+// A load that the first release saved starts its stage's minimum time again.
+Load is Bytes { removed = ["stage_began"] }
 
 // Begins drying, at the first stage. Pass a schedule for each species in the load, and a moisture
 // test for each sample board. Other calls name a sample by its index in `tests`.
@@ -99,7 +104,7 @@ export fn Load.new(
       and result.settings == settings
       and result.samples.size == tests.size
       and result.position() == 0
-      and result.stage_began == now
+      and result.time_in_stage == 0s
       and result.last_round == now
       and result.running == all_off
       and result.sensors == SensorWatch.new(now)
@@ -115,7 +120,7 @@ export fn Load.new(
     samples.push(Sample.from_test(calibration) else fail :bad_test(index))
   }
 
-  Load { plan, settings, samples, stage_began: now, last_round: now, sensors: SensorWatch.new(now) }
+  Load { plan, settings, samples, last_round: now, sensors: SensorWatch.new(now) }
 }
 
 // Reports what a sample weighs now. The next `step` decides whether the load moves on.
@@ -149,7 +154,7 @@ export fn Load.weigh(edit self, index: Int, weight: Grams, now: Moment) -> Verdi
     @samples[index].holds_out_against(weight, (old @samples)[index], @settings)
   }
 
-  claim if succeeds { @is_back_only_for(@samples[index], old self, now) }
+  claim if succeeds { @is_back_only_for(@samples[index], old self) }
 
   // Only a weighing that leaves every sample fresh puts off the next round.
   claim if succeeds {
@@ -159,14 +164,15 @@ export fn Load.weigh(edit self, index: Int, weight: Grams, now: Moment) -> Verdi
   if @is_finished { fail :already_finished }
   var sample = @samples.get(index) else fail :unknown_sample
   sample.weigh(weight, now, @settings)
-  @put_sample(index, sample, now)
+  @put_sample(index, sample)
   if @is_freshly_weighed(now) { @last_round = now }
   if sample.doubt is some(doubt) { :weigh_again(doubt) } else { :accepted(sample.moisture) }
 }
 
 // Starts a sample over from a new moisture test, as when its board has lost a piece or a nail, or
 // has been swapped for another. It has to be weighed again before the load moves on.
-export fn Load.retest(edit self, index: Int, calibration: MoistureTest, now: Moment) fails Refusal {
+export fn Load.retest(edit self, index: Int, calibration: MoistureTest, _now: Moment)
+    fails Refusal {
   claim terminates
 
   // The plan, the settings and the relays stay as they are, and the load doesn't move on.
@@ -181,20 +187,20 @@ export fn Load.retest(edit self, index: Int, calibration: MoistureTest, now: Mom
 
   claim if succeeds { @samples[index].is_just_tested(calibration) }
   claim @last_round == old @last_round
-  claim if succeeds { @is_back_only_for(@samples[index], old self, now) }
+  claim if succeeds { @is_back_only_for(@samples[index], old self) }
 
   if @is_finished { fail :already_finished }
   if not 0 <= index < @samples.size { fail :unknown_sample }
   sample = Sample.from_test(calibration) else fail :bad_test
-  @put_sample(index, sample, now)
+  @put_sample(index, sample)
 }
 
 // A sample that turns out too wet for this stage takes the load back to one that suits it.
-fn Load.put_sample(edit self, index: Int, take sample: Sample, now: Moment) {
+fn Load.put_sample(edit self, index: Int, take sample: Sample) {
   proved require 0 <= index < @samples.size and not @is_finished
 
   while @stage > 0 and sample.moisture > @plan.stages[@stage - 1].until {
-    (@stage, @stage_began) = (@stage - 1, now)
+    (@stage, @time_in_stage) = (@stage - 1, 0s)
   }
 
   @samples[index] = sample
@@ -208,15 +214,17 @@ export fn Load.step(edit self, air: AirReading?, now: Moment) -> Instructions {
   // The plan and the settings stay as they are.
   claim @keeps_setup_of(old self)
 
+  // A stage's time passes only while the kiln runs, and by two minutes a step at most.
+  spec gap = now - old @sensors.checked_at
+  spec served = old @time_in_stage + if result.air_fault is none { gap.clamp(0s, 2m) } else { 0s }
+
+  claim @time_in_stage == if @position() != old @position() { 0s } else { served }
+
   // **Fresh weights.** The load moves on exactly when it may, and by one stage.
-  claim @position() == old @position() + (if (old self).may_move_on(now) { 1 } else { 0 })
+  claim @position() == old @position() + (if (old self).may_move_on(served, now) { 1 } else { 0 })
   claim if @position() != old @position() {
     every sample in @samples { not sample.counts }
   }
-
-  // A new stage's minimum time starts now. Only a clock that was set back changes it otherwise.
-  claim @stage_began
-    == if @position() != old @position() { now } else { min(old @stage_began, now) }
 
   claim result.stage == @stage and result.stage_count == @plan.stages.size
   claim (result.phase is :finished) == @is_finished
@@ -238,7 +246,7 @@ export fn Load.step(edit self, air: AirReading?, now: Moment) -> Instructions {
   claim result.weighings_wanted == @samples.count(sample => @wants(sample, now))
 
   // A stage is never left waiting for weights that nobody was asked for.
-  claim if @seems_done(now) { result.weighings_wanted > 0 }
+  claim if @seems_done(@time_in_stage) { result.weighings_wanted > 0 }
 
   claim @plan.is_gentlest_for(result.target, @stage, @driest())
 
@@ -282,9 +290,11 @@ export fn Load.step(edit self, air: AirReading?, now: Moment) -> Instructions {
       and result.equipment.is_harmless(reading.climate, result.target)
   }
 
+  elapsed = (now - @sensors.checked_at).clamp(0s, longest_step)
+  air_fault = @sensors.find_fault(air, @running.heat, now, @settings)
+  if air_fault is none { @time_in_stage += elapsed }
   @review_weights(now)
   target = @target()
-  air_fault = @sensors.find_fault(air, @running.heat, now, @settings)
 
   // A closed kiln with nothing running cools slowly and keeps its humidity.
   @running = if air is some(reading) and air_fault is none and not @is_finished {
@@ -391,7 +401,7 @@ fn Load.weighings_wanted(self, now: Moment) -> Size {
 // A round comes early if fresh weights are all that the stage is waiting for.
 fn Load.is_round_due(self, now: Moment) -> Bool {
   if @is_finished { return false }
-  @looks_ready(now) or not 0s <= now - @last_round < @settings.weigh_every
+  @looks_ready() or not 0s <= now - @last_round < @settings.weigh_every
 }
 
 spec fn Load.keeps_setup_of(self, before: Load) -> Bool {
@@ -411,16 +421,16 @@ spec fn Load.position(self) -> Int {
   if @is_finished { @stage + 1 } else { @stage }
 }
 
-spec fn Load.may_move_on(self, now: Moment) -> Bool { @seems_done(now) and @has_fresh_weights(now) }
+spec fn Load.may_move_on(self, served: Duration, now: Moment) -> Bool {
+  @seems_done(served) and @has_fresh_weights(now)
+}
 
 // The minimum time is up, and every estimate is ready, however old it is.
-spec fn Load.seems_done(self, now: Moment) -> Bool {
-  not @is_finished
-    and max(now - @stage_began, 0s) >= @settings.min_stage_time
-    and every sample in @samples {
-      sample.moisture <= @plan.stages[@stage].until
-        and (@stage < @plan.stages.size - 1 or sample.moisture >= @plan.finish.min_moisture)
-    }
+spec fn Load.seems_done(self, served: Duration) -> Bool {
+  not @is_finished and served >= @settings.min_stage_time and every sample in @samples {
+    sample.moisture <= @plan.stages[@stage].until
+      and (@stage < @plan.stages.size - 1 or sample.moisture >= @plan.finish.min_moisture)
+  }
 }
 
 spec fn Load.has_fresh_weights(self, now: Moment) -> Bool {
@@ -438,16 +448,18 @@ spec fn Load.is_fresh(self, sample: Sample, now: Moment) -> Bool {
 spec fn Load.wants(self, sample: Sample, now: Moment) -> Bool {
   is_overdue = now < @last_round or now - @last_round >= @settings.weigh_every
   sample.doubt is not none
-    or (not @is_finished and not @is_fresh(sample, now) and (@seems_done(now) or is_overdue))
+    or (not @is_finished
+      and not @is_fresh(sample, now)
+      and (@seems_done(@time_in_stage) or is_overdue))
 }
 
 // If the load went back, it's in a stage that this sample has yet to finish, and the whole of that
 // stage's minimum time is ahead of it.
-spec fn Load.is_back_only_for(self, sample: Sample, before: Load, now: Moment) -> Bool {
+spec fn Load.is_back_only_for(self, sample: Sample, before: Load) -> Bool {
   if @stage == before.stage {
-    @stage_began == before.stage_began
+    @time_in_stage == before.time_in_stage
   } else {
-    @stage < before.stage and sample.moisture > @plan.stages[@stage].until and @stage_began == now
+    @stage < before.stage and sample.moisture > @plan.stages[@stage].until and @time_in_stage == 0s
   }
 }
 
@@ -458,18 +470,16 @@ fn Load.phase(self) -> Phase {
 
 // Moves the load on if it may, and retires the weights that were used or have gone stale.
 fn Load.review_weights(edit self, now: Moment) {
-  // If the clock was set back, the stage needn't wait for it to catch up.
-  @stage_began = min(@stage_began, now)
-  moves_on = @looks_ready(now) and @is_freshly_weighed(now)
-  if moves_on { @advance(now) }
+  moves_on = @looks_ready() and @is_freshly_weighed(now)
+  if moves_on { @advance() }
   for edit sample in @samples {
     if moves_on or not sample.is_fresh(now, @settings) { sample.expire() }
   }
 }
 
 // Says whether the stage is done, going by the latest estimates, however old they are.
-fn Load.looks_ready(self, now: Moment) -> Bool {
-  if max(now - @stage_began, 0s) < @settings.min_stage_time { return false }
+fn Load.looks_ready(self) -> Bool {
+  if @time_in_stage < @settings.min_stage_time { return false }
 
   match @phase() {
     :drying => @samples.all(sample => sample.moisture <= @plan.stages[@stage].until)
@@ -482,9 +492,9 @@ fn Load.is_freshly_weighed(self, now: Moment) -> Bool {
   @samples.all(sample => sample.is_fresh(now, @settings))
 }
 
-fn Load.advance(edit self, now: Moment) {
-  proved require @looks_ready(now)
+fn Load.advance(edit self) {
+  proved require @looks_ready()
 
   if @phase() is :drying { @stage += 1 } else { @is_finished = true }
-  @stage_began = now
+  @time_in_stage = 0s
 }

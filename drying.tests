@@ -93,6 +93,7 @@ test "the moisture tests alone advance nothing" {
 test "every sample's weight has to be fresh, even the driest's" {
   var load = load_of([20, 33])
   (delay, stage) = each((2h, 1), (2h + 1s, 0))
+  load.run_until(24h)
   _ = load.weigh(0, grams_at(18), at(24h))
   _ = load.weigh(1, grams_at(30), at(24h + delay))
   expect load.step_at(24h + delay).stage == stage
@@ -107,7 +108,8 @@ test "a round of weights advances only one stage" {
 test "a stage lasts its minimum time" {
   var load = load_of([15, 15])
   expect load.round([15, 15], 11h).stage == 0
-  expect load.step_at(12h).stage == 1
+  load.run_until(12h - 1s)
+  expect load.stage == 0 and load.step_at(12h).stage == 1
   expect load.round([15, 15], 23h).stage == 1
 }
 
@@ -133,6 +135,7 @@ test "a load isn't evened out by sitting in a kiln that's off" {
 
 test "an implausible weight holds the load until the board is weighed again" {
   var load = load_of([31])
+  load.run_until(24h)
   _ = load.weigh(0, grams_at(29), at(24h))
   expect load.weigh(0, grams_at(19), at(24h)) == :weigh_again(:sudden_loss)
   expect load.step_at(24h).stage == 0
@@ -172,10 +175,10 @@ test "evening out lasts until the driest sample has come up" {
 
 test "weights don't become fresh again when a clock that was set back catches up" {
   var load = load_of([15])
-  expect load.round([15], 1h).stage == 0
-  expect load.step_at(-100h).stage == 0
-  expect load.step_at(1h).stage == 0
-  expect load.round([15], 1h).stage == 1
+  expect load.round([15], 12h - 1m).stage == 0
+  expect load.step(air_at(-100h, 40), at(-100h)).stage == 0
+  expect load.step_at(12h).stage == 0
+  expect load.round([15], 12h).stage == 1
 }
 
 test "a load that can't be dried is refused" {
@@ -223,7 +226,8 @@ test "a weight that goes stale before the round is over is asked for again" {
 
 test "wood that's already dry is asked for as soon as its stage may end" {
   var load = load_of([15])
-  expect load.wanted(11h) == [] and load.wanted(12h) == [0]
+  load.run_until(12h - 1m)
+  expect load.wanted(12h - 1s) == [] and load.wanted(12h) == [0]
 }
 
 test "a doubted sample is asked for until it has a good weight, even between rounds" {
@@ -260,6 +264,7 @@ test "a board that lost a tenth of its wood is believed again after a new test" 
   var load = load_of([30])
   expect load.weigh(0, 2340, at(24h)) == :weigh_again(:sudden_loss)
 
+  load.run_until(48h)
   load.retest(0, MoistureTest { weight: 2340, moisture: 30, weighed_at: at(24h) }, at(48h))
   expect load.wanted(48h) == [0] and load.step_at(48h).stage == 0
   expect load.weigh(0, 2304, at(48h)) == :accepted(28)
@@ -285,6 +290,7 @@ test "the relays aim at the current stage's target, from the step that enters it
   targets: List<(Celsius, Percent)> = [(45, 85), (50, 60), (55, 40), (55, 68)]
   for index, (temperature, humidity) in targets {
     now = 12h * (index + 1)
+    load.run_until(now)
     _ = load.weigh(0, grams_at(12), at(now))
     _ = load.weigh(1, grams_at(8), at(now))
     expect load.step(air_at(now, temperature - 1, humidity - 3), at(now)).equipment == warming
@@ -396,15 +402,16 @@ test "a restored load is wholly the one that was saved, with its relays off" {
 const first_release_save: [u8] = embed "golden/busy_load.bin"
 
 test "a save from the first release is still read" {
-  expect Load.restore(first_release_save) == Load { ..busy_load(), running: all_off }
+  expect Load.restore(first_release_save)
+    == Load { ..busy_load(), running: all_off, time_in_stage: 0s }
 }
 
 test "a power cut neither counts as heating nor keeps weights fresh" {
   var load = load_of([15])
-  expect load.round([15], 1h).equipment == warming
+  expect load.round([15], 12h - 1m).equipment == warming
 
   var restored = Load.restore(load.save())
-  instructions = restored.step_at(13h)
+  instructions = restored.step_at(24h)
   expect instructions.equipment == warming
   expect instructions.stage == 0 and instructions.weighings_wanted == 1
 }
@@ -477,6 +484,7 @@ test "the load never gets ahead of the owner's logbook" (
   var elapsed = 48h, stage = load.stage
   for visit in visits {
     elapsed += 1h * visit.after
+    load.run_until(elapsed)
     if visit.restarts { load = Load.restore(load.save()) }
     for index, change in visit.changes {
       moisture = logbook[index].moisture + (change else continue)

@@ -90,6 +90,7 @@ static void an_unknown_sample_is_refused(int64_t wild) {
 static void a_restored_load_carries_on(void) {
   drying_Load load = new_load();
   drying_Moment now = 24 * drying_hour;
+  for (drying_Moment time = 0; time < now; time += drying_minute) step(&load, 400, 800, time);
   CHECK(drying_Load_weigh(&load, 0, 2580, now).ok.accepted == 290);
   CHECK(step(&load, 400, 800, now).stage == 1);
 
@@ -123,6 +124,7 @@ static void a_very_large_load_finishes(void) {
   for (int i = 0; i < samples; i++) tests[i] = (drying_MoistureTest){.weight = 2220, .moisture = 110};
 
   drying_Settings settings = drying_Settings_defaults();
+  settings.min_stage_time = drying_minute;
   drying_LoadOrBadLoad begun =
       drying_Load_new((drying_ScheduleSlice){schedules, species},
                       (drying_MoistureTestSlice){tests, samples}, &finish, &settings, 0);
