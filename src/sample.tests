@@ -73,3 +73,18 @@ test "a clock that went back allows only the noise" {
   expect sample.doubt_of(grams_at(34.4), -24h) == :sudden_loss
   expect sample.doubt_of(grams_at(34.5), -24h) is none
 }
+
+test "a scale that slips half a point each minute isn't followed" {
+  var sample = board(35)
+  (slip, doubt): (Percent, Doubt) = each((-0.5, Doubt.sudden_loss), (0.5, Doubt.sudden_gain))
+  expect sample.doubt_of(grams_at(35 + slip), 1m) is none
+  for minute in 2..=20 {
+    expect sample.doubt_of(grams_at(35 + slip * minute), 1m * minute) == doubt
+  }
+}
+
+test "a weighing while the clock read 1970 doesn't excuse the next one" {
+  var sample = board(35)
+  expect sample.doubt_of(grams_at(35), Moment.epoch() - at(0h)) is none
+  expect sample.doubt_of(grams_at(5), 1h) == :sudden_loss
+}
