@@ -67,6 +67,13 @@ pub fn Sample.weigh(edit self, weight: Grams, now: Moment, settings: Settings) {
   claim @is_after_weighing(old self, weight, now, settings)
   claim if @doubt is not none { @holds_out_against(weight, old self, settings) }
 
+  // No weighing excuses a weight that was too far from what was already believed.
+  claim every other: Grams, later: Moment {
+    if later >= now and @could_weigh(other, later, settings) {
+      (old self).could_weigh(other, later, settings)
+    }
+  }
+
   moisture = @estimate(weight) else {
     @doubt = :impossible
     return
@@ -103,8 +110,12 @@ fn Sample.allowed_change(self, now: Moment, settings: Settings) -> Percent {
 }
 
 pub spec fn Sample.is_plausible(self, weight: Grams, now: Moment, settings: Settings) -> Bool {
+  @could_weigh(weight, @jumped_at else now, settings)
+}
+
+spec fn Sample.could_weigh(self, weight: Grams, time: Moment, settings: Settings) -> Bool {
   moisture = @estimate(weight) else return false
-  seconds = max(((@jumped_at else now) - @weighed_at).seconds(), 0)
+  seconds = max((time - @weighed_at).seconds(), 0)
   beyond_noise = (moisture.units - @moisture.units).abs() - settings.weighing_noise.units
   beyond_noise * 86_400 <= settings.max_daily_change.units * seconds
 }

@@ -88,3 +88,26 @@ test "a weighing while the clock read 1970 doesn't excuse the next one" {
   expect sample.doubt_of(grams_at(35), Moment.epoch() - at(0h)) is none
   expect sample.doubt_of(grams_at(5), 1h) == :sudden_loss
 }
+
+type Minutes = Int where -120 <= it <= 240
+type Change = Percent where -1 <= it <= 1
+
+test "a weight is believed just if it fits every weight that was believed before" (
+  weighings: List<(Minutes, Change)>,
+) {
+  var sample = board(35), clock = 0, first_jump: Int? = none
+  var believed: List<(Int, Percent)> = [(0, 35)]
+  for (wait, change) in weighings {
+    clock += wait
+    (latest, last) = believed[believed.size - 1]
+    moisture = last + change
+    fits = believed.all(((minute, earlier)) => {
+      minutes = max(first_jump else clock, latest) - minute
+      ((moisture - earlier).abs() - 0.5) * (24 * 60) <= Percent(5) * minutes
+    })
+
+    expect (sample.doubt_of(grams_at(moisture), 1m * clock) is none) == fits
+    if fits { believed.push((max(clock, latest), moisture)) }
+    first_jump = if fits { none } else { first_jump else clock }
+  }
+}
