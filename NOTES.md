@@ -28,6 +28,6 @@
 - A stage's minimum time stands still while an air sensor has failed. If it's already up, weights can still advance the stage.
 - A gap between steps counts toward that time for two minutes at most, so neither a power cut nor a jump of the clock uses it up.
 - A load that the first release saved starts its stage's minimum time again when it's restored. That release can't read today's saves.
-- If the clock is set back, weights from its future are stale. A jump forward ages them as if the time had passed.
+- If the clock is set back, weights from its future are stale, and a board is allowed no further change until the clock catches up or the board is retested. A jump forward ages them as if the time had passed.
 - A retest clears a doubt, and the board is next asked for in the usual round.
 - A finished load stays finished, and refuses weights and retests.

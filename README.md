@@ -37,7 +37,7 @@ The numbers in brackets are the default settings.
 
 - **Stages.** The schedules are merged into one, which takes the lowest temperature and the highest humidity at each moisture. The wettest sample sets the pace, so cut samples from the wettest and thickest wood of each species. If the driest has reached a later stage that's cooler or damper, that holds the air back too. A stage has a minimum time (12 hours), which only passes while the kiln is running. A sample that turns out too wet for a stage sends the load back.
 - **Weights.** Every sample is asked for regularly (daily), or sooner if a stage looks done. A weight is fresh for a while (2 hours), and advances one stage at most.
-- **Doubts.** A weight is implausible if the board couldn't weigh that, or if its moisture moved too fast (half a point, plus 5 points a day). Neither repeating it nor waiting gets it believed.
+- **Doubts.** A weight is implausible if the board couldn't weigh that, or if its moisture moved too fast since any weight that was believed (half a point, plus 5 points a day). Neither repeating it nor waiting gets it believed.
 - **Sensors.** Everything is off while the air reading is missing, impossible or old (2 minutes), or if heating (30 minutes of it) hasn't moved the thermometer.
 - **Evening out.** The last stage holds the humidity that you chose until every sample is in the final range. Then everything is off, and the kiln cools closed.
 
@@ -48,7 +48,7 @@ The numbers in brackets are the default settings.
 - **Gentlest limits.** The drying stages reach the final moisture. Each has the lowest temperature and the highest humidity that the schedules have for the moistures that it covers, within the limits. Evening out is no harsher than the stage before it. The load is never in a stage that's meant for drier wood than its wettest sample's estimate. The target is no harsher than any schedule has for any sample's estimate, and it's exactly the gentlest of the stages from the load's to the driest sample's.
 - **Relays.** They work toward the target that's reported, and each starts and stops exactly where NOTES.md says.
 - **Estimates.** A moisture estimate is the exact figure for the weight and the moisture test, rounded up to a tenth of a percent.
-- **Implausible weights.** Such a weight leaves the estimate as it was, holds the load, and has that board asked for again. Until the board has a good weight or a new test, no wait, repeat or other bad reading gets it believed. A plausible weight is always taken until the load is finished.
+- **Implausible weights.** Such a weight leaves the estimate as it was, holds the load, and has that board asked for again. Until the board has a good weight or a new test, no wait, repeat or other bad reading gets it believed. No weight that's believed widens what will be believed later. A plausible weight is always taken until the load is finished.
 - **Weighings.** A sample is asked for exactly when it's doubted, or when it has no fresh weight and either a round is due or the stage looks done.
 - **Failed sensor.** Everything is off when the air reading is missing, impossible or old, or when the thermometer is stuck. A stuck one gets no more heat until it moves. A fault is reported in just those cases.
 - **Evened out.** A finished load has been through every stage, and each sample's estimate is in the final range.

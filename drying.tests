@@ -402,8 +402,19 @@ test "a restored load is wholly the one that was saved, with its relays off" {
 const first_release_save: [u8] = embed "golden/busy_load.bin"
 
 test "a save from the first release is still read" {
-  expect Load.restore(first_release_save)
-    == Load { ..busy_load(), running: all_off, time_in_stage: 0s }
+  restored = Load.restore(first_release_save)
+  load = busy_load()
+
+  // It has neither the time that the stage has run, nor a sample's earlier weights.
+  expect Load { ..restored, samples: load.samples }
+    == Load { ..load, running: all_off, time_in_stage: 0s }
+  expect restored.samples.size == load.samples.size
+  for index, sample in restored.samples {
+    expect restored.report(index, at(25h)) == load.report(index, at(25h))
+    original = load.samples[index]
+    expect (sample.calibration, sample.counts, sample.jumped_at)
+      == (original.calibration, original.counts, original.jumped_at)
+  }
 }
 
 test "a power cut neither counts as heating nor keeps weights fresh" {

@@ -1,6 +1,7 @@
 // Estimates a sample board's moisture from its weight, and decides whether to believe a weight.
 
 import bytes { Bytes }
+import ./history { History }
 import ./settings { Settings }
 import ./units { Percent, is_moisture }
 
@@ -27,6 +28,8 @@ pub type Sample {
   pub readonly doubt: Doubt? = none,
   // The time of the first sudden change since the last weight that was believed.
   pub readonly jumped_at: Moment? = none,
+  // None if that last weight is all that's known, as after a test or in the first release's saves.
+  merged: History? = none,
 }
   claim @calibration.weight > 0 and is_moisture(@calibration.moisture) and is_moisture(@moisture)
 
@@ -66,6 +69,9 @@ pub fn Sample.weigh(edit self, weight: Grams, now: Moment, settings: Settings) {
   // **Implausible weights.**
   claim @is_after_weighing(old self, weight, now, settings)
   claim if @doubt is not none { @holds_out_against(weight, old self, settings) }
+  claim if @doubt is none {
+    @history() == (old self).history().plus(@moisture, now, settings)
+  }
 
   // No weighing excuses a weight that was too far from what was already believed.
   claim every other: Grams, later: Moment {
@@ -79,13 +85,16 @@ pub fn Sample.weigh(edit self, weight: Grams, now: Moment, settings: Settings) {
     return
   }
 
-  if (moisture - @moisture).abs() > @allowed_change(now, settings) {
+  // The allowance stops growing at a sudden change. Otherwise a board that lost a corner would be
+  // believed after a few days, and taken for drier than it is from then on.
+  if not @history().allows(moisture, @jumped_at else now, settings) {
     @doubt = if moisture < @moisture { :sudden_loss } else { :sudden_gain }
     @jumped_at = @jumped_at else now
     return
   }
 
-  self = Sample { calibration: @calibration, moisture, weighed_at: now, counts: true }
+  merged = @history().plus(moisture, now, settings)
+  self = Sample { calibration: @calibration, moisture, weighed_at: now, counts: true, merged }
 }
 
 pub fn Sample.is_fresh(self, now: Moment, settings: Settings) -> Bool {
@@ -99,15 +108,7 @@ pub fn Sample.needs_weighing(self, is_round_due: Bool, now: Moment, settings: Se
 // The moisture estimate stays, but it takes a new weight for the sample to be fresh again.
 pub fn Sample.expire(edit self) { @counts = false }
 
-// The allowance stops growing at a sudden change. Otherwise a board that lost a corner would be
-// believed after a few days, and taken for drier than it is from then on.
-fn Sample.allowed_change(self, now: Moment, settings: Settings) -> Percent {
-  proved require settings.is_usable()
-
-  elapsed = max((@jumped_at else now) - @weighed_at, 0s)
-  drying = settings.max_daily_change * elapsed.seconds()
-  settings.weighing_noise + drying.div(24h.seconds(), :floor)
-}
+fn Sample.history(self) -> History { @merged else History.new(@moisture, @weighed_at) }
 
 pub spec fn Sample.is_plausible(self, weight: Grams, now: Moment, settings: Settings) -> Bool {
   @could_weigh(weight, @jumped_at else now, settings)
@@ -115,9 +116,7 @@ pub spec fn Sample.is_plausible(self, weight: Grams, now: Moment, settings: Sett
 
 spec fn Sample.could_weigh(self, weight: Grams, time: Moment, settings: Settings) -> Bool {
   moisture = @estimate(weight) else return false
-  seconds = max((time - @weighed_at).seconds(), 0)
-  beyond_noise = (moisture.units - @moisture.units).abs() - settings.weighing_noise.units
-  beyond_noise * 86_400 <= settings.max_daily_change.units * seconds
+  settings.is_usable() and @history().allows(moisture, time, settings)
 }
 
 // A plausible weight is taken. Any other only records why it wasn't, and when the first jump was.
@@ -130,8 +129,15 @@ pub spec fn Sample.is_after_weighing(
 ) -> Bool {
   moisture = before.estimate(weight) else return self == Sample { ..before, doubt: :impossible }
   if before.is_plausible(weight, now, settings) {
-    self
-      == Sample { ..before, moisture, weighed_at: now, counts: true, doubt: none, jumped_at: none }
+    self == Sample {
+      ..before,
+      moisture,
+      weighed_at: now,
+      counts: true,
+      doubt: none,
+      jumped_at: none,
+      merged: before.history().plus(moisture, now, settings),
+    }
   } else {
     doubt: Doubt = if moisture < before.moisture { :sudden_loss } else { :sudden_gain }
     self == Sample { ..before, doubt, jumped_at: before.jumped_at else now }
@@ -162,6 +168,7 @@ pub spec fn Sample.is_just_tested(self, calibration: MoistureTest) -> Bool {
     and not @counts
     and @doubt is none
     and @jumped_at is none
+    and @history() == History.new(@moisture, @weighed_at)
 }
 
 pub spec fn MoistureTest.is_possible(self) -> Bool { @weight > 0 and 0 <= @moisture <= 500 }
