@@ -65,6 +65,17 @@ static void a_failed_sensor_turns_off_the_heat(int64_t wild) {
   drying_drop_Load(&load);
 }
 
+static void a_garbled_time_on_a_reading_turns_off_the_heat(void) {
+  drying_Load load = new_load();
+  CHECK(step(&load, 250, 800, 0).equipment.heat);
+
+  drying_AirReading air = {.climate = {.temperature = 250, .humidity = 800}, .taken_at = INT64_MIN};
+  drying_Instructions next = drying_Load_step(&load, (drying_AirReadingOrNone){true, air}, 0);
+  CHECK(!next.equipment.heat);
+  CHECK(next.air_fault.is_some && next.air_fault.value == drying_AirFault_stale);
+  drying_drop_Load(&load);
+}
+
 static void a_wild_weight_is_doubted_until_a_retest(int64_t wild) {
   drying_Load load = new_load();
   drying_VerdictOrRefusal verdict = drying_Load_weigh(&load, 0, wild, 0);
@@ -152,6 +163,7 @@ int main(void) {
     an_unknown_sample_is_refused(wild[i]);
   }
 
+  a_garbled_time_on_a_reading_turns_off_the_heat();
   a_restored_load_carries_on();
   a_very_large_load_finishes();
 }
