@@ -4,6 +4,7 @@
 
 #include <stdio.h>
 #include <stdlib.h>
+#include <string.h>
 
 #define CHECK(condition)                                                      \
   do {                                                                        \
@@ -91,6 +92,26 @@ static void a_wild_weight_is_doubted_until_a_retest(int64_t wild) {
   drying_drop_Load(&load);
 }
 
+// This goes by the structs' sizes, so that it covers a field that's added later.
+static void no_number_from_a_sensor_or_a_person_aborts(int64_t wild) {
+  drying_Load load = new_load();
+  for (size_t at = 0; at < sizeof(drying_MoistureTest); at += sizeof wild) {
+    drying_MoistureTest test = {.weight = 2620, .moisture = 310, .weighed_at = 0};
+    memcpy((char *)&test + at, &wild, sizeof wild);
+    bool is_taken = drying_Load_retest(&load, 0, &test, 0).kind == drying_NothingOrRefusal_ok;
+    CHECK(is_taken == (test.weight == INT64_MAX));  // No board is too heavy.
+  }
+
+  for (size_t at = 0; at < sizeof(drying_AirReading); at += sizeof wild) {
+    drying_AirReading air = {.climate = {.temperature = 250, .humidity = 800}, .taken_at = 0};
+    CHECK(drying_Load_step(&load, (drying_AirReadingOrNone){true, air}, 0).equipment.heat);
+    memcpy((char *)&air + at, &wild, sizeof wild);
+    CHECK(!drying_Load_step(&load, (drying_AirReadingOrNone){true, air}, 0).equipment.heat);
+  }
+
+  drying_drop_Load(&load);
+}
+
 static void an_unknown_sample_is_refused(int64_t wild) {
   drying_Load load = new_load();
   CHECK(drying_Load_weigh(&load, wild, 2620, 0).kind == drying_VerdictOrRefusal_failed);
@@ -163,6 +184,8 @@ int main(void) {
     an_unknown_sample_is_refused(wild[i]);
   }
 
+  no_number_from_a_sensor_or_a_person_aborts(INT64_MIN);
+  no_number_from_a_sensor_or_a_person_aborts(INT64_MAX);
   a_garbled_time_on_a_reading_turns_off_the_heat();
   a_restored_load_carries_on();
   a_very_large_load_finishes();
