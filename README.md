@@ -65,6 +65,6 @@ The numbers in brackets are the default settings.
 
 **Only tested:** which settings are usable, and their defaults; which reason a refusal gives; that the plan has no more stages than it needs; that the checksum notices a flipped bit or a save that's cut short; that a save from the first release is still read; the code that passes values to and from C; and the C caller.
 
-**Checked at run time:** a time that's more than 18,000 years from 1970, or a duration of twice that, aborts the program. So does running out of memory. `restore` checks the temperature limits and the stage of what it reads, but not that the plan is the gentlest, so don't edit a save and mend its checksum.
+**Checked at run time:** a `now` that's more than 18,000 years from 1970, or a setting of twice that long, aborts the program. So does running out of memory. A reading with such a time is just stale, and a moisture test is refused. `restore` checks the temperature limits and the stage of what it reads, but not that the plan is the gentlest, so don't edit a save and mend its checksum.
 
 The library can't see a welded relay, a stuck hygrometer, a drifting sensor, a wrong moisture test or a program that has stopped calling it. The kiln still needs a thermal cutout of its own.

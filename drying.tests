@@ -11,14 +11,14 @@ fn Load.step_at(edit self, elapsed: Duration) -> Instructions {
 }
 
 fn air_at(elapsed: Duration, temperature: Celsius, humidity: Percent = 80) -> AirReading {
-  AirReading { climate: Climate { temperature, humidity }, taken_at: at(elapsed) }
+  AirReading { climate: Climate { temperature, humidity }, taken_at: at(elapsed).micros() }
 }
 
 // Takes a step each minute up to that time, with the air on target.
 fn Load.run_until(edit self, elapsed: Duration) {
   while @sensors.checked_at < at(elapsed) {
     now = min(@sensors.checked_at + 1m, at(elapsed))
-    _ = @step(AirReading { climate: @target(), taken_at: now }, now)
+    _ = @step(AirReading { climate: @target(), taken_at: now.micros() }, now)
   }
 }
 
@@ -265,7 +265,7 @@ test "a board that lost a tenth of its wood is believed again after a new test" 
   expect load.weigh(0, 2340, at(24h)) == :weigh_again(:sudden_loss)
 
   load.run_until(48h)
-  load.retest(0, MoistureTest { weight: 2340, moisture: 30, weighed_at: at(24h) }, at(48h))
+  load.retest(0, MoistureTest { weight: 2340, moisture: 30, weighed_at: at(24h).micros() }, at(48h))
   expect load.wanted(48h) == [0] and load.step_at(48h).stage == 0
   expect load.weigh(0, 2304, at(48h)) == :accepted(28)
   expect load.step_at(48h).stage == 1

@@ -29,5 +29,5 @@ pub fn at(elapsed: Duration) -> Moment { Moment.from_seconds(1_800_000_000) + el
 pub fn grams_at(moisture: Percent) -> Grams { 2000 + 2 * moisture.units }
 
 pub fn tested_at(moisture: Percent) -> MoistureTest {
-  MoistureTest { weight: grams_at(moisture), moisture, weighed_at: at(0h) }
+  MoistureTest { weight: grams_at(moisture), moisture, weighed_at: at(0h).micros() }
 }

@@ -3,12 +3,16 @@
 import bytes { Bytes }
 import ./history { History }
 import ./settings { Settings }
-import ./units { Percent, is_moisture }
+import ./units { Percent, Timestamp, is_moisture }
 
 pub type Grams = Int
 
-// What a board weighed when its moisture was measured, as by oven-drying an offcut.
-pub data MoistureTest { weight: Grams, moisture: Percent, weighed_at: Moment }
+// What a board weighed when its moisture was measured, as by oven-drying an offcut. The time is
+// in microseconds since 1970. The older it is, the more the next weight is allowed to differ.
+pub data MoistureTest { weight: Grams, moisture: Percent, weighed_at: Timestamp }
+
+// A moisture test that has been checked.
+pub data Calibration { weight: Grams, moisture: Percent, weighed_at: Moment }
 
 // Why a weight wasn't believed.
 pub type Doubt =
@@ -18,7 +22,7 @@ pub type Doubt =
   | sudden_gain
 
 pub type Sample {
-  pub readonly calibration: MoistureTest,
+  pub readonly calibration: Calibration,
   // These two come from the last weight that was believed.
   pub readonly moisture: Percent,
   pub readonly weighed_at: Moment,
@@ -41,7 +45,9 @@ pub fn Sample.from_test(calibration: MoistureTest) -> Sample? {
   claim if result is some(sample) { sample.is_just_tested(calibration) }
 
   if calibration.weight <= 0 or not is_moisture(calibration.moisture) { return none }
-  Sample { calibration, moisture: calibration.moisture, weighed_at: calibration.weighed_at }
+  weighed_at = try Moment.checked_from_micros(calibration.weighed_at)
+  (weight, moisture) = (calibration.weight, calibration.moisture)
+  Sample { calibration: Calibration { weight, moisture, weighed_at }, moisture, weighed_at }
 }
 
 // Returns the board's moisture at this weight, or none if it couldn't weigh that. It's rounded up,
@@ -162,16 +168,19 @@ spec fn Sample.rules_out(self, weight: Grams, settings: Settings) -> Bool {
 }
 
 pub spec fn Sample.is_just_tested(self, calibration: MoistureTest) -> Bool {
-  @calibration == calibration
+  @calibration
+      == Calibration { weight: calibration.weight, moisture: @moisture, weighed_at: @weighed_at }
     and @moisture == calibration.moisture
-    and @weighed_at == calibration.weighed_at
+    and @weighed_at.micros() == calibration.weighed_at
     and not @counts
     and @doubt is none
     and @jumped_at is none
     and @history() == History.new(@moisture, @weighed_at)
 }
 
-pub spec fn MoistureTest.is_possible(self) -> Bool { @weight > 0 and 0 <= @moisture <= 500 }
+pub spec fn MoistureTest.is_possible(self) -> Bool {
+  @weight > 0 and 0 <= @moisture <= 500 and Moment.checked_from_micros(@weighed_at) is not none
+}
 
 pub spec fn Sample.has_only_aged_since(self, before: Sample) -> Bool {
   self == before or self == Sample { ..before, counts: false }

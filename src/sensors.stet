@@ -2,9 +2,10 @@
 
 import bytes { Bytes }
 import ./settings { Settings }
-import ./units { Celsius, Climate }
+import ./units { Celsius, Climate, Timestamp }
 
-pub data AirReading { climate: Climate, taken_at: Moment }
+// Its time is in microseconds since 1970.
+pub data AirReading { climate: Climate, taken_at: Timestamp }
 
 pub type AirFault =
   // The program had no reading to give.
@@ -51,7 +52,8 @@ pub fn SensorWatch.find_fault(
   if not reading.climate.is_possible() { return :out_of_range }
 
   // The program may read its clock just before its sensors, so a reading can be a little ahead.
-  if (now - reading.taken_at).abs() > settings.air_fresh_for { return :stale }
+  taken_at = Moment.checked_from_micros(reading.taken_at) else return :stale
+  if (now - taken_at).abs() > settings.air_fresh_for { return :stale }
 
   temperature = reading.climate.temperature
   is_still =
@@ -65,7 +67,8 @@ pub spec fn is_sound(air: AirReading?, now: Moment, settings: Settings) -> Bool 
   air is some(reading)
     and -20 <= reading.climate.temperature <= 150
     and 0 <= reading.climate.humidity <= 100
-    and -settings.air_fresh_for <= now - reading.taken_at <= settings.air_fresh_for
+    and Moment.checked_from_micros(reading.taken_at) is some(taken_at)
+    and -settings.air_fresh_for <= now - taken_at <= settings.air_fresh_for
 }
 
 // All heating adds up, until a sound reading is half a degree from where the thermometer last was.

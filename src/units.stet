@@ -8,6 +8,9 @@ pub type Celsius = Decimal(1)
 // wood's moisture is the weight of its water over its oven-dry weight.
 pub type Percent = Decimal(1)
 
+// Microseconds since 1970, from a sensor or a person. Unlike a Moment, it can be any number.
+pub type Timestamp = Int
+
 // C counts times and durations in microseconds, so it multiplies by these.
 export const second: Duration = 1s
 export const minute: Duration = 1m
