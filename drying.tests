@@ -343,6 +343,12 @@ test "a stuck thermometer gets half an hour of heat, even if it keeps dropping o
   expect heated == 30m
 }
 
+test "a stage's time stands still while the thermometer is stuck" {
+  var load = load_of([15], Settings { min_stage_time: 1h })
+  for minute in 0..=120 { _ = load.step_at(1m * minute) }
+  expect load.round([15], 150m).stage == 0 and load.round([15], 151m).stage == 1
+}
+
 test "a steady temperature with the heat off is no fault" {
   var load = load_of([35])
   for hour in 0..5 {
@@ -415,6 +421,12 @@ test "a save from the first release is still read" {
     expect (sample.calibration, sample.counts, sample.jumped_at)
       == (original.calibration, original.counts, original.jumped_at)
   }
+}
+
+test "a sample from that save is judged by its last weight" {
+  var load = Load.restore(first_release_save)
+  expect load.weigh(0, grams_at(28.6), at(25h)) == :weigh_again(:sudden_loss)
+  expect load.weigh(0, grams_at(28.7), at(25h)) == :accepted(28.7)
 }
 
 test "a power cut neither counts as heating nor keeps weights fresh" {

@@ -176,6 +176,8 @@ static void a_very_large_load_finishes(void) {
 }
 
 int main(void) {
+  CHECK(drying_second == 1000000 && drying_minute == 60000000 && drying_hour == 3600000000);
+
   const int64_t wild[] = {INT64_MIN, -32768, 65535, INT64_MAX};
   for (size_t i = 0; i < sizeof wild / sizeof *wild; i++) {
     a_bad_schedule_is_pointed_out(wild[i]);
