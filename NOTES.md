@@ -1,9 +1,12 @@
 # Notes
 
 ## Open questions for the owner
+- **How old may a moisture test, or the last good weight, be?** Here there's no limit, and each day allows 5 more points. After a month-old test, or one whose date was left at 0, a mistyped 5% for a board at 34% is believed and advances a stage. The true weight is then doubted until a retest. We could cap the allowance or refuse old tests, but need your number. A test that's dated in the future is taken too, and allows only the noise until then.
+- **How much can the thermometer flicker when it has failed?** Here half a degree, up or down, shows that it works. So a dead one that flips between 25.0 and 25.5 is heated without end. We could ask for a larger rise, but a kiln that warms slowly would then count as failed.
 - **Does every species get a sample board?** The library doesn't insist, since a lone beam may have no offcut. Every schedule is read at the moistures of all the load's samples, so wood that's wetter than all the samples would be rushed.
-- **Should a repeated weight be believed?** Here it isn't: a board that lost a corner weighs the same twice, and would pass for drier than it is. The way out is a new moisture test.
+- **Should a repeated weight be believed?** Here it isn't: a board that lost a corner weighs the same twice, and would pass for drier than it is. The way out is a new moisture test. That's also needed if a mistyped weight goes uncorrected while the board dries past what was plausible then.
 - **Should the heat come back by itself after a sensor failure?** Here it does, at the next good reading.
+- **Should the kiln stop if nobody weighs?** Here it holds its stage's air, and keeps asking, for as long as it takes.
 - **Is the humidifier a water mist or steam?** Mist is assumed, so it may run while the kiln is too hot. Steam would add heat.
 
 ## Rules that must always hold

@@ -26,7 +26,7 @@ A library for a kiln program in C. It steps a mixed load of salvaged boards thro
 | `drying_Load_report` | To get a sample's moisture, and whether to weigh it now |
 | `drying_Load_weigh` | When a sample has been weighed |
 | `drying_Load_retest` | When a sample was damaged or swapped, or a true weight keeps being doubted |
-| `drying_Load_save`, `drying_Load_restore` | To outlast a power cut. Save after each weighing and retest, and when the stage, the phase or the fault changes. Free the bytes with `drying_drop_U8List` |
+| `drying_Load_save`, `drying_Load_restore` | To outlast a power cut. Save every few minutes, after each weighing and retest, and when the stage, the phase or the fault changes. Free the bytes with `drying_drop_U8List` |
 | `drying_drop_Load` | At the end |
 
 Temperatures are in tenths of a degree Celsius, humidity and moisture in tenths of a percent, and weights in grams. Times are in microseconds, as in `time(NULL) * drying_second`. Use a load from one thread at a time. out/drying.h describes each type.
@@ -45,13 +45,13 @@ The numbers in brackets are the default settings.
 
 - **Fresh weights.** The load moves on, by one stage, exactly when the minimum time is up and every sample has a fresh, undoubted weight that shows it's ready. It goes back just as far as a wetter sample needs. Either way, the minimum time starts again. Only a step with no air fault counts toward it, and for two minutes at most.
 - **Temperature limit.** The temperature target never exceeds any species' limit, and the heat is only on when the reading is under all of them.
-- **Gentlest limits.** The drying stages reach the final moisture. Each has the lowest temperature and the highest humidity that the schedules have for the moistures that it covers, within the limits. Evening out is no harsher than the stage before it. The load is never in a stage that's meant for drier wood than its wettest sample's estimate. The target is no harsher than any schedule has for any sample's estimate, and it's exactly the gentlest of the stages from the load's to the driest sample's.
+- **Gentlest limits.** The drying stages reach the final moisture. Each has the lowest temperature and the highest humidity that the schedules have for the moistures that it covers, within the limits. Evening out is no harsher than the stage before it. The load is never in a stage that's meant for drier wood than its wettest sample's estimate. The target is no harsher than any schedule has for any sample's estimate, and it's exactly the gentlest of the load's stage and the later drying stages that the driest sample has reached.
 - **Relays.** They work toward the target that's reported, and each starts and stops exactly where NOTES.md says.
 - **Estimates.** A moisture estimate is the exact figure for the weight and the moisture test, rounded up to a tenth of a percent.
-- **Implausible weights.** Such a weight leaves the estimate as it was, holds the load, and has that board asked for again. Until the board has a good weight or a new test, no wait, repeat or other bad reading gets it believed. No weight that's believed widens what will be believed later. A plausible weight is always taken until the load is finished.
+- **Implausible weights.** Such a weight leaves the estimate as it was, holds the load, and has that board asked for again. Until the board has a good weight or a new test, no wait, repeat or other bad reading gets it believed. A good weight never gets one believed that's too far from the earlier ones. A plausible weight is always taken until the load is finished.
 - **Weighings.** A sample is asked for exactly when it's doubted, or when it has no fresh weight and either a round is due or the stage looks done.
 - **Failed sensor.** Everything is off when the air reading is missing, impossible or old, or when the thermometer is stuck. A stuck one gets no more heat until it moves. A fault is reported in just those cases.
-- **Evened out.** A finished load has been through every stage, and each sample's estimate is in the final range.
+- **Evened out.** A finished load has run for the minimum time in every stage, and each sample's estimate is in the final range.
 - **Saves.** What `save` returns is always restored, to the same load with its relays off. Bytes whose checksum is wrong are refused.
 - **Refusals.** A load, a weighing or a retest is refused exactly when something is wrong with it, and a refused call changes nothing.
 - No call changes a load's plan or settings. No call panics, and every call on a load comes to an end.
@@ -59,12 +59,13 @@ The numbers in brackets are the default settings.
 ### Where the proofs stop
 
 - They're about the Stet source, and each is about one call, or a save and its restore. They take your times, weights and moisture tests as given, and don't say that the wood will ever dry.
+- A stage's time counts whether or not the air has reached its target.
 - A sample that's down to the final moisture is treated as just above it, since a schedule's stages below that are left out.
-- A restored load knows nothing of what happened after its save, such as more heating on a stuck thermometer.
+- A restored load knows nothing of what happened after its save, such as more heating on a stuck thermometer. A program that keeps restarting from one save would heat it without end, which is why it has to save every few minutes.
 - A release's out/drying.h lists two `every method` claims on `drying_Load` as "not proved": that the plan and the settings never change, and that only `step` moves the load on. `stet prove` does prove them for each method that changes a load, but they can't cover a function that makes a new one. So `weigh`, `retest` and `step` make them again, `new` and `save` have claims of their own, and the header lists all of those as proved. A header from `stet build` lists every claim as not proved, since a build proves none.
 
 **Only tested:** which settings are usable, and their defaults; which reason a refusal gives; that the plan has no more stages than it needs; that the checksum notices a flipped bit or a save that's cut short; that a save from the first release is still read; the code that passes values to and from C; and the C caller.
 
 **Checked at run time:** a `now` that's more than 18,000 years from 1970, or a setting of twice that long, aborts the program. So does running out of memory. A reading with such a time is just stale, and a moisture test is refused. `restore` checks the temperature limits and the stage of what it reads, but not that the plan is the gentlest, so don't edit a save and mend its checksum.
 
-The library can't see a welded relay, a stuck hygrometer, a drifting sensor, a wrong moisture test or a program that has stopped calling it. The kiln still needs a thermal cutout of its own.
+The library can't see a welded relay, a stuck hygrometer, a sensor that drifts or flickers by half a degree, a wrong or wrongly dated moisture test, a clock that has stopped or a program that has stopped calling it. The kiln still needs a thermal cutout of its own.
