@@ -160,6 +160,7 @@ fn drying_stages(schedules: [Schedule], final_moisture: Percent) -> List<Stage> 
 
   var stages = List<Stage>()
   loop {
+    // Each stage is gentle enough as it's added, whatever comes after it.
     invariant every index in 0..stages.size { is_gentle(stages, index, schedules) }
     invariant stages.is_empty() or stages[stages.size - 1].until > final_moisture
     decreases (
@@ -247,6 +248,5 @@ pub proof fn suits_wood(
   prove own < plan.stages.size - 1
   prove is_gentle(plan.stages, own, plan.schedules)
     and is_called_for(plan.stages, own, plan.schedules)
-  prove plan.suits(plan.stages[own].climate, moisture)
   prove climate.is_as_gentle_as(plan.stages[own].climate)
 }
