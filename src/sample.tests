@@ -89,6 +89,11 @@ test "a weighing while the clock read 1970 doesn't excuse the next one" {
   expect sample.doubt_of(grams_at(5), 1h) == :sudden_loss
 }
 
+test "a weight just under oven-dry is impossible, however slowly the board got there" {
+  var sample = board(0.7)
+  expect sample.doubt_of(grams_at(-0.1), 4h) == :impossible
+}
+
 type Minutes = Int where -120 <= it <= 240
 type Change = Percent where -1 <= it <= 1
 
@@ -101,7 +106,7 @@ test "a weight is believed just if it fits every weight that was believed before
     clock += wait
     (latest, last) = believed[believed.size - 1]
     moisture = last + change
-    fits = believed.all(((minute, earlier)) => {
+    fits = 0 <= moisture <= 500 and believed.all(((minute, earlier)) => {
       minutes = max(first_jump else clock, latest) - minute
       ((moisture - earlier).abs() - 0.5) * (24 * 60) <= Percent(5) * minutes
     })
