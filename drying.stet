@@ -170,7 +170,8 @@ export fn Load.weigh(edit self, index: Int, weight: Grams, now: Moment) -> Verdi
 }
 
 // Starts a sample over from a new moisture test, as when its board has lost a piece or a nail, or
-// has been swapped for another. It has to be weighed again before the load moves on.
+// has been swapped for another. It has to be weighed again before the load moves on. Only the
+// test's own time matters, and not the time of the call.
 export fn Load.retest(edit self, index: Int, calibration: MoistureTest, _now: Moment)
     fails Refusal {
   claim terminates
@@ -248,6 +249,7 @@ export fn Load.step(edit self, air: AirReading?, now: Moment) -> Instructions {
   // A stage is never left waiting for weights that nobody was asked for.
   claim if @seems_done(@time_in_stage) { result.weighings_wanted > 0 }
 
+  // The target is no gentler than some stage that applies.
   claim @plan.is_gentlest_for(result.target, @stage, @driest())
 
   // **Temperature limit.**
