@@ -51,7 +51,7 @@ The numbers in brackets are the default settings.
 - **Implausible weights.** Such a weight leaves the estimate as it was, holds the load, and has that board asked for again. Until the board has a good weight or a new test, no wait, repeat or other bad reading gets it believed. A good weight never gets one believed that's too far from the earlier ones. A plausible weight is always taken until the load is finished.
 - **Weighings.** A sample is asked for exactly when it's doubted, or when it has no fresh weight and either a round is due or the stage looks done.
 - **Failed sensor.** Everything is off when the air reading is missing, impossible or old, or when the thermometer is stuck. A stuck one gets no more heat until it moves. A fault is reported in just those cases.
-- **Evened out.** A finished load has run for the minimum time in every stage, and each sample's estimate is in the final range.
+- **Evened out.** A finished load has been through every stage for its minimum time, as counted above, and each sample's estimate is in the final range.
 - **Saves.** What `save` returns is always restored, to the same load with its relays off. Bytes whose checksum is wrong are refused.
 - **Refusals.** A load, a weighing or a retest is refused exactly when something is wrong with it, and a refused call changes nothing.
 - No call changes a load's plan or settings. No call panics, and every call on a load comes to an end.
@@ -64,7 +64,7 @@ The numbers in brackets are the default settings.
 - A restored load knows nothing of what happened after its save, such as more heating on a stuck thermometer. A program that keeps restarting from one save would heat it without end, which is why it has to save every few minutes.
 - A release's out/drying.h lists two `every method` claims on `drying_Load` as "not proved": that the plan and the settings never change, and that only `step` moves the load on. `stet prove` does prove them for each method that changes a load, but they can't cover a function that makes a new one. So `weigh`, `retest` and `step` make them again, `new` and `save` have claims of their own, and the header lists all of those as proved. A header from `stet build` lists every claim as not proved, since a build proves none.
 
-**Only tested:** which settings are usable, and their defaults; which reason a refusal gives; that the plan has no more stages than it needs; that the checksum notices a flipped bit or a save that's cut short; that a save from the first release is still read; the code that passes values to and from C; and the C caller.
+**Only tested:** which settings are usable, and their defaults; which reason a refusal gives; that the plan has no more stages than it needs; that the checksum notices a flipped bit or a save that's cut short; that a save from the first release is still read, and its samples judged by their last weights; the code that passes values to and from C; and the C caller.
 
 **Checked at run time:** a `now` that's more than 18,000 years from 1970, or a setting of twice that long, aborts the program. So does running out of memory. A reading with such a time is just stale, and a moisture test is refused. `restore` checks the temperature limits and the stage of what it reads, but not that the plan is the gentlest, so don't edit a save and mend its checksum.
 
