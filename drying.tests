@@ -429,6 +429,22 @@ test "a sample from that save is judged by its last weight" {
   expect load.weigh(0, grams_at(28.7), at(25h)) == :accepted(28.7)
 }
 
+// The first and the second release wrote one each, so don't write these again either. Three boards
+// were tested at 34%, with dates of 0, a month before the start and a year after it. The
+// thermometer has just been called stuck at 25.0, at minute 30.
+const first_odd_dates: [u8] = embed "golden/odd_dates_first_release.bin"
+const second_odd_dates: [u8] = embed "golden/odd_dates_second_release.bin"
+
+test "a save from either earlier release opens, whatever its tests' dates" {
+  var load = Load.restore(each(first_odd_dates, second_odd_dates))
+  for index, weighed_at in [Moment.epoch(), at(-24h * 30), at(24h * 365)] {
+    expect load.report(index, at(31m))
+      == SampleReport { moisture: 34, weighed_at, needs_weighing: false, doubt: none }
+  }
+
+  expect load.step_at(31m).air_fault == :stuck
+}
+
 test "a power cut neither counts as heating nor keeps weights fresh" {
   var load = load_of([15])
   expect load.round([15], 12h - 1m).equipment == warming
