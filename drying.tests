@@ -6,6 +6,12 @@ fn load_of(moistures: [Percent], settings: Settings = Settings {}) -> Load {
   Load.new([peroba(), imbuia()], moistures.map(tested_at), furniture, settings, at(0h))
 }
 
+// One peroba board, which was tested at 2680 g and 34% at that time.
+fn lone_board(weighed_at: Moment = at(0h)) -> Load {
+  calibration = MoistureTest { weight: 2680, moisture: 34, weighed_at: weighed_at.micros() }
+  Load.new([peroba()], [calibration], furniture, Settings {}, at(0h))
+}
+
 fn Load.step_at(edit self, elapsed: Duration) -> Instructions {
   @step(air_at(elapsed, 25), at(elapsed))
 }
@@ -330,6 +336,51 @@ test "a thermometer that only jitters under heat is stuck, until it moves" {
   expect load.step(none, at(120m)).air_fault == :no_reading
   expect load.step_at(121m).air_fault == :stuck
   expect load.step(air_at(122m, 24.5), at(122m)).equipment == warming
+}
+
+fn Load.step_reading(edit self, temperature: Celsius, minute: Int) -> Instructions {
+  @step(air_at(1m * minute, temperature), at(1m * minute))
+}
+
+test "a thermometer that flickers by half a degree is stuck, until it rises or falls by two" {
+  var load = lone_board()
+  for minute in 0..1440 {
+    instructions = load.step_reading(if minute % 2 == 0 { 25 } else { 25.5 }, minute)
+    if minute <= 30 {
+      expect instructions.equipment.heat and instructions.air_fault is none
+    } else {
+      expect instructions.equipment == all_off and instructions.air_fault == :stuck
+    }
+  }
+
+  (temperature, fault): (Celsius, AirFault?) =
+    each((25.9, :stuck), (23.6, :stuck), (26, none), (23.5, none))
+  instructions = load.step_reading(temperature, 1440)
+  expect instructions.air_fault == fault and instructions.equipment.heat == (fault is none)
+}
+
+test "under heat, a fall is a move only from two degrees" {
+  var load = lone_board()
+  (fallen, first_stuck): (Celsius, Int) = each((28.1, 30), (28, 50))
+  for minute in 0..=first_stuck {
+    fault = load.step_reading(if minute < 20 { 30 } else { fallen }, minute).air_fault
+    expect fault == if minute < first_stuck { none } else { :stuck }
+  }
+}
+
+test "a kiln that warms by a tenth every five minutes has no fault" {
+  var load = lone_board()
+  for minute in 0..=600 {
+    expect load.step_reading(Celsius.units(250 + minute / 5), minute).air_fault is none
+  }
+}
+
+test "nor has one that cools by a degree and warms again as slowly, all day" {
+  var load = lone_board()
+  for minute in 0..=1440 {
+    temperature = Celsius.units(390 + (minute / 5 % 20 - 10).abs())
+    expect load.step_reading(temperature, minute).air_fault is none
+  }
 }
 
 test "a stuck thermometer gets half an hour of heat, even if it keeps dropping out" {
