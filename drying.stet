@@ -272,10 +272,11 @@ export fn Load.step(edit self, air: AirReading?, now: Moment) -> Instructions {
   claim result.air_fault == @sensors.fault_in(air, now, @settings)
   claim if result.air_fault is not none or @is_finished { result.equipment == all_off }
 
-  // A stuck thermometer gets no more heat, however long the wait, until its reading moves.
+  // A stuck thermometer gets no more heat, however long the wait, until it rises by half a degree
+  // or falls by two.
   claim if (old @sensors).is_stuck(@settings) {
     (@sensors.is_stuck(@settings) and not result.equipment.heat)
-      or (air is some(reading) and (old @sensors).sees_move(reading.climate))
+      or (air is some(reading) and (old @sensors).sees_move(reading.climate, least_fall: 2))
   }
 
   // The heat is only ever on in air that's known to be under every species' limit.

@@ -383,6 +383,23 @@ test "nor has one that cools by a degree and warms again as slowly, all day" {
   }
 }
 
+type Flicker = Celsius where 0 <= it < 2
+
+test "a thermometer that never spans two degrees gets half an hour of heat for each half degree" (
+  first: Flicker,
+  rest: List<Flicker>,
+) {
+  pattern = [first] + rest
+  var load = lone_board(), heated = 0m, highest = first
+  for minute in 0..300 {
+    flicker = pattern[minute % pattern.size]
+    highest = max(highest, flicker)
+    if load.step_reading(25 + flicker, minute).equipment.heat { heated += 1m }
+  }
+
+  expect 30m <= heated <= 30m * (1 + (highest - first).units / 5)
+}
+
 test "a stuck thermometer gets half an hour of heat, even if it keeps dropping out" {
   var load = load_of([35]), heated = 0m
   lapse: AirReading? = each(none, air_at(0m, 999), air_at(-1h, 90))

@@ -81,7 +81,9 @@ pub spec fn SensorWatch.is_after_check(
   settings: Settings,
 ) -> Bool {
   if @checked_at != now { return false }
-  if air is some(reading) and is_sound(air, now, settings) and before.sees_move(reading.climate) {
+  if air is some(reading)
+      and is_sound(air, now, settings)
+      and before.sees_move(reading.climate, least_fall: 0.5) {
     @moved_to == reading.climate.temperature and @heated_for == 0s
   } else {
     heating = if was_heating and now > before.checked_at { now - before.checked_at } else { 0s }
@@ -89,9 +91,10 @@ pub spec fn SensorWatch.is_after_check(
   }
 }
 
-pub spec fn SensorWatch.sees_move(self, air: Climate) -> Bool {
+pub spec fn SensorWatch.sees_move(self, air: Climate, least_fall: Celsius) -> Bool {
   last = @moved_to else return true
-  (air.temperature.units - last.units).abs() >= 5
+  rise = air.temperature.units - last.units
+  rise >= 5 or -rise >= least_fall.units
 }
 
 pub spec fn SensorWatch.is_stuck(self, settings: Settings) -> Bool {
