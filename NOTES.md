@@ -2,7 +2,6 @@
 
 ## Open questions for the owner
 - **How old may a moisture test, or the last good weight, be?** Here there's no limit, and each day allows 5 more points. After a month-old test, or one whose date was left at 0, a mistyped 5% for a board at 34% is believed and advances a stage. The true weight is then doubted until a retest. We could cap the allowance or refuse old tests, but need your number. A test that's dated in the future is taken too, and allows only the noise until then.
-- **How much can the thermometer flicker when it has failed?** Here half a degree, up or down, shows that it works. So a dead one that flips between 25.0 and 25.5 is heated without end. We could ask for a larger rise, but a kiln that warms slowly would then count as failed.
 - **Does every species get a sample board?** The library doesn't insist, since a lone beam may have no offcut. Every schedule is read at the moistures of all the load's samples, so wood that's wetter than all the samples would be rushed.
 - **Should a repeated weight be believed?** Here it isn't: a board that lost a corner weighs the same twice, and would pass for drier than it is. The way out is a new moisture test. That's also needed if a mistyped weight goes uncorrected while the board dries past what was plausible then.
 - **Should the heat come back by itself after a sensor failure?** Here it does, at the next good reading.
@@ -16,6 +15,7 @@
 4. An implausible weight is never used, and I'm asked to weigh that board again.
 5. When an air sensor has failed, the heat is off.
 6. The load isn't called finished until it has been evened out, and every sample is in the final range.
+7. A stuck thermometer gets no heat until it rises by half a degree or falls by 2.
 
 ## Other rules
 - A load always begins at the first stage, even if its wood is already drier.
@@ -27,7 +27,7 @@
 - The heat starts 1 degree under the target, the humidifier 3 points under and the vent 3 points over. Each runs until the target is reached.
 - The vent also opens 3 degrees over the target. Whatever opened it, it stays open until the air is no damper than the target, and at most 1 degree over it.
 - The heat pauses when the air is 10 points drier than the target, and only starts when it's within 7.
-- A stuck thermometer stays failed until its reading moves by half a degree.
+- The heat counts as having been off at the first step after a restore, so a fall of half a degree is then a move, unless the thermometer is stuck.
 - A stage's minimum time stands still while an air sensor has failed. If it's already up, weights can still advance the stage.
 - A gap between steps counts toward that time for two minutes at most, so neither a power cut nor a jump of the clock uses it up.
 - A load that the first release saved starts its stage's minimum time again when it's restored. That release can't read today's saves.

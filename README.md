@@ -38,7 +38,7 @@ The numbers in brackets are the default settings.
 - **Stages.** The schedules are merged into one, which takes the lowest temperature and the highest humidity at each moisture. The wettest sample sets the pace, so cut samples from the wettest and thickest wood of each species. If the driest has reached a later stage that's cooler or damper, that holds the air back too. A stage has a minimum time (12 hours), which only passes while the kiln is running. A sample that turns out too wet for a stage sends the load back.
 - **Weights.** Every sample is asked for regularly (daily), or sooner if a stage looks done. A weight is fresh for a while (2 hours), and advances one stage at most.
 - **Doubts.** A weight is implausible if the board couldn't weigh that, or if its moisture moved too fast since any weight that was believed (half a point, plus 5 points a day). Neither repeating it nor waiting gets it believed.
-- **Sensors.** Everything is off while the air reading is missing, impossible or old (2 minutes), or if heating (30 minutes of it) hasn't moved the thermometer.
+- **Sensors.** Everything is off while the air reading is missing, impossible or old (2 minutes), or if heating (30 minutes of it) hasn't moved the thermometer. It has moved when it reads half a degree above or below where it last moved to. But a fall has to be 2 degrees if the heat has been on since the step before, or if it's already stuck. Heating adds up until a move, and only a move clears that fault.
 - **Evening out.** The last stage holds the humidity that you chose until every sample is in the final range. Then everything is off, and the kiln cools closed.
 
 ## What's proved
@@ -50,7 +50,7 @@ The numbers in brackets are the default settings.
 - **Estimates.** A moisture estimate is the exact figure for the weight and the moisture test, rounded up to a tenth of a percent.
 - **Implausible weights.** Such a weight leaves the estimate as it was, holds the load, and has that board asked for again. Until the board has a good weight or a new test, no wait, repeat or other bad reading gets it believed. A good weight never gets one believed that's too far from the earlier ones. A plausible weight is always taken until the load is finished.
 - **Weighings.** A sample is asked for exactly when it's doubted, or when it has no fresh weight and either a round is due or the stage looks done.
-- **Failed sensor.** Everything is off when the air reading is missing, impossible or old, or when the thermometer is stuck. A stuck one gets no more heat until it moves. A fault is reported in just those cases.
+- **Failed sensor.** Everything is off when the air reading is missing, impossible or old, or when the thermometer is stuck. A fault is reported in just those cases. Heating adds up until a move, exactly as above, and a stuck thermometer gets no more heat until it rises by half a degree or falls by 2.
 - **Evened out.** A finished load has been through every stage for its minimum time, as counted above, and each sample's estimate is in the final range.
 - **Saves.** What `save` returns is always restored, to the same load with its relays off. Bytes whose checksum is wrong are refused.
 - **Refusals.** A load, a weighing or a retest is refused exactly when something is wrong with it, and a refused call changes nothing.
@@ -68,4 +68,10 @@ The numbers in brackets are the default settings.
 
 **Checked at run time:** a `now` that's more than 18,000 years from 1970, or a setting of twice that long, aborts the program. So does running out of memory. A reading with such a time is just stale, and a moisture test is refused. `restore` checks the temperature limits and the stage of what it reads, but not that the plan is the gentlest, so don't edit a save and mend its checksum.
 
-The library can't see a welded relay, a stuck hygrometer, a sensor that drifts or flickers by half a degree, a wrong or wrongly dated moisture test, a clock that has stopped or a program that has stopped calling it. The kiln still needs a thermal cutout of its own.
+The library can't see a welded relay, a stuck hygrometer, a sensor that drifts, a wrong or wrongly dated moisture test, a clock that has stopped or a program that has stopped calling it. Nor can it see a failed thermometer that still seems to move:
+
+- One that flickers by 2 degrees or more.
+- One that flickers by half a degree or more, if the heat keeps stopping before it's called stuck, since a small fall then counts. Missing readings, restarts, very dry air or a flicker that reaches the target can each do that.
+- A probe that has fallen out and follows the room. Each half degree that the room warms, or 2 that it cools, buys another half hour of heat.
+
+The kiln still needs a thermal cutout of its own.

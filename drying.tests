@@ -335,7 +335,8 @@ test "a thermometer that only jitters under heat is stuck, until it moves" {
 
   expect load.step(none, at(120m)).air_fault == :no_reading
   expect load.step_at(121m).air_fault == :stuck
-  expect load.step(air_at(122m, 24.5), at(122m)).equipment == warming
+  expect load.step(air_at(122m, 24.5), at(122m)).air_fault == :stuck
+  expect load.step(air_at(123m, 23), at(123m)).equipment == warming
 }
 
 fn Load.step_reading(edit self, temperature: Celsius, minute: Int) -> Instructions {
@@ -364,6 +365,18 @@ test "under heat, a fall is a move only from two degrees" {
   (fallen, first_stuck): (Celsius, Int) = each((28.1, 30), (28, 50))
   for minute in 0..=first_stuck {
     fault = load.step_reading(if minute < 20 { 30 } else { fallen }, minute).air_fault
+    expect fault == if minute < first_stuck { none } else { :stuck }
+  }
+}
+
+test "with the heat off, a fall of half a degree is still a move" {
+  var load = lone_board()
+  for minute in 0..19 { _ = load.step_reading(30, minute) }
+  expect not load.step(air_at(19m, 30, humidity: 60), at(19m)).equipment.heat
+
+  (fallen, first_stuck): (Celsius, Int) = each((29.6, 31), (29.5, 50))
+  for minute in 20..=first_stuck {
+    fault = load.step_reading(fallen, minute).air_fault
     expect fault == if minute < first_stuck { none } else { :stuck }
   }
 }
@@ -511,6 +524,12 @@ test "a save from either earlier release opens, whatever its tests' dates" {
   }
 
   expect load.step_at(31m).air_fault == :stuck
+}
+
+test "a thermometer that was stuck in such a save has to fall by two degrees" {
+  var load = Load.restore(each(first_odd_dates, second_odd_dates))
+  expect load.step_reading(23.1, 31).air_fault == :stuck
+  expect load.step_reading(23, 32).equipment.heat
 }
 
 test "a power cut neither counts as heating nor keeps weights fresh" {

@@ -18,6 +18,10 @@ pub type AirFault =
 // A smaller change may be only the jitter of a thermometer that's stuck, or has fallen out.
 const least_movement: Celsius = 0.5
 
+// Under heat, or once it's stuck, a smaller fall may be a dead thermometer's flicker. If that
+// counted, so would the rise back, and the heat would never stop.
+const least_suspect_fall: Celsius = 2
+
 pub type SensorWatch {
   pub readonly checked_at: Moment,
   // What the thermometer read when it last moved, and how long the heat has run since.
@@ -56,8 +60,10 @@ pub fn SensorWatch.find_fault(
   if (now - taken_at).abs() > settings.air_fresh_for { return :stale }
 
   temperature = reading.climate.temperature
+  is_fall_suspect = was_heating or @heated_for >= settings.stuck_after
+  least_fall = if is_fall_suspect { least_suspect_fall } else { least_movement }
   is_still =
-    @moved_to is some(last) and temperature - least_movement < last < temperature + least_movement
+    @moved_to is some(last) and temperature - least_movement < last < temperature + least_fall
   if not is_still { (@moved_to, @heated_for) = (temperature, 0s) }
   if @heated_for >= settings.stuck_after { :stuck } else { none }
 }
@@ -72,6 +78,7 @@ pub spec fn is_sound(air: AirReading?, now: Moment, settings: Settings) -> Bool 
 }
 
 // All heating adds up, until a sound reading is half a degree from where the thermometer last was.
+// A fall has to be two degrees if the heat has been on, or if the thermometer is already stuck.
 pub spec fn SensorWatch.is_after_check(
   self,
   before: SensorWatch,
@@ -81,9 +88,10 @@ pub spec fn SensorWatch.is_after_check(
   settings: Settings,
 ) -> Bool {
   if @checked_at != now { return false }
+  least_fall: Celsius = if was_heating or before.is_stuck(settings) { 2 } else { 0.5 }
   if air is some(reading)
       and is_sound(air, now, settings)
-      and before.sees_move(reading.climate, least_fall: 0.5) {
+      and before.sees_move(reading.climate, least_fall) {
     @moved_to == reading.climate.temperature and @heated_for == 0s
   } else {
     heating = if was_heating and now > before.checked_at { now - before.checked_at } else { 0s }

@@ -16,7 +16,8 @@ pub data Settings {
   max_daily_change: Percent = 5,
   // An air reading that's older than this counts as a failed sensor.
   air_fresh_for: Duration = 2m,
-  // So does a thermometer that hasn't moved by half a degree after this much heating.
+  // So does a thermometer that hasn't moved by half a degree after this much heating. Under heat,
+  // or once it's stuck, a fall has to be two degrees.
   stuck_after: Duration = 30m,
 }
 
