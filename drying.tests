@@ -148,6 +148,33 @@ test "an implausible weight holds the load until the board is weighed again" {
   expect load.round([29], 24h).stage == 1
 }
 
+test "a mistyped weight is doubted, however old the moisture test is" {
+  var load = lone_board(weighed_at: each(at(-24h * 30), Moment.epoch()))
+  load.run_until(12h)
+  expect load.weigh(0, 2100, at(12h)) == :weigh_again(:sudden_loss)
+  expect load.step_at(12h + 1m).stage == 0
+  expect load.weigh(0, 2670, at(12h + 1m)) == :accepted(33.5)
+}
+
+test "ten days allow three days' change and the noise, in either direction" {
+  verdicts: List<(Grams, Verdict)> = [
+    (2370, :accepted(18.5)),
+    (2368, :weigh_again(:sudden_loss)),
+    (2990, :accepted(49.5)),
+    (2992, :weigh_again(:sudden_gain)),
+  ]
+  for (weight, verdict) in verdicts {
+    var load = lone_board()
+    expect load.weigh(0, weight, at(240h)) == verdict
+  }
+}
+
+test "a board may dry by more than that over several weighings" {
+  var load = lone_board()
+  expect load.weigh(0, 2400, at(240h)) == :accepted(20)
+  expect load.weigh(0, 2200, at(480h)) == :accepted(10)
+}
+
 test "a sample that takes up water sends the load back" {
   var load = load_of([31, 20])
   expect load.round([29, 20], 24h).stage == 1
