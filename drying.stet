@@ -149,6 +149,12 @@ export fn Load.weigh(edit self, index: Int, weight: Grams, now: Moment) -> Verdi
       }
   }
 
+  // After any gap, one weighing moves an estimate by at most the noise and three days' change.
+  claim if succeeds {
+    moved = @samples[index].moisture.units - (old @samples)[index].moisture.units
+    moved.abs() <= @settings.weighing_noise.units + 3 * @settings.max_daily_change.units
+  }
+
   // Neither repeating a doubted weight nor waiting gets it believed.
   claim if succeeds and result is :weigh_again(_) {
     @samples[index].holds_out_against(weight, (old @samples)[index], @settings)

@@ -94,25 +94,46 @@ test "a weight just under oven-dry is impossible, however slowly the board got t
   expect sample.doubt_of(grams_at(-0.1), 4h) == :impossible
 }
 
-type Minutes = Int where -120 <= it <= 240
-type Change = Percent where -1 <= it <= 1
-
-test "a weight is believed just if it fits every weight that was believed before" (
-  weighings: List<(Minutes, Change)>,
-) {
+// Checks each verdict against a plain list of the weights that were believed. A weighing is the
+// minutes since the one before, and the change from the board's estimate.
+fn check_verdicts(weighings: [(Int, Percent)]) {
   var sample = board(35), clock = 0, first_jump: Int? = none
   var believed: List<(Int, Percent)> = [(0, 35)]
   for (wait, change) in weighings {
     clock += wait
     (latest, last) = believed[believed.size - 1]
     moisture = last + change
-    fits = 0 <= moisture <= 500 and believed.all(((minute, earlier)) => {
+    doubt = sample.doubt_of(grams_at(moisture), 1m * clock)
+    if not 0 <= moisture <= 500 {
+      expect doubt == :impossible
+      continue
+    }
+
+    fits = change.abs() <= 15.5 and believed.all(((minute, earlier)) => {
       minutes = max(first_jump else clock, latest) - minute
       ((moisture - earlier).abs() - 0.5) * (24 * 60) <= Percent(5) * minutes
     })
 
-    expect (sample.doubt_of(grams_at(moisture), 1m * clock) is none) == fits
+    expect doubt == if fits { none } else if change < 0 { :sudden_loss } else { :sudden_gain }
     if fits { believed.push((max(clock, latest), moisture)) }
     first_jump = if fits { none } else { first_jump else clock }
   }
+}
+
+type Minutes = Int where -120 <= it <= 240
+type Change = Percent where -1 <= it <= 1
+
+test "a weight is believed just if it fits every weight that was believed before" (
+  weighings: List<(Minutes, Change)>,
+) {
+  check_verdicts(weighings.map(((minutes, change)) => (minutes, change)))
+}
+
+type Days = Int where -2 <= it <= 40
+type Leap = Percent where -30 <= it <= 30
+
+test "and after days or weeks, just if it's also within 15.5 points of the estimate" (
+  weighings: List<(Days, Leap)>,
+) {
+  check_verdicts(weighings.map(((days, leap)) => (days * 24 * 60, leap)))
 }
