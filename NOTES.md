@@ -1,7 +1,7 @@
 # Notes
 
 ## Open questions for the owner
-- **How old may a moisture test, or the last good weight, be?** Here there's no limit, and each day allows 5 more points. After a month-old test, or one whose date was left at 0, a mistyped 5% for a board at 34% is believed and advances a stage. The true weight is then doubted until a retest. We could cap the allowance or refuse old tests, but need your number. A test that's dated in the future is taken too, and allows only the noise until then.
+- **May a moisture test be dated in the future?** Here it's taken, and allows only the noise until then.
 - **Does every species get a sample board?** The library doesn't insist, since a lone beam may have no offcut. Every schedule is read at the moistures of all the load's samples, so wood that's wetter than all the samples would be rushed.
 - **Should a repeated weight be believed?** Here it isn't: a board that lost a corner weighs the same twice, and would pass for drier than it is. The way out is a new moisture test. That's also needed if a mistyped weight goes uncorrected while the board dries past what was plausible then.
 - **Should the heat come back by itself after a sensor failure?** Here it does, at the next good reading.
@@ -16,13 +16,14 @@
 5. When an air sensor has failed, the heat is off.
 6. The load isn't called finished until it has been evened out, and every sample is in the final range.
 7. A stuck thermometer gets no heat until it rises by half a degree or falls by 2.
+8. No single weighing moves a board's estimate by more than the noise plus three days' change.
 
 ## Other rules
 - A load always begins at the first stage, even if its wood is already drier.
 - A stage that's hotter than a species' limit is capped, and not refused.
 - A load is refused if any of its schedules stops short of the final moisture. Stages below that moisture are left out, even for a sample that has got there.
 - Evening out keeps the last drying stage's temperature, and is never drier than that stage. It has no time limit, so a humidity that can't bring the wood into range never finishes.
-- A moisture test doesn't count as a fresh weight.
+- A moisture test doesn't count as a fresh weight. It's accepted however old it is.
 - Moisture is possible from 0% to 500%, air from -20 to 150 degrees, and humidity from 0% to 100%. If a hygrometer reads over 100% in saturated air, the program has to cap it, or it counts as failed.
 - The heat starts 1 degree under the target, the humidifier 3 points under and the vent 3 points over. Each runs until the target is reached.
 - The vent also opens 3 degrees over the target. Whatever opened it, it stays open until the air is no damper than the target, and at most 1 degree over it.

@@ -37,7 +37,7 @@ The numbers in brackets are the default settings.
 
 - **Stages.** The schedules are merged into one, which takes the lowest temperature and the highest humidity at each moisture. The wettest sample sets the pace, so cut samples from the wettest and thickest wood of each species. If the driest has reached a later stage that's cooler or damper, that holds the air back too. A stage has a minimum time (12 hours), which only passes while the kiln is running. A sample that turns out too wet for a stage sends the load back.
 - **Weights.** Every sample is asked for regularly (daily), or sooner if a stage looks done. A weight is fresh for a while (2 hours), and advances one stage at most.
-- **Doubts.** A weight is implausible if the board couldn't weigh that, or if its moisture moved too fast since any weight that was believed (half a point, plus 5 points a day). Neither repeating it nor waiting gets it believed.
+- **Doubts.** A weight is implausible if the board couldn't weigh that, or if its moisture moved too fast since any weight that was believed (half a point of noise, plus 5 points a day). However long the gap, it's also implausible if it's further from the board's estimate than the noise plus three days' change (15.5 points). Neither repeating it nor waiting gets it believed, so retest the board if it was true. **A slip inside the allowance is believed,** and can advance a stage and get the true weight doubted.
 - **Sensors.** Everything is off while the air reading is missing, impossible or old (2 minutes), or if heating (30 minutes of it) hasn't moved the thermometer. It has moved when it reads half a degree above or below where it last moved to. But a fall has to be 2 degrees if the heat has been on since the step before, or if it's already stuck. Heating adds up until a move, and only a move clears that fault.
 - **Evening out.** The last stage holds the humidity that you chose until every sample is in the final range. Then everything is off, and the kiln cools closed.
 
@@ -48,7 +48,7 @@ The numbers in brackets are the default settings.
 - **Gentlest limits.** The drying stages reach the final moisture. Each has the lowest temperature and the highest humidity that the schedules have for the moistures that it covers, within the limits. Evening out is no harsher than the stage before it. The load is never in a stage that's meant for drier wood than its wettest sample's estimate. The target is no harsher than any schedule has for any sample's estimate, and it's exactly the gentlest of the load's stage and the later drying stages that the driest sample has reached.
 - **Relays.** They work toward the target that's reported, and each starts and stops exactly where NOTES.md says.
 - **Estimates.** A moisture estimate is the exact figure for the weight and the moisture test, rounded up to a tenth of a percent.
-- **Implausible weights.** Such a weight leaves the estimate as it was, holds the load, and has that board asked for again. Until the board has a good weight or a new test, no wait, repeat or other bad reading gets it believed. A good weight never gets one believed that's too far from the earlier ones. A plausible weight is always taken until the load is finished.
+- **Implausible weights.** Such a weight leaves the estimate as it was, holds the load, and has that board asked for again. Until the board has a good weight or a new test, no wait, repeat or other bad reading gets it believed. A good weight never gets one believed that came too fast after the earlier ones. No single weighing moves an estimate by more than the noise plus three days' change. A plausible weight is always taken until the load is finished.
 - **Weighings.** A sample is asked for exactly when it's doubted, or when it has no fresh weight and either a round is due or the stage looks done.
 - **Failed sensor.** Everything is off when the air reading is missing, impossible or old, or when the thermometer is stuck. A fault is reported in just those cases. Heating adds up until a move, exactly as above, and a stuck thermometer gets no more heat until it rises by half a degree or falls by 2.
 - **Evened out.** A finished load has been through every stage for its minimum time, as counted above, and each sample's estimate is in the final range.

@@ -205,6 +205,7 @@ export fn Load.retest(edit self, index: Int, calibration: MoistureTest, _now: Mo
 // A sample that turns out too wet for this stage takes the load back to one that suits it.
 fn Load.put_sample(edit self, index: Int, take sample: Sample) {
   proved require 0 <= index < @samples.size and not @is_finished
+  claim @is_back_only_for(@samples[index], old self)
 
   while @stage > 0 and sample.moisture > @plan.stages[@stage - 1].until {
     (@stage, @time_in_stage) = (@stage - 1, 0s)

@@ -175,6 +175,16 @@ test "a board may dry by more than that over several weighings" {
   expect load.weigh(0, 2200, at(480h)) == :accepted(10)
 }
 
+test "a board that truly dried by more in one gap stays doubted until a retest" {
+  var load = lone_board()
+  for day in 10..20 {
+    expect load.weigh(0, grams_at(15), at(24h * day)) == :weigh_again(:sudden_loss)
+  }
+
+  load.retest(0, MoistureTest { ..tested_at(15), weighed_at: at(480h).micros() }, at(480h))
+  expect load.weigh(0, grams_at(15), at(480h)) == :accepted(15)
+}
+
 test "a sample that takes up water sends the load back" {
   var load = load_of([31, 20])
   expect load.round([29, 20], 24h).stage == 1
@@ -557,6 +567,13 @@ test "a thermometer that was stuck in such a save has to fall by two degrees" {
   var load = Load.restore(each(first_odd_dates, second_odd_dates))
   expect load.step_reading(23.1, 31).air_fault == :stuck
   expect load.step_reading(23, 32).equipment.heat
+}
+
+test "an old test in such a save allows only three days' change" {
+  var load = Load.restore(each(first_odd_dates, second_odd_dates))
+  index = each(0, 1)
+  expect load.weigh(index, 2368, at(1h)) == :weigh_again(:sudden_loss)
+  expect load.weigh(index, 2370, at(1h)) == :accepted(18.5)
 }
 
 test "a power cut neither counts as heating nor keeps weights fresh" {

@@ -8,7 +8,8 @@ import ./units { Percent, Timestamp, is_moisture }
 pub type Grams = Int
 
 // What a board weighed when its moisture was measured, as by oven-drying an offcut. The time is
-// in microseconds since 1970. The older it is, the more the next weight is allowed to differ.
+// in microseconds since 1970. The older it is, up to three days, the more the next weight may
+// differ.
 pub data MoistureTest { weight: Grams, moisture: Percent, weighed_at: Timestamp }
 
 // A moisture test that has been checked.
@@ -20,6 +21,9 @@ pub type Doubt =
   | impossible
   | sudden_loss
   | sudden_gain
+
+// One weighing is allowed at most this many days' change, or else a long gap would excuse any slip.
+const most_days_of_change = 3
 
 pub type Sample {
   pub readonly calibration: Calibration,
@@ -79,7 +83,7 @@ pub fn Sample.weigh(edit self, weight: Grams, now: Moment, settings: Settings) {
     @history() == (old self).history().plus(@moisture, now, settings)
   }
 
-  // No weighing excuses a weight that was too far from what was already believed.
+  // No weighing excuses a weight that came too fast after what was already believed.
   claim every other: Grams, later: Moment {
     if later >= now and @could_weigh(other, later, settings) {
       (old self).could_weigh(other, later, settings)
@@ -93,7 +97,8 @@ pub fn Sample.weigh(edit self, weight: Grams, now: Moment, settings: Settings) {
 
   // The allowance stops growing at a sudden change. Otherwise a board that lost a corner would be
   // believed after a few days, and taken for drier than it is from then on.
-  if not @history().allows(moisture, @jumped_at else now, settings) {
+  if @is_leap(moisture, settings)
+      or not @history().allows(moisture, @jumped_at else now, settings) {
     @doubt = if moisture < @moisture { :sudden_loss } else { :sudden_gain }
     @jumped_at = @jumped_at else now
     return
@@ -116,10 +121,22 @@ pub fn Sample.expire(edit self) { @counts = false }
 
 fn Sample.history(self) -> History { @merged else History.new(@moisture, @weighed_at) }
 
-pub spec fn Sample.is_plausible(self, weight: Grams, now: Moment, settings: Settings) -> Bool {
-  @could_weigh(weight, @jumped_at else now, settings)
+// Says whether this moisture is too far from the estimate for one weighing, however long the gap.
+fn Sample.is_leap(self, moisture: Percent, settings: Settings) -> Bool {
+  proved require is_moisture(moisture) and settings.is_usable()
+
+  allowance = settings.weighing_noise + settings.max_daily_change * most_days_of_change
+  not -allowance <= moisture - @moisture <= allowance
 }
 
+pub spec fn Sample.is_plausible(self, weight: Grams, now: Moment, settings: Settings) -> Bool {
+  moisture = @estimate(weight) else return false
+  change = (moisture.units - @moisture.units).abs()
+  change <= settings.weighing_noise.units + 3 * settings.max_daily_change.units
+    and @could_weigh(weight, @jumped_at else now, settings)
+}
+
+// By then, the board has had time to reach this weight from each one that was believed.
 spec fn Sample.could_weigh(self, weight: Grams, time: Moment, settings: Settings) -> Bool {
   moisture = @estimate(weight) else return false
   settings.is_usable() and @history().allows(moisture, time, settings)

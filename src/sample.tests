@@ -39,6 +39,15 @@ test "a day allows five points and the noise, in either direction" {
   expect drying.moisture == 29.5 and soaking.moisture == 40.5
 }
 
+test "the limit on one weighing comes from the settings" {
+  var sample = board(35)
+  settings = Settings { weighing_noise: 0.2, max_daily_change: 2 }
+  sample.weigh(grams_at(28.7), at(1000h), settings)
+  expect sample.doubt == :sudden_loss
+  sample.weigh(grams_at(28.8), at(1000h), settings)
+  expect sample.doubt is none and sample.moisture == 28.8
+}
+
 test "neither repeating a sudden loss nor waiting makes it believable" {
   var sample = board(35)
   for day in 1..30 {

@@ -11,7 +11,8 @@ pub data Settings {
   // The least time in each stage, however dry the wood is.
   min_stage_time: Duration = 12h,
   // A weight is plausible if it's no further from each of the sample's earlier good weights than
-  // `weighing_noise`, plus `max_daily_change` for each day since. Both are in points of moisture.
+  // `weighing_noise`, plus `max_daily_change` for each day since. From the latest of those, at most
+  // three days count. Both settings are in points of moisture.
   weighing_noise: Percent = 0.5,
   max_daily_change: Percent = 5,
   // An air reading that's older than this counts as a failed sensor.
