@@ -326,6 +326,18 @@ test "a bad test is refused" {
   expect load.retest(1, tested_at(30), at(1h)) fails :unknown_sample
 }
 
+test "a new load's test may be dated an hour ahead, and no more" {
+  expect lone_board(weighed_at: at(1h)) succeeds
+  expect lone_board(weighed_at: at(1h + 1s)) fails :bad_test(0)
+}
+
+test "a retest dated next year is refused, and the next day's weight is believed" {
+  var load = lone_board()
+  next_year = MoistureTest { weight: 2680, moisture: 34, weighed_at: at(24h * 365).micros() }
+  expect load.retest(0, next_year, at(0h)) fails :bad_test
+  expect load.weigh(0, 2640, at(24h)) == :accepted(32)
+}
+
 const warming = Equipment { heat: true, vent: false, humidify: true }
 
 test "the relays aim at the current stage's target, from the step that enters it" {
