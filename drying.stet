@@ -111,6 +111,11 @@ export fn Load.new(
       and every index in 0..tests.size { result.samples[index].is_just_tested(tests[index]) }
   }
 
+  // No board has to wait more than an hour before it's allowed to dry.
+  claim if succeeds {
+    every sample in result.samples { sample.weighed_at - now <= 1h }
+  }
+
   plan = Plan.new(schedules, finish) catch problem { fail BadLoad.bad_plan(problem) }
   if not settings.is_usable() { fail :bad_settings }
   if tests.is_empty() { fail :no_samples }
@@ -178,8 +183,7 @@ export fn Load.weigh(edit self, index: Int, weight: Grams, now: Moment) -> Verdi
 // Starts a sample over from a new moisture test, as when its board has lost a piece or a nail, or
 // has been swapped for another. It has to be weighed again before the load moves on. Only the
 // test's own time matters, and not the time of the call.
-export fn Load.retest(edit self, index: Int, calibration: MoistureTest, _now: Moment)
-    fails Refusal {
+export fn Load.retest(edit self, index: Int, calibration: MoistureTest, now: Moment) fails Refusal {
   claim terminates
 
   // The plan, the settings and the relays stay as they are, and the load doesn't move on.
@@ -195,6 +199,9 @@ export fn Load.retest(edit self, index: Int, calibration: MoistureTest, _now: Mo
   claim if succeeds { @samples[index].is_just_tested(calibration) }
   claim @last_round == old @last_round
   claim if succeeds { @is_back_only_for(@samples[index], old self) }
+
+  // The board doesn't have to wait more than an hour before it's allowed to dry.
+  claim if succeeds { @samples[index].weighed_at - now <= 1h }
 
   if @is_finished { fail :already_finished }
   if not 0 <= index < @samples.size { fail :unknown_sample }
