@@ -1,7 +1,6 @@
 # Notes
 
 ## Open questions for the owner
-- **May a moisture test be dated in the future?** Here it's taken, and allows only the noise until then.
 - **Does every species get a sample board?** The library doesn't insist, since a lone beam may have no offcut. Every schedule is read at the moistures of all the load's samples, so wood that's wetter than all the samples would be rushed.
 - **Should a repeated weight be believed?** Here it isn't: a board that lost a corner weighs the same twice, and would pass for drier than it is. The way out is a new moisture test. That's also needed if a mistyped weight goes uncorrected while the board dries past what was plausible then.
 - **Should the heat come back by itself after a sensor failure?** Here it does, at the next good reading.
@@ -32,6 +31,7 @@
 - A stage's minimum time stands still while an air sensor has failed. If it's already up, weights can still advance the stage.
 - A gap between steps counts toward that time for two minutes at most, so neither a power cut nor a jump of the clock uses it up.
 - A load that the first release saved starts its stage's minimum time again when it's restored. That release can't read today's saves.
+- An earlier release's save may hold a test that's dated further ahead than an hour. That board is allowed only the noise until that date, or until a retest.
 - If the clock is set back, weights from its future are stale, and a board is allowed no further change until the clock catches up or the board is retested. A jump forward ages them as if the time had passed.
 - A retest clears a doubt, and the board is next asked for in the usual round.
 - A finished load stays finished, and refuses weights and retests.

@@ -36,6 +36,7 @@ Temperatures are in tenths of a degree Celsius, humidity and moisture in tenths 
 The numbers in brackets are the default settings.
 
 - **Stages.** The schedules are merged into one, which takes the lowest temperature and the highest humidity at each moisture. The wettest sample sets the pace, so cut samples from the wettest and thickest wood of each species. If the driest has reached a later stage that's cooler or damper, that holds the air back too. A stage has a minimum time (12 hours), which only passes while the kiln is running. A sample that turns out too wet for a stage sends the load back.
+- **Moisture tests.** A test may be of any age. One that's dated more than an hour after the call is refused as a bad test, for a new load or a retest.
 - **Weights.** Every sample is asked for regularly (daily), or sooner if a stage looks done. A weight is fresh for a while (2 hours), and advances one stage at most.
 - **Doubts.** A weight is implausible if the board couldn't weigh that, or if its moisture moved too fast since any weight that was believed (half a point of noise, plus 5 points a day). However long the gap, it's also implausible if it's further from the board's estimate than the noise plus three days' change (15.5 points). Neither repeating it nor waiting gets it believed, so retest the board if it was true. **A slip inside the allowance is believed,** and can advance a stage and get the true weight doubted.
 - **Sensors.** Everything is off while the air reading is missing, impossible or old (2 minutes), or if heating (30 minutes of it) hasn't moved the thermometer. It has moved when it reads half a degree above or below where it last moved to. But a fall has to be 2 degrees if the heat has been on since the step before, or if it's already stuck. Heating adds up until a move, and only a move clears that fault.
@@ -53,7 +54,7 @@ The numbers in brackets are the default settings.
 - **Failed sensor.** Everything is off when the air reading is missing, impossible or old, or when the thermometer is stuck. A fault is reported in just those cases. Heating adds up until a move, exactly as above, and a stuck thermometer gets no more heat until it rises by half a degree or falls by 2.
 - **Evened out.** A finished load has been through every stage for its minimum time, as counted above, and each sample's estimate is in the final range.
 - **Saves.** What `save` returns is always restored, to the same load with its relays off. Bytes whose checksum is wrong are refused.
-- **Refusals.** A load, a weighing or a retest is refused exactly when something is wrong with it, and a refused call changes nothing.
+- **Refusals.** A load, a weighing or a retest is refused exactly when something is wrong with it, such as a test that's dated more than an hour ahead, and a refused call changes nothing.
 - No call changes a load's plan or settings. No call panics, and every call on a load comes to an end.
 
 ### Where the proofs stop
@@ -64,11 +65,11 @@ The numbers in brackets are the default settings.
 - A restored load knows nothing of what happened after its save, such as more heating on a stuck thermometer. A program that keeps restarting from one save would heat it without end, which is why it has to save every few minutes.
 - A release's out/drying.h lists two `every method` claims on `drying_Load` as "not proved": that the plan and the settings never change, and that only `step` moves the load on. `stet prove` does prove them for each method that changes a load, but they can't cover a function that makes a new one. So `weigh`, `retest` and `step` make them again, `new` and `save` have claims of their own, and the header lists all of those as proved. A header from `stet build` lists every claim as not proved, since a build proves none.
 
-**Only tested:** which settings are usable, and their defaults; which reason a refusal gives; that the plan has no more stages than it needs; that the checksum notices a flipped bit or a save that's cut short; that a save from the first release is still read, and its samples judged by their last weights; the code that passes values to and from C; and the C caller.
+**Only tested:** which settings are usable, and their defaults; which reason a refusal gives; that the plan has no more stages than it needs; that the checksum notices a flipped bit or a save that's cut short; that saves from both earlier releases are still read, whatever their tests' dates, and the first's samples judged by their last weights; the code that passes values to and from C; and the C caller.
 
 **Checked at run time:** a `now` that's more than 18,000 years from 1970, or a setting of twice that long, aborts the program. So does running out of memory. A reading with such a time is just stale, and a moisture test is refused. `restore` checks the temperature limits and the stage of what it reads, but not that the plan is the gentlest, so don't edit a save and mend its checksum.
 
-The library can't see a welded relay, a stuck hygrometer, a sensor that drifts, a wrong or wrongly dated moisture test, a clock that has stopped or a program that has stopped calling it. Nor can it see a failed thermometer that still seems to move:
+The library can't see a welded relay, a stuck hygrometer, a sensor that drifts, a moisture test that's wrong or dated too early, a clock that has stopped or a program that has stopped calling it. Nor can it see a failed thermometer that still seems to move:
 
 - One that flickers by 2 degrees or more.
 - One that flickers by half a degree or more, if the heat keeps stopping before it's called stuck, since a small fall then counts. Missing readings, restarts, very dry air or a flicker that reaches the target can each do that.

@@ -95,7 +95,7 @@ export fn Load.new(
     == (can_plan(schedules, finish)
       and settings.is_usable()
       and tests.size > 0
-      and every calibration in tests { calibration.is_possible() })
+      and every calibration in tests { calibration.is_possible(now) })
 
   claim if succeeds {
     result.plan.schedules == schedules
@@ -122,7 +122,7 @@ export fn Load.new(
 
   var samples = List<Sample>()
   for index, calibration in tests {
-    samples.push(Sample.from_test(calibration) else fail :bad_test(index))
+    samples.push(Sample.from_test(calibration, now) else fail :bad_test(index))
   }
 
   Load { plan, settings, samples, last_round: now, sensors: SensorWatch.new(now) }
@@ -181,15 +181,15 @@ export fn Load.weigh(edit self, index: Int, weight: Grams, now: Moment) -> Verdi
 }
 
 // Starts a sample over from a new moisture test, as when its board has lost a piece or a nail, or
-// has been swapped for another. It has to be weighed again before the load moves on. Only the
-// test's own time matters, and not the time of the call.
+// has been swapped for another. It has to be weighed again before the load moves on.
 export fn Load.retest(edit self, index: Int, calibration: MoistureTest, now: Moment) fails Refusal {
   claim terminates
 
   // The plan, the settings and the relays stay as they are, and the load doesn't move on.
   claim @keeps_setup_of(old self) and @takes_no_step_from(old self)
 
-  claim succeeds == (not @is_finished and 0 <= index < @samples.size and calibration.is_possible())
+  claim succeeds
+    == (not @is_finished and 0 <= index < @samples.size and calibration.is_possible(now))
   claim if fails { identical(self, old self) }
   claim @samples.size == old @samples.size
   claim every other in 0..@samples.size {
@@ -205,7 +205,7 @@ export fn Load.retest(edit self, index: Int, calibration: MoistureTest, now: Mom
 
   if @is_finished { fail :already_finished }
   if not 0 <= index < @samples.size { fail :unknown_sample }
-  sample = Sample.from_test(calibration) else fail :bad_test
+  sample = Sample.from_test(calibration, now) else fail :bad_test
   @put_sample(index, sample)
 }
 

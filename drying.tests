@@ -588,6 +588,13 @@ test "an old test in such a save allows only three days' change" {
   expect load.weigh(index, 2370, at(1h)) == :accepted(18.5)
 }
 
+test "a future test in such a save allows only the noise, until a retest" {
+  var load = Load.restore(each(first_odd_dates, second_odd_dates))
+  expect load.weigh(2, 2640, at(24h)) == :weigh_again(:sudden_loss)
+  load.retest(2, tested_at(34), at(24h))
+  expect load.weigh(2, 2640, at(24h)) == :accepted(32)
+}
+
 test "a power cut neither counts as heating nor keeps weights fresh" {
   var load = load_of([15])
   expect load.round([15], 12h - 1m).equipment == warming

@@ -8,8 +8,8 @@ import ./units { Percent, Timestamp, is_moisture }
 pub type Grams = Int
 
 // What a board weighed when its moisture was measured, as by oven-drying an offcut. The time is
-// in microseconds since 1970. The older it is, up to three days, the more the next weight may
-// differ.
+// in microseconds since 1970, and at most an hour after the call's. The older it is, up to three
+// days, the more the next weight is allowed to differ.
 pub data MoistureTest { weight: Grams, moisture: Percent, weighed_at: Timestamp }
 
 // A moisture test that has been checked.
@@ -21,6 +21,10 @@ pub type Doubt =
   | impossible
   | sudden_loss
   | sudden_gain
+
+// A board is allowed only the noise until its test's time, so one that's dated further ahead than
+// this would get true weights doubted.
+const furthest_test_ahead: Duration = 1h
 
 // One weighing is allowed at most this many days' change, or else a long gap would excuse any slip.
 const most_days_of_change = 3
@@ -43,13 +47,14 @@ pub type Sample {
 
 pub Sample is Bytes
 
-// Returns none if the test's numbers are impossible.
-pub fn Sample.from_test(calibration: MoistureTest) -> Sample? {
-  claim (result is not none) == calibration.is_possible()
+// Returns none if the test's numbers are impossible, or it's dated too far ahead.
+pub fn Sample.from_test(calibration: MoistureTest, now: Moment) -> Sample? {
+  claim (result is not none) == calibration.is_possible(now)
   claim if result is some(sample) { sample.is_just_tested(calibration) }
 
   if calibration.weight <= 0 or not is_moisture(calibration.moisture) { return none }
   weighed_at = try Moment.checked_from_micros(calibration.weighed_at)
+  if weighed_at - now > furthest_test_ahead { return none }
   (weight, moisture) = (calibration.weight, calibration.moisture)
   Sample { calibration: Calibration { weight, moisture, weighed_at }, moisture, weighed_at }
 }
@@ -195,8 +200,11 @@ pub spec fn Sample.is_just_tested(self, calibration: MoistureTest) -> Bool {
     and @history() == History.new(@moisture, @weighed_at)
 }
 
-pub spec fn MoistureTest.is_possible(self) -> Bool {
-  @weight > 0 and 0 <= @moisture <= 500 and Moment.checked_from_micros(@weighed_at) is not none
+pub spec fn MoistureTest.is_possible(self, now: Moment) -> Bool {
+  @weight > 0
+    and 0 <= @moisture <= 500
+    and Moment.checked_from_micros(@weighed_at) is some(time)
+    and time - now <= 1h
 }
 
 pub spec fn Sample.has_only_aged_since(self, before: Sample) -> Bool {

@@ -1,7 +1,7 @@
 import ./fixtures { at, grams_at, tested_at }
 
 fn board(moisture: Percent) -> Sample {
-  Sample.from_test(tested_at(moisture)) else panic("that test is possible")
+  Sample.from_test(tested_at(moisture), at(0h)) else panic("that test is possible")
 }
 
 fn Sample.doubt_of(edit self, weight: Grams, elapsed: Duration) -> Doubt? {
@@ -19,8 +19,8 @@ test "moisture is the water's weight over the dry weight, rounded up" {
 }
 
 test "a test with impossible numbers makes no sample" {
-  expect Sample.from_test(MoistureTest { ..tested_at(30), weight: each(0, -1) }) is none
-  expect Sample.from_test(tested_at(each(-0.1, 500.1))) is none
+  expect Sample.from_test(MoistureTest { ..tested_at(30), weight: each(0, -1) }, at(0h)) is none
+  expect Sample.from_test(tested_at(each(-0.1, 500.1)), at(0h)) is none
 }
 
 test "an impossible weight is never believed" {

@@ -92,6 +92,17 @@ static void a_wild_weight_is_doubted_until_a_retest(int64_t wild) {
   drying_drop_Load(&load);
 }
 
+static void a_retest_may_be_dated_an_hour_after_the_call(void) {
+  drying_Load load = new_load();
+  drying_Moment now = 24 * drying_hour;
+  drying_MoistureTest test = {.weight = 2620, .moisture = 310, .weighed_at = now + drying_hour};
+  CHECK(drying_Load_retest(&load, 0, &test, now).kind == drying_NothingOrRefusal_ok);
+
+  drying_NothingOrRefusal answer = drying_Load_retest(&load, 0, &test, now - 1);
+  CHECK(answer.kind == drying_NothingOrRefusal_failed && answer.failed == drying_Refusal_bad_test);
+  drying_drop_Load(&load);
+}
+
 // This goes by the structs' sizes, so that it covers a field that's added later.
 static void no_number_from_a_sensor_or_a_person_aborts(int64_t wild) {
   drying_Load load = new_load();
@@ -189,6 +200,7 @@ int main(void) {
   no_number_from_a_sensor_or_a_person_aborts(INT64_MIN);
   no_number_from_a_sensor_or_a_person_aborts(INT64_MAX);
   a_garbled_time_on_a_reading_turns_off_the_heat();
+  a_retest_may_be_dated_an_hour_after_the_call();
   a_restored_load_carries_on();
   a_very_large_load_finishes();
 }
