@@ -1,12 +1,5 @@
 # Notes
 
-## Open questions for the owner
-- **Does every species get a sample board?** The library doesn't insist, since a lone beam may have no offcut. Every schedule is read at the moistures of all the load's samples, so wood that's wetter than all the samples would be rushed.
-- **Should a repeated weight be believed?** Here it isn't: a board that lost a corner weighs the same twice, and would pass for drier than it is. The way out is a new moisture test. That's also needed if a mistyped weight goes uncorrected while the board dries past what was plausible then.
-- **Should the heat come back by itself after a sensor failure?** Here it does, at the next good reading.
-- **Should the kiln stop if nobody weighs?** Here it holds its stage's air, and keeps asking, for as long as it takes.
-- **Is the humidifier a water mist or steam?** Mist is assumed, so it may run while the kiln is too hot. Steam would add heat.
-
 ## Rules that must always hold
 1. The load moves on only when fresh weights of every sample show that the wettest is ready.
 2. The temperature target never exceeds the limit of any species in the load.
@@ -19,19 +12,25 @@
 
 ## Other rules
 - A load always begins at the first stage, even if its wood is already drier.
+- A species needn't have a sample. Every schedule is read at the moistures of all the load's samples.
 - A stage that's hotter than a species' limit is capped, and not refused.
 - A load is refused if any of its schedules stops short of the final moisture. Stages below that moisture are left out, even for a sample that has got there.
 - Evening out keeps the last drying stage's temperature, and is never drier than that stage. It has no time limit, so a humidity that can't bring the wood into range never finishes.
 - A moisture test doesn't count as a fresh weight. It's accepted however old it is.
+- A repeated implausible weight stays doubted. The allowance stops growing at a sudden change, so a slip that's left overnight may need a retest.
+- If nobody weighs, the kiln holds its stage and keeps asking.
 - Moisture is possible from 0% to 500%, air from -20 to 150 degrees, and humidity from 0% to 100%. If a hygrometer reads over 100% in saturated air, the program has to cap it, or it counts as failed.
 - The heat starts 1 degree under the target, the humidifier 3 points under and the vent 3 points over. Each runs until the target is reached.
 - The vent also opens 3 degrees over the target. Whatever opened it, it stays open until the air is no damper than the target, and at most 1 degree over it.
+- The humidifier is a mist, so it may run while the kiln is too hot.
 - The heat pauses when the air is 10 points drier than the target, and only starts when it's within 7.
+- After a sensor failure, the heat comes back by itself at the next good reading.
 - The heat counts as having been off at the first step after a restore, so a fall of half a degree is then a move, unless the thermometer is stuck.
 - A stage's minimum time stands still while an air sensor has failed. If it's already up, weights can still advance the stage.
 - A gap between steps counts toward that time for two minutes at most, so neither a power cut nor a jump of the clock uses it up.
 - A load that the first release saved starts its stage's minimum time again when it's restored. That release can't read today's saves.
 - An earlier release's save may hold a test that's dated further ahead than an hour. That board is allowed only the noise until that date, or until a retest.
 - If the clock is set back, weights from its future are stale, and a board is allowed no further change until the clock catches up or the board is retested. A jump forward ages them as if the time had passed.
+- A `now` or a setting that's out by thousands of years may abort the program.
 - A retest clears a doubt, and the board is next asked for in the usual round.
 - A finished load stays finished, and refuses weights and retests.

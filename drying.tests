@@ -260,6 +260,14 @@ test "every sample is asked for once a day" {
   expect load.wanted(48h) == [] and load.wanted(49h) == [0, 1]
 }
 
+test "if nobody weighs, the kiln holds its stage and keeps asking" {
+  var load = load_of([15])
+  load.run_until(240h)
+  instructions = load.step_at(240h)
+  expect instructions.stage == 0 and instructions.weighings_wanted == 1
+  expect instructions.equipment == warming
+}
+
 test "a weight that goes stale before the round is over is asked for again" {
   var load = load_of([40, 35])
   _ = load.weigh(0, grams_at(39), at(24h))

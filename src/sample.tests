@@ -71,6 +71,12 @@ test "a good weight after a slip lets the allowance grow again" {
   expect sample.doubt_of(grams_at(25), 72h) is none
 }
 
+test "a slip that's left overnight gets the next day's true weight doubted" {
+  var sample = board(35)
+  expect sample.doubt_of(grams_at(25), 1h) == :sudden_loss
+  expect sample.doubt_of(grams_at(33), 24h) == :sudden_loss
+}
+
 test "the board goes on drying while a broken scale reads zero" {
   var sample = board(35)
   expect sample.doubt_of(0, 1h) == :impossible
