@@ -426,6 +426,15 @@ test "under heat, a fall is a move only from two degrees" {
   }
 }
 
+test "so a kiln that dips by less, and climbs back slowly, is stuck until it has risen" {
+  var load = lone_board()
+  _ = load.step_reading(30, 0)
+  for minute in 1..=60 {
+    fault = load.step_reading(Celsius.units(285 + minute / 3), minute).air_fault
+    expect fault == if 30 <= minute < 60 { :stuck } else { none }
+  }
+}
+
 test "with the heat off, a fall of half a degree is still a move" {
   var load = lone_board()
   for minute in 0..19 { _ = load.step_reading(30, minute) }
