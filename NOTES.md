@@ -1,14 +1,19 @@
 # Notes
 
+## Open questions
+- Can a load have cooled at the very step that begins cooling? It matters only if the unloading temperature is at or over evening out's. For now it can, and that step asks for the last weights. But it finishes at the next step at the soonest, even on fresh weights from conditioning, so that cooling is always reported.
+
 ## Rules that must always hold
-1. The load moves on only when fresh weights of every sample show that the wettest is ready.
+1. The load leaves a stage for the next, ends evening out or finishes only when fresh weights of every sample show that the wettest is ready.
 2. The temperature target never exceeds the limit of any species in the load.
 3. The target is never hotter or drier than any species' schedule allows at any sample's moisture.
 4. An implausible weight is never used, and I'm asked to weigh that board again.
 5. When an air sensor has failed, the heat is off.
-6. The load isn't called finished until it has been evened out, and every sample is in the final range.
+6. The load isn't called finished until it has been evened out, and every sample is in the final range, plus the allowed gain if it has an ending.
 7. A stuck thermometer gets no heat until it rises by half a degree or falls by 2.
 8. No single weighing moves a board's estimate by more than the noise plus three days' change.
+9. A load with an ending finishes only after evening out, full conditioning and cooling, in that order, on fresh weights.
+10. During cooling, the temperature target never rises, and is never lower than my rate allows.
 
 ## Other rules
 - A load always begins at the first stage, even if its wood is already drier.
@@ -28,9 +33,17 @@
 - The heat counts as having been off at the first step after a restore, so a fall of half a degree is then a move, unless the thermometer is stuck.
 - A stage's minimum time stands still while an air sensor has failed. If it's already up, weights can still advance the stage.
 - A gap between steps counts toward that time for two minutes at most, so neither a power cut nor a jump of the clock uses it up.
-- A load that the first release saved starts its stage's minimum time again when it's restored. That release can't read today's saves.
+- A load that the first release saved starts its stage's minimum time again when it's restored. No earlier release can read today's saves.
 - An earlier release's save may hold a test that's dated further ahead than an hour. That board is allowed only the noise until that date, or until a retest.
 - If the clock is set back, weights from its future are stale, and a board is allowed no further change until the clock catches up or the board is retested. A jump forward ages them as if the time had passed.
 - A `now` or a setting that's out by thousands of years may abort the program.
 - A retest clears a doubt, and the board is next asked for in the usual round.
+- A load whose final range starts at 0% can't have an ending, since no floor is under that. If a load has something else wrong besides its ending, that's the reason given.
+- The floor holds in evening out too. A doubted weight doesn't switch it, and a moisture test does.
+- Air that's hotter or damper than the target counts toward conditioning, by however much.
+- The step that begins conditioning or cooling counts no time toward it.
+- The cooling target falls whether or not the air keeps up, so the vent opens if the air lags by 3 degrees.
+- A load that has cooled stays so, unless it's sent back. It can finish even if the air has warmed again, or a sensor has failed.
+- A weight from conditioning or cooling counts toward finishing for as long as it's fresh.
+- A load that's sent back from conditioning or cooling serves the stage's minimum time again, even in evening out. The gain is no longer allowed, so one board that's too dry sends it back to drying if another is over the range.
 - A finished load stays finished, and refuses weights and retests.
