@@ -612,6 +612,24 @@ test "a future test in such a save allows only the noise, until a retest" {
   expect load.weigh(2, 2640, at(24h)) == :accepted(32)
 }
 
+// The third release, the last without endings, wrote these, so don't write them again. Two peroba
+// boards are at 12% and 10%, with no minimum stage time, a minute before the start and at it.
+const third_evening_out: [u8] = embed "golden/evening_out_third_release.bin"
+const third_finished: [u8] = embed "golden/finished_third_release.bin"
+
+test "a load that the third release was evening out finishes straight after that" {
+  var load = Load.restore(third_evening_out)
+  expect load.step_at(0m).phase == :evening_out
+  expect load.round([12, 10], 1m).phase == :finished
+}
+
+test "a load that it finished stays finished, with its target" {
+  var load = Load.restore(third_finished)
+  instructions = load.step_at(1m)
+  expect instructions.phase == :finished and instructions.equipment == all_off
+  expect instructions.target == Climate { temperature: 55, humidity: 68 }
+}
+
 test "a power cut neither counts as heating nor keeps weights fresh" {
   var load = load_of([15])
   expect load.round([15], 12h - 1m).equipment == warming
