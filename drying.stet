@@ -7,6 +7,7 @@ must not panic
 
 import bytes { Bytes }
 import crc
+import ./src/ending { Ending, EndingState }
 import ./src/equipment { Equipment, all_off }
 import ./src/plan { BadPlan, Finish, Plan, can_plan, suits_wood }
 import ./src/sample { Doubt, Grams, MoistureTest, Sample }
@@ -15,8 +16,8 @@ import ./src/sensors { AirFault, AirReading, SensorWatch, is_sound }
 import ./src/settings { Settings }
 import ./src/units { Climate, Percent }
 
-// A number is a sample's index.
-pub type BadLoad = bad_plan(BadPlan) | bad_settings | no_samples | bad_test(Size)
+// C numbers these cases in order, so add new ones last. A number in a case is a sample's index.
+pub type BadLoad = bad_plan(BadPlan) | bad_settings | no_samples | bad_test(Size) | bad_ending
 pub type Refusal = unknown_sample | already_finished | bad_test
 pub type BadSave = damaged | unreadable
 pub type Verdict = accepted(Percent) | weigh_again(Doubt)
@@ -61,6 +62,7 @@ pub type Load {
   is_finished: Bool = false,
   sensors: SensorWatch,
   running: Equipment = all_off,
+  ending: EndingState? = none,
 }
   claim @settings.is_usable() and @samples.size > 0 and @stage < @plan.stages.size
   // The load is never in a stage that's meant for drier wood than its wettest sample.
@@ -91,24 +93,9 @@ export fn Load.new(
 ) -> Load fails BadLoad {
   claim terminates
 
-  claim succeeds
-    == (can_plan(schedules, finish)
-      and settings.is_usable()
-      and tests.size > 0
-      and every calibration in tests { calibration.is_possible(now) })
-
+  claim succeeds == can_begin(schedules, tests, finish, settings, now)
   claim if succeeds {
-    result.plan.schedules == schedules
-      and result.plan.finish == finish
-      and result.plan.is_merged()
-      and result.settings == settings
-      and result.samples.size == tests.size
-      and result.position() == 0
-      and result.time_in_stage == 0s
-      and result.last_round == now
-      and result.running == all_off
-      and result.sensors == SensorWatch.new(now)
-      and every index in 0..tests.size { result.samples[index].is_just_tested(tests[index]) }
+    result.has_just_begun(schedules, tests, finish, settings, now) and result.ending is none
   }
 
   // No board has to wait more than an hour before it's allowed to dry.
@@ -126,6 +113,30 @@ export fn Load.new(
   }
 
   Load { plan, settings, samples, last_round: now, sensors: SensorWatch.new(now) }
+}
+
+// Like `new`, for a load that has a floor, and is conditioned and cooled before it finishes.
+export fn Load.new_with_ending(
+  schedules: [Schedule],
+  tests: [MoistureTest],
+  finish: Finish,
+  ending: Ending,
+  settings: Settings,
+  now: Moment,
+) -> Load fails BadLoad {
+  claim terminates
+
+  claim succeeds
+    == (can_begin(schedules, tests, finish, settings, now) and ending.is_within_limits(finish))
+
+  claim if succeeds {
+    result.has_just_begun(schedules, tests, finish, settings, now)
+      and result.ending?.terms == ending
+  }
+
+  load = Load.new(schedules, tests, finish, settings, now)
+  state = EndingState.new(ending, finish) else fail :bad_ending
+  Load { ..load, ending: state }
 }
 
 // Reports what a sample weighs now. The next `step` decides whether the load moves on.
@@ -421,8 +432,44 @@ fn Load.is_round_due(self, now: Moment) -> Bool {
   @looks_ready() or not 0s <= now - @last_round < @settings.weigh_every
 }
 
+spec fn can_begin(
+  schedules: [Schedule],
+  tests: [MoistureTest],
+  finish: Finish,
+  settings: Settings,
+  now: Moment,
+) -> Bool {
+  can_plan(schedules, finish)
+    and settings.is_usable()
+    and tests.size > 0
+    and every calibration in tests { calibration.is_possible(now) }
+}
+
+spec fn Load.has_just_begun(
+  self,
+  schedules: [Schedule],
+  tests: [MoistureTest],
+  finish: Finish,
+  settings: Settings,
+  now: Moment,
+) -> Bool {
+  @plan.schedules == schedules
+    and @plan.finish == finish
+    and @plan.is_merged()
+    and @settings == settings
+    and @samples.size == tests.size
+    and @position() == 0
+    and @time_in_stage == 0s
+    and @last_round == now
+    and @running == all_off
+    and @sensors == SensorWatch.new(now)
+    and every index in 0..tests.size { @samples[index].is_just_tested(tests[index]) }
+}
+
 spec fn Load.keeps_setup_of(self, before: Load) -> Bool {
-  identical(@plan, before.plan) and @settings == before.settings
+  identical(@plan, before.plan)
+    and @settings == before.settings
+    and @ending?.terms == before.ending?.terms
 }
 
 // The load hasn't moved on, and nothing has switched a relay or cleared a stuck thermometer.

@@ -1,5 +1,6 @@
 // Made-up schedules that the tests share.
 
+import ./ending { Ending }
 import ./plan { Finish }
 import ./sample { Grams, MoistureTest }
 import ./schedule { Schedule, Stage }
@@ -21,6 +22,16 @@ pub fn imbuia() -> Schedule {
 }
 
 pub const furniture = Finish { min_moisture: 10, max_moisture: 12, humidity: 68 }
+
+pub const gentle_ending = Ending {
+  floor_moisture: 8,
+  floor_humidity: 50,
+  conditioning_humidity: 85,
+  conditioning_time: 6h.micros(),
+  allowed_gain: 1.5,
+  cooling_rate: 5,
+  unloading_temperature: 35,
+}
 
 // A time that long after the load was put in the kiln.
 pub fn at(elapsed: Duration) -> Moment { Moment.from_seconds(1_800_000_000) + elapsed }

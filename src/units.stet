@@ -11,6 +11,9 @@ pub type Percent = Decimal(1)
 // Microseconds since 1970, from a sensor or a person. Unlike a Moment, it can be any number.
 pub type Timestamp = Int
 
+// A length of time from a person. Unlike a Duration, it can be any number.
+pub type Microseconds = Int
+
 // C counts times and durations in microseconds, so it multiplies by these.
 export const second: Duration = 1s
 export const minute: Duration = 1m
