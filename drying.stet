@@ -35,6 +35,8 @@ pub data Instructions {
   target: Climate,
   // How many samples should be weighed now. `Load.report` says which.
   weighings_wanted: Size,
+  // While this is true, the humidity target is at least the ending's floor humidity.
+  is_floor_on: Bool,
 }
 
 pub data SampleReport {
@@ -274,8 +276,32 @@ export fn Load.step(edit self, air: AirReading?, now: Moment) -> Instructions {
   // A stage is never left waiting for weights that nobody was asked for.
   claim if @seems_done(@time_in_stage) { result.weighings_wanted > 0 }
 
-  // The target is no gentler than some stage that applies.
-  claim @plan.is_gentlest_for(result.target, @stage, @driest())
+  // The target is no gentler than some stage that applies, or than the ending asks for.
+  claim {
+    planned = @plan.target(@stage, @driest())
+    @plan.is_gentlest_for(planned, @stage, @driest())
+      and if @ending is some(ending) {
+        ending.gives(result.target, planned)
+      } else {
+        result.target == planned
+      }
+  }
+
+  // **Floor.**
+  claim result.is_floor_on == (@ending?.is_floor_on == true)
+  claim result.is_floor_on
+    == ((old @ending) is some(ending) and any sample in @samples {
+      sample.moisture <= ending.terms.floor_moisture
+        or (ending.is_floor_on and sample.moisture < @plan.finish.min_moisture)
+    })
+
+  // A board that's down to the floor is never given drier air than the owner chose for it.
+  claim if @ending is some(ending) {
+    every sample in @samples {
+      sample.moisture > ending.terms.floor_moisture
+        or result.target.humidity >= ending.terms.floor_humidity
+    }
+  }
 
   // **Temperature limit.**
   claim every schedule in @plan.schedules {
@@ -322,6 +348,7 @@ export fn Load.step(edit self, air: AirReading?, now: Moment) -> Instructions {
   air_fault = @sensors.find_fault(air, @running.heat, now, @settings)
   if air_fault is none { @time_in_stage += elapsed }
   @review_weights(now)
+  @switch_floor()
   target = @target()
 
   // A closed kiln with nothing running cools slowly and keeps its humidity.
@@ -339,6 +366,7 @@ export fn Load.step(edit self, air: AirReading?, now: Moment) -> Instructions {
     stage_count: @plan.stages.size,
     target,
     weighings_wanted: @weighings_wanted(now),
+    is_floor_on: @ending?.is_floor_on else false,
   }
 }
 
@@ -403,14 +431,20 @@ fn Load.target(self) -> Climate {
   }
 
   driest = @driest()
-  target = @plan.target(@stage, driest)
+  planned = @plan.target(@stage, driest)
   prove every sample in @samples {
-    if @plan.is_merged() { @plan.suits(target, sample.moisture) }
+    if @plan.is_merged() { @plan.suits(planned, sample.moisture) }
   } by {
-    suits_wood(@plan, target, @stage, driest, sample.moisture)
+    suits_wood(@plan, planned, @stage, driest, sample.moisture)
   }
 
-  target
+  if @ending is some(ending) { ending.target(planned) } else { planned }
+}
+
+fn Load.switch_floor(edit self) {
+  var ending = @ending else return
+  ending.switch_floor(@driest(), @plan.finish)
+  @ending = ending
 }
 
 fn Load.driest(self) -> Percent {

@@ -3,7 +3,7 @@
 
 import bytes { Bytes }
 import ./plan { Finish }
-import ./units { Celsius, Microseconds, Percent, is_air_temperature, is_humidity }
+import ./units { Celsius, Climate, Microseconds, Percent, is_air_temperature, is_humidity }
 
 pub data Ending {
   // Once any sample is down to `floor_moisture`, the humidity target is at least `floor_humidity`,
@@ -26,7 +26,7 @@ pub data Ending {
 const longest_conditioning: Duration = 24h * 7
 
 // A load's ending, and how far it has got.
-pub type EndingState { pub readonly terms: Ending }
+pub type EndingState { pub readonly terms: Ending, pub readonly is_floor_on: Bool = false }
   claim @terms.is_possible()
 
 pub EndingState is Bytes
@@ -35,6 +35,23 @@ pub EndingState is Bytes
 pub fn EndingState.new(terms: Ending, finish: Finish) -> EndingState? {
   if not terms.is_possible() or terms.floor_moisture >= finish.min_moisture { return none }
   EndingState { terms }
+}
+
+pub fn EndingState.switch_floor(edit self, driest: Percent, finish: Finish) {
+  if driest >= finish.min_moisture { @is_floor_on = false }
+  if driest <= @terms.floor_moisture { @is_floor_on = true }
+}
+
+// Returns the air for a load whose stage calls for `planned`.
+pub fn EndingState.target(self, planned: Climate) -> Climate {
+  claim @gives(result, planned) and result.is_as_gentle_as(planned)
+
+  var target = planned
+  if @is_floor_on {
+    target.humidity = max(target.humidity, @terms.floor_humidity)
+  }
+
+  target
 }
 
 fn Ending.is_possible(self) -> Bool {
@@ -55,4 +72,10 @@ pub spec fn Ending.is_within_limits(self, finish: Finish) -> Bool {
     and 0 <= @allowed_gain <= 3
     and 0.1 <= @cooling_rate <= 60
     and -20 <= @unloading_temperature <= 150
+}
+
+// The target is exactly what this ending makes of the planned air.
+pub spec fn EndingState.gives(self, target: Climate, planned: Climate) -> Bool {
+  for_floor = if @is_floor_on { @terms.floor_humidity } else { planned.humidity }
+  target.humidity == max(planned.humidity, for_floor) and target.temperature == planned.temperature
 }

@@ -1,8 +1,10 @@
 // These take a whole load through its ending, by the calls that a kiln program has.
 
-import ../drying { Load }
+import ../drying { Instructions, Load }
 import ./fixtures { at, furniture, gentle_ending, peroba, tested_at }
+import ./sample { Grams }
 import ./schedule { Schedule }
+import ./sensors { AirReading }
 import ./settings { Settings }
 
 // Its drying stages end at 30%, 20% and 12%, and stage 3 evens it out at 55 degrees and 68%.
@@ -47,4 +49,79 @@ test "any further is a bad ending" {
 
 test "a load with an ending is refused for any other reason first" {
   expect load_with(Ending { ..gentle_ending, cooling_rate: each(0, 5) }, []) fails :no_samples
+}
+
+fn air(temperature: Celsius, humidity: Percent) -> Climate { Climate { temperature, humidity } }
+
+// A load, with the minute of its last step and what that returned.
+type Kiln { load: Load, minute: Int, last: Instructions }
+
+// Takes the first step at minute -4, so that four rounds of weights end at minute 0.
+fn Kiln.new(take load: Load) -> Kiln {
+  last = load.step(AirReading { climate: air(40, 80), taken_at: at(-4m).micros() }, at(-4m))
+  Kiln { load, minute: -4, last }
+}
+
+fn Kiln.now(self) -> Moment { at(1m * @minute) }
+
+// Takes the next minute's step.
+fn Kiln.step(edit self, reading: Climate?) {
+  @minute += 1
+  now = @now()
+  @last = @load.step(reading.map(climate => AirReading { climate, taken_at: now.micros() }), now)
+}
+
+// Each reading is the target of the step before.
+fn Kiln.run_to(edit self, minute: Int) {
+  while @minute < minute { @step(@last.target) }
+}
+
+fn Kiln.weigh(edit self, index: Int, weight: Grams) {
+  expect @load.weigh(index, weight, @now()) is :accepted(_)
+}
+
+// Weighs every board, and then takes a step.
+fn Kiln.round(edit self, weights: [Grams]) {
+  for index, weight in weights { @weigh(index, weight) }
+  @step(@last.target)
+}
+
+fn Kiln.restart(edit self) { @load = Load.restore(@load.save()) }
+
+test "the floor is on from when a board is down to it, until every board is up to the range" {
+  var kiln = Kiln(load_with(gentle_ending, [18, 8.1]))
+  for _ in 0..2 { kiln.round([2360, 2162]) }
+  expect kiln.last.stage == 2 and kiln.last.target == air(55, 40) and not kiln.last.is_floor_on
+
+  kiln.round([2360, 2160])
+  expect kiln.last.is_floor_on and kiln.last.target == air(55, 50)
+
+  kiln.run_to(1440)
+  kiln.round([2360, 2198])
+  expect kiln.last.is_floor_on and kiln.last.target == air(55, 50)
+
+  kiln.restart()
+  kiln.run_to(1442)
+  expect kiln.last.is_floor_on and kiln.last.target == air(55, 50)
+
+  kiln.round([2360, 2200])
+  expect not kiln.last.is_floor_on and kiln.last.target == air(55, 40)
+}
+
+test "a moisture test can put the floor on, which never makes the air drier" {
+  kiln = Kiln(load_with(gentle_ending, [34, 8]))
+  expect kiln.last.is_floor_on and kiln.last.target == air(40, 80)
+}
+
+test "the floor holds while the load evens out" {
+  var kiln = Kiln(load_with(Ending { ..gentle_ending, floor_humidity: 75 }, [12, 8]))
+  for _ in 0..4 { kiln.round([2240, 2160]) }
+  expect kiln.last.phase == :evening_out and kiln.last.target == air(55, 75)
+}
+
+test "a doubted weight doesn't put the floor on" {
+  var kiln = Kiln(load_with(gentle_ending))
+  expect kiln.load.weigh(1, 2160, kiln.now()) == :weigh_again(:sudden_loss)
+  kiln.run_to(0)
+  expect not kiln.last.is_floor_on
 }
