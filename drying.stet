@@ -7,7 +7,7 @@ must not panic
 
 import bytes { Bytes }
 import crc
-import ./src/ending { Ending, EndingState }
+import ./src/ending { Ending, EndingState, Progress }
 import ./src/equipment { Equipment, all_off }
 import ./src/plan { BadPlan, Finish, Plan, can_plan, suits_wood }
 import ./src/sample { Doubt, Grams, MoistureTest, Sample }
@@ -21,7 +21,7 @@ pub type BadLoad = bad_plan(BadPlan) | bad_settings | no_samples | bad_test(Size
 pub type Refusal = unknown_sample | already_finished | bad_test
 pub type BadSave = damaged | unreadable
 pub type Verdict = accepted(Percent) | weigh_again(Doubt)
-pub type Phase = drying | evening_out | finished
+pub type Phase = drying | evening_out | finished | conditioning | cooling
 
 pub data Instructions {
   // Set the relays to this.
@@ -29,7 +29,7 @@ pub data Instructions {
   // While there's a fault, everything is off.
   air_fault: AirFault?,
   phase: Phase,
-  // Stages count from 0, and the last one evens out the load.
+  // Stages count from 0, and the last one evens out the load. Later phases keep its number.
   stage: Size,
   stage_count: Size,
   target: Climate,
@@ -71,10 +71,14 @@ pub type Load {
   claim @stage == 0
     or every sample in @samples { sample.moisture <= @plan.stages[@stage - 1].until }
   // **Evened out.**
-  claim if @is_finished {
+  claim if @is_evened_out() {
     @stage == @plan.stages.size - 1 and every sample in @samples {
       @plan.finish.min_moisture <= sample.moisture <= @plan.finish.max_moisture
     }
+  }
+  claim if @ending is some(ending) {
+    ending.terms.floor_moisture < @plan.finish.min_moisture
+      and (not @is_finished or ending.progress is :cooled)
   }
   // These two also cover methods that are added later. The C header doesn't list them as
   // proved, so each export that changes a load makes them again.
@@ -227,6 +231,11 @@ fn Load.put_sample(edit self, index: Int, take sample: Sample) {
   proved require 0 <= index < @samples.size and not @is_finished
   claim @is_back_only_for(@samples[index], old self)
 
+  if @is_evened_out() and not @plan.finish.accepts(sample.moisture) {
+    if edit @ending is some(ending) { ending.start_over() }
+    @time_in_stage = 0s
+  }
+
   while @stage > 0 and sample.moisture > @plan.stages[@stage - 1].until {
     (@stage, @time_in_stage) = (@stage - 1, 0s)
   }
@@ -249,7 +258,8 @@ export fn Load.step(edit self, air: AirReading?, now: Moment) -> Instructions {
   claim @time_in_stage == if @position() != old @position() { 0s } else { served }
 
   // **Fresh weights.** The load moves on exactly when it may, and by one stage.
-  claim @position() == old @position() + (if (old self).may_move_on(served, now) { 1 } else { 0 })
+  claim @position()
+    == old @position() + (if (old self).may_move_on(served, @progress(), now) { 1 } else { 0 })
   claim if @position() != old @position() {
     every sample in @samples { not sample.counts }
   }
@@ -257,6 +267,35 @@ export fn Load.step(edit self, air: AirReading?, now: Moment) -> Instructions {
   claim result.stage == @stage and result.stage_count == @plan.stages.size
   claim (result.phase is :finished) == @is_finished
   claim (result.phase is :drying) == (@stage < @plan.stages.size - 1)
+  claim (result.phase is :cooling) == (not @is_finished and @progress() is :cooling(_) | :cooled)
+
+  // **Ending.** It begins when evening out ends, and its time is counted as a stage's is.
+  spec evening = (old @plan).stages[(old @plan).stages.size - 1].climate
+  claim if (old @ending) is some(before) {
+    trusted_air = if result.air_fault is none { air?.climate } else { none }
+    ends_evening = @position() != old @position() and old @stage == @plan.stages.size - 1
+    @progress() == before.progress_after(ends_evening, trusted_air, gap.clamp(0s, 2m), evening)
+  }
+
+  // **Cooling.** The target starts at evening out's, never rises, and never outruns the rate.
+  claim result.target == @target()
+  claim if @ending is some(ending) and ending.progress is :cooling(_) | :cooled {
+    last = (old self).target().temperature
+    fall = evening.temperature.units - result.target.temperature.units
+    match old @progress() {
+      :cooling(time) => result.target.temperature <= last
+        and ending.terms.rate_allows(fall, time + gap.clamp(0s, 2m))
+      :cooled => result.target.temperature == last
+      else => fall == 0
+    }
+  }
+
+  // A cold kiln isn't reheated.
+  spec is_left_cold = result.phase is :cooling
+    and air is some(reading)
+    and result.target.temperature.units - reading.climate.temperature.units >= 50
+
+  claim if is_left_cold { not result.equipment.heat }
 
   // Without a weighing, no sample becomes fresh, drier or free of doubt.
   claim @samples.size == old @samples.size and every index in 0..@samples.size {
@@ -274,7 +313,7 @@ export fn Load.step(edit self, air: AirReading?, now: Moment) -> Instructions {
   claim result.weighings_wanted == @samples.count(sample => @wants(sample, now))
 
   // A stage is never left waiting for weights that nobody was asked for.
-  claim if @seems_done(@time_in_stage) { result.weighings_wanted > 0 }
+  claim if @seems_done(@time_in_stage, @progress()) { result.weighings_wanted > 0 }
 
   // The target is no gentler than some stage that applies, or than the ending asks for.
   claim {
@@ -340,20 +379,26 @@ export fn Load.step(edit self, air: AirReading?, now: Moment) -> Instructions {
   // With no fault, the relays work toward the target that's reported, and no other.
   claim @running == result.equipment
   claim if air is some(reading) and result.air_fault is none and not @is_finished {
-    result.equipment.follows(old @running, reading.climate, result.target)
+    result.equipment.follows(old @running, reading.climate, result.target, not is_left_cold)
       and result.equipment.is_harmless(reading.climate, result.target)
   }
 
   elapsed = (now - @sensors.checked_at).clamp(0s, longest_step)
   air_fault = @sensors.find_fault(air, @running.heat, now, @settings)
-  if air_fault is none { @time_in_stage += elapsed }
+  trusted_air = if air_fault is none { air?.climate } else { none }
+  if trusted_air is not none { @count_time(elapsed) }
+  @notice_cooled(trusted_air)
   @review_weights(now)
+
+  // If that began the cooling, the kiln may be cool enough already.
+  @notice_cooled(trusted_air)
   @switch_floor()
   target = @target()
 
   // A closed kiln with nothing running cools slowly and keeps its humidity.
-  @running = if air is some(reading) and air_fault is none and not @is_finished {
-    @running.next(reading.climate, target)
+  @running = if trusted_air is some(climate) and not @is_finished {
+    may_heat = if @ending is some(ending) { ending.allows_heat(climate, target) } else { true }
+    @running.next(climate, target, may_heat)
   } else {
     all_off
   }
@@ -441,6 +486,18 @@ fn Load.target(self) -> Climate {
   if @ending is some(ending) { ending.target(planned) } else { planned }
 }
 
+fn Load.count_time(edit self, elapsed: Duration) {
+  proved require elapsed >= 0s
+
+  @time_in_stage += elapsed
+  if edit @ending is some(ending) { ending.count_time(elapsed) }
+}
+
+fn Load.notice_cooled(edit self, air: Climate?) {
+  climate = air else return
+  if edit @ending is some(ending) { ending.notice_cooled(climate, @plan.evening_climate()) }
+}
+
 fn Load.switch_floor(edit self) {
   var ending = @ending else return
   ending.switch_floor(@driest(), @plan.finish)
@@ -512,19 +569,24 @@ spec fn Load.takes_no_step_from(self, before: Load) -> Bool {
     and @is_finished == before.is_finished
     and @running == before.running
     and @sensors == before.sensors
+    and @ending?.is_floor_on == before.ending?.is_floor_on
+    and (@progress() == before.progress() or @progress() is :not_begun)
 }
 
-// How many stages are behind the load.
+// How many stages are behind the load. Its ending counts as one more, since weights end that too.
 spec fn Load.position(self) -> Int {
-  if @is_finished { @stage + 1 } else { @stage }
+  @stage + (if @progress() is :not_begun { 0 } else { 1 }) + (if @is_finished { 1 } else { 0 })
 }
 
-spec fn Load.may_move_on(self, served: Duration, now: Moment) -> Bool {
-  @seems_done(served) and @has_fresh_weights(now)
+spec fn Load.may_move_on(self, served: Duration, progress: Progress, now: Moment) -> Bool {
+  @seems_done(served, progress) and @has_fresh_weights(now)
 }
 
-// The minimum time is up, and every estimate is ready, however old it is.
-spec fn Load.seems_done(self, served: Duration) -> Bool {
+// The minimum time is up, and every estimate is ready, however old it is. In an ending, the load
+// has cooled.
+spec fn Load.seems_done(self, served: Duration, progress: Progress) -> Bool {
+  if @progress() is not :not_begun { return not @is_finished and progress is :cooled }
+
   not @is_finished and served >= @settings.min_stage_time and every sample in @samples {
     sample.moisture <= @plan.stages[@stage].until
       and (@stage < @plan.stages.size - 1 or sample.moisture >= @plan.finish.min_moisture)
@@ -548,13 +610,19 @@ spec fn Load.wants(self, sample: Sample, now: Moment) -> Bool {
   sample.doubt is not none
     or (not @is_finished
       and not @is_fresh(sample, now)
-      and (@seems_done(@time_in_stage) or is_overdue))
+      and (@seems_done(@time_in_stage, @progress()) or is_overdue))
 }
 
 // If the load went back, it's in a stage that this sample has yet to finish, and the whole of that
 // stage's minimum time is ahead of it.
 spec fn Load.is_back_only_for(self, sample: Sample, before: Load) -> Bool {
-  if @stage == before.stage {
+  if before.is_evened_out() and not @plan.finish.accepts(sample.moisture) {
+    @progress() is :not_begun
+      and @time_in_stage == 0s
+      and (@stage == before.stage or sample.moisture > @plan.stages[@stage].until)
+  } else if @ending != before.ending {
+    false
+  } else if @stage == before.stage {
     @time_in_stage == before.time_in_stage
   } else {
     @stage < before.stage and sample.moisture > @plan.stages[@stage].until and @time_in_stage == 0s
@@ -563,8 +631,16 @@ spec fn Load.is_back_only_for(self, sample: Sample, before: Load) -> Bool {
 
 fn Load.phase(self) -> Phase {
   if @is_finished { return :finished }
-  if @stage == @plan.stages.size - 1 { :evening_out } else { :drying }
+
+  match @progress() {
+    :not_begun => if @stage == @plan.stages.size - 1 { :evening_out } else { :drying }
+    :cooling(_) | :cooled => :cooling
+  }
 }
+
+fn Load.progress(self) -> Progress { @ending?.progress else :not_begun }
+
+fn Load.is_evened_out(self) -> Bool { @is_finished or @progress() is not :not_begun }
 
 // Moves the load on if it may, and retires the weights that were used or have gone stale.
 fn Load.review_weights(edit self, now: Moment) {
@@ -577,12 +653,12 @@ fn Load.review_weights(edit self, now: Moment) {
 
 // Says whether the stage is done, going by the latest estimates, however old they are.
 fn Load.looks_ready(self) -> Bool {
-  if @time_in_stage < @settings.min_stage_time { return false }
-
+  is_time_up = @time_in_stage >= @settings.min_stage_time
   match @phase() {
-    :drying => @samples.all(sample => sample.moisture <= @plan.stages[@stage].until)
-    :evening_out => @samples.all(sample => @plan.finish.accepts(sample.moisture))
-    :finished => false
+    :drying => is_time_up and @samples.all(sample => sample.moisture <= @plan.stages[@stage].until)
+    :evening_out => is_time_up and @samples.all(sample => @plan.finish.accepts(sample.moisture))
+    :cooling => @progress() is :cooled
+    :conditioning | :finished => false
   }
 }
 
@@ -593,6 +669,12 @@ fn Load.is_freshly_weighed(self, now: Moment) -> Bool {
 fn Load.advance(edit self) {
   proved require @looks_ready()
 
-  if @phase() is :drying { @stage += 1 } else { @is_finished = true }
+  match @phase() {
+    :drying => @stage += 1
+    :evening_out => if edit @ending is some(ending) { ending.begin() } else { @is_finished = true }
+    :cooling => @is_finished = true
+    :conditioning | :finished => never
+  }
+
   @time_in_stage = 0s
 }

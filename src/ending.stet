@@ -25,9 +25,25 @@ pub data Ending {
 
 const longest_conditioning: Duration = 24h * 7
 
+// Air that's this far under the cooling target isn't heated up to it again.
+const too_cold_to_reheat: Celsius = 5
+
+pub type Progress =
+  // The load is drying or evening out.
+  | not_begun
+  // It has been cooling for this long.
+  | cooling(Duration)
+  // It's waiting for its last weights, or has finished.
+  | cooled
+
 // A load's ending, and how far it has got.
-pub type EndingState { pub readonly terms: Ending, pub readonly is_floor_on: Bool = false }
+pub type EndingState {
+  pub readonly terms: Ending,
+  pub readonly is_floor_on: Bool = false,
+  pub readonly progress: Progress = :not_begun,
+}
   claim @terms.is_possible()
+  claim if @progress is :cooling(time) { time >= 0s }
 
 pub EndingState is Bytes
 
@@ -42,16 +58,56 @@ pub fn EndingState.switch_floor(edit self, driest: Percent, finish: Finish) {
   if driest <= @terms.floor_moisture { @is_floor_on = true }
 }
 
+pub fn EndingState.begin(edit self) { @progress = :cooling(0s) }
+
+pub fn EndingState.start_over(edit self) { @progress = :not_begun }
+
+// Counts a step that had no air fault.
+pub fn EndingState.count_time(edit self, elapsed: Duration) {
+  proved require elapsed >= 0s
+
+  if @progress is :cooling(time) { @progress = :cooling(time + elapsed) }
+}
+
+pub fn EndingState.notice_cooled(edit self, air: Climate, evening: Climate) {
+  if @progress is not :cooling(_) { return }
+  hottest = max(air.temperature, @target(evening).temperature)
+  if hottest <= @terms.unloading_temperature { @progress = :cooled }
+}
+
 // Returns the air for a load whose stage calls for `planned`.
 pub fn EndingState.target(self, planned: Climate) -> Climate {
   claim @gives(result, planned) and result.is_as_gentle_as(planned)
 
   var target = planned
+  match @progress {
+    :not_begun => {}
+    :cooling(time) => target.temperature = @terms.cooling_target(planned.temperature, time)
+    :cooled => target.temperature = min(planned.temperature, @terms.unloading_temperature)
+  }
+
   if @is_floor_on {
     target.humidity = max(target.humidity, @terms.floor_humidity)
   }
 
   target
+}
+
+pub fn EndingState.allows_heat(self, air: Climate, target: Climate) -> Bool {
+  proved require air.is_possible()
+
+  is_cooling = @progress is :cooling(_) | :cooled
+  not is_cooling or air.temperature + too_cold_to_reheat > target.temperature
+}
+
+// The fall is rounded down, so that the target is never lower than the rate allows.
+fn Ending.cooling_target(self, start: Celsius, time: Duration) -> Celsius {
+  proved require @is_possible() and time >= 0s
+  claim @is_cooling_target(result, start, time)
+
+  if start <= @unloading_temperature { return start }
+  fall = @cooling_rate.mul_div(time.micros(), 1h.micros(), :floor) else never
+  max(start - fall, @unloading_temperature)
 }
 
 fn Ending.is_possible(self) -> Bool {
@@ -77,5 +133,46 @@ pub spec fn Ending.is_within_limits(self, finish: Finish) -> Bool {
 // The target is exactly what this ending makes of the planned air.
 pub spec fn EndingState.gives(self, target: Climate, planned: Climate) -> Bool {
   for_floor = if @is_floor_on { @terms.floor_humidity } else { planned.humidity }
-  target.humidity == max(planned.humidity, for_floor) and target.temperature == planned.temperature
+  target.humidity == max(planned.humidity, for_floor) and match @progress {
+    :not_begun => target.temperature == planned.temperature
+    :cooling(time) => @terms.is_cooling_target(target.temperature, planned.temperature, time)
+    :cooled => target.temperature == min(planned.temperature, @terms.unloading_temperature)
+  }
+}
+
+// The target is the lowest that the rate allows, down to the unloading temperature.
+spec fn Ending.is_cooling_target(self, target: Celsius, start: Celsius, time: Duration) -> Bool {
+  lowest = min(start, @unloading_temperature)
+  fall = start.units - target.units
+  lowest <= target <= start
+    and @rate_allows(fall, time)
+    and (target == lowest or not @rate_allows(fall + 1, time))
+}
+
+// The fall is in tenths of a degree.
+pub spec fn Ending.rate_allows(self, fall: Int, time: Duration) -> Bool {
+  fall * 3600 * 1_000_000 <= @cooling_rate.units * time.micros()
+}
+
+// How far the ending has got after a step. `air` is none if that step had a fault.
+pub spec fn EndingState.progress_after(
+  self,
+  ends_evening: Bool,
+  air: Climate?,
+  elapsed: Duration,
+  evening: Climate,
+) -> Progress {
+  next: Progress = match @progress {
+    :not_begun if ends_evening => :cooling(0s)
+    :cooling(time) if air is not none => :cooling(time + elapsed)
+    else => @progress
+  }
+
+  unloading = @terms.unloading_temperature
+  has_cooled = next is :cooling(time)
+    and @terms.rate_allows(evening.temperature.units - unloading.units, time)
+    and air is some(reading)
+    and reading.temperature <= unloading
+
+  if has_cooled { :cooled } else { next }
 }

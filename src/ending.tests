@@ -1,6 +1,7 @@
 // These take a whole load through its ending, by the calls that a kiln program has.
 
-import ../drying { Instructions, Load }
+import ../drying { Instructions, Load, Phase }
+import ./equipment { all_off }
 import ./fixtures { at, furniture, gentle_ending, peroba, tested_at }
 import ./sample { Grams }
 import ./schedule { Schedule }
@@ -124,4 +125,154 @@ test "a doubted weight doesn't put the floor on" {
   expect kiln.load.weigh(1, 2160, kiln.now()) == :weigh_again(:sudden_loss)
   kiln.run_to(0)
   expect not kiln.last.is_floor_on
+}
+
+// Its last step, at minute 0, ended evening out.
+fn evened_out(take load: Load) -> Kiln {
+  var kiln = Kiln(load)
+  for _ in 0..4 { kiln.round([2240, 2200]) }
+  kiln
+}
+
+// It began to cool at minute 360.
+fn cooling_kiln() -> Kiln {
+  var kiln = Kiln(load_with(Ending { ..gentle_ending, conditioning_time: 0 }))
+  kiln.run_to(356)
+  for _ in 0..4 { kiln.round([2240, 2200]) }
+  kiln
+}
+
+test "with no ending, a load finishes as soon as it's evened out" {
+  tests = [tested_at(12), tested_at(10)]
+  kiln =
+    evened_out(Load.new([peroba()], tests, furniture, Settings { min_stage_time: 0s }, at(-4m)))
+  expect kiln.last.phase == :finished and kiln.last.target == air(55, 68)
+}
+
+test "the cooling target falls at the owner's rate, rounded up, to the unloading temperature" {
+  var kiln = cooling_kiln()
+  targets: List<(Int, Celsius)> = [
+    (360, 55),
+    (361, 55),
+    (362, 54.9),
+    (420, 50),
+    (599, 35.1),
+    (600, 35),
+    (700, 35),
+  ]
+  for (minute, temperature) in targets {
+    kiln.run_to(minute)
+    expect kiln.last.phase == :cooling and kiln.last.stage == 3
+    expect kiln.last.target == air(temperature, 68)
+    kiln.restart()
+  }
+}
+
+test "a load that has cooled asks for each board, and finishes on their weights" {
+  var kiln = cooling_kiln()
+  while kiln.minute <= 600 {
+    expect kiln.last.weighings_wanted == 0
+    kiln.step(kiln.last.target)
+  }
+
+  expect kiln.last.weighings_wanted == 2
+  kiln.weigh(0, 2240)
+  kiln.run_to(602)
+  expect kiln.last.phase == :cooling and kiln.last.weighings_wanted == 1
+
+  kiln.weigh(1, 2220)
+  for minute in [603, 2000] {
+    kiln.run_to(minute)
+    expect kiln.last.phase == :finished and kiln.last.weighings_wanted == 0
+    expect kiln.last.equipment == all_off and kiln.last.target == air(35, 68)
+    kiln.restart()
+  }
+}
+
+test "a kiln that's five degrees under the cooling target isn't reheated" {
+  var kiln = cooling_kiln()
+  kiln.run_to(418)
+
+  // It makes no difference whether the heat was on.
+  kiln.step(air(each(50.2, 48), 68))
+  (temperature, heat): (Celsius, Bool) = each((45.1, true), (45, false))
+  kiln.step(air(temperature, 68))
+  expect kiln.last.target == air(50, 68) and kiln.last.equipment.heat == heat
+}
+
+test "cooling stands still while there's no reading" {
+  var kiln = cooling_kiln()
+  kiln.run_to(420)
+  for _ in 421..=480 {
+    kiln.step(none)
+    expect kiln.last.equipment == all_off and kiln.last.target == air(50, 68)
+  }
+
+  kiln.run_to(492)
+  expect kiln.last.target == air(49, 68)
+}
+
+test "warm air holds the load, and so does a doubt once it has cooled" {
+  var kiln = cooling_kiln()
+  kiln.run_to(600)
+  for minute in 601..=661 {
+    kiln.step(air(35.1, 68))
+    expect kiln.last.phase == :cooling and kiln.last.weighings_wanted == 0
+    if minute == 660 {
+      kiln.weigh(0, 2240)
+      kiln.weigh(1, 2220)
+    }
+  }
+
+  expect kiln.load.weigh(1, 2500, kiln.now()) == :weigh_again(:sudden_gain)
+  kiln.step(air(35, 68))
+  expect kiln.last.phase == :cooling and kiln.last.weighings_wanted == 1
+
+  kiln.weigh(1, 2220)
+  kiln.run_to(663)
+  expect kiln.last.phase == :finished
+}
+
+test "weights that are still fresh finish the load at the step where it has cooled" {
+  var kiln = cooling_kiln()
+  (minute, phase): (Int, Phase) = each((480, :cooling), (481, :finished))
+  kiln.run_to(minute)
+  kiln.round([2240, 2200])
+  kiln.run_to(601)
+  expect kiln.last.phase == phase
+}
+
+test "a load stays cooled through a restart, warmer air or a failed sensor" {
+  var kiln = cooling_kiln()
+  kiln.run_to(601)
+  kiln.restart()
+  reading: Climate? = each(air(38, 68), none)
+  kiln.step(reading)
+  expect kiln.last.weighings_wanted == 2
+
+  kiln.weigh(0, 2240)
+  kiln.weigh(1, 2200)
+  kiln.step(reading)
+  expect kiln.last.phase == :finished
+}
+
+test "a target that's under the unloading temperature stays put, and new weights are needed" {
+  var kiln = evened_out(load_with(Ending {
+    ..gentle_ending,
+    conditioning_time: 0,
+    unloading_temperature: 60,
+  }))
+
+  for minute in 0..=1 {
+    kiln.run_to(minute)
+    expect kiln.last.phase == :cooling and kiln.last.target == air(55, 68)
+    expect kiln.last.weighings_wanted == 2
+  }
+}
+
+test "a board that's too dry sends a cooling load back to evening out" {
+  var kiln = cooling_kiln()
+  kiln.run_to(each(420, 601))
+  kiln.round([2240, 2198])
+  expect kiln.last.phase == :evening_out and kiln.last.target == air(55, 68)
 }

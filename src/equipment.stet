@@ -20,13 +20,13 @@ const heat_pauses: Percent = 10
 const heat_resumes: Percent = 7
 
 // Returns what should run from now on, where `self` is what has been running.
-pub fn Equipment.next(self, air: Climate, target: Climate) -> Equipment {
+pub fn Equipment.next(self, air: Climate, target: Climate, may_heat: Bool = true) -> Equipment {
   proved require air.is_possible()
-  claim result.follows(self, air, target)
+  claim result.follows(self, air, target, may_heat)
   claim result.is_harmless(air, target)
 
   Equipment {
-    heat: @should_heat(air, target),
+    heat: may_heat and @should_heat(air, target),
     vent: @should_vent(air, target),
     humidify: @should_humidify(air, target),
   }
@@ -66,13 +66,23 @@ fn Equipment.should_humidify(self, air: Climate, target: Climate) -> Bool {
 
 // Each relay starts and stops where NOTES.md says. The numbers are written out, so that a slip in
 // a constant above can't change the claim too.
-pub spec fn Equipment.follows(self, before: Equipment, air: Climate, target: Climate) -> Bool {
+pub spec fn Equipment.follows(
+  self,
+  before: Equipment,
+  air: Climate,
+  target: Climate,
+  may_heat: Bool,
+) -> Bool {
   // These are in tenths, and negative when the air is under the target.
   warmer = air.temperature.units - target.temperature.units
   damper = air.humidity.units - target.humidity.units
+  needs_heat = if before.heat {
+    warmer < 0 and damper > -100
+  } else {
+    warmer <= -10 and damper >= -70
+  }
 
-  @heat
-      == (if before.heat { warmer < 0 and damper > -100 } else { warmer <= -10 and damper >= -70 })
+  @heat == (may_heat and needs_heat)
     and @vent
       == (if before.vent { damper > 0 or warmer > 10 } else { damper >= 30 or warmer >= 30 })
     and @humidify == (if before.humidify { damper < 0 } else { damper <= -30 })

@@ -71,6 +71,8 @@ pub fn Plan.target(self, stage: Size, driest: Percent) -> Climate {
   target
 }
 
+pub fn Plan.evening_climate(self) -> Climate { @stages[@stages.size - 1].climate }
+
 pub fn Finish.accepts(self, moisture: Percent) -> Bool {
   @min_moisture <= moisture <= @max_moisture
 }
