@@ -37,6 +37,8 @@ pub data Instructions {
   weighings_wanted: Size,
   // While this is true, the humidity target is at least the ending's floor humidity.
   is_floor_on: Bool,
+  // This is 0 in every other phase.
+  conditioning_left: Duration,
 }
 
 pub data SampleReport {
@@ -267,6 +269,8 @@ export fn Load.step(edit self, air: AirReading?, now: Moment) -> Instructions {
   claim result.stage == @stage and result.stage_count == @plan.stages.size
   claim (result.phase is :finished) == @is_finished
   claim (result.phase is :drying) == (@stage < @plan.stages.size - 1)
+  claim (result.phase is :conditioning) == (@progress() is :conditioning(_))
+  claim result.conditioning_left == if @progress() is :conditioning(left) { left } else { 0s }
   claim (result.phase is :cooling) == (not @is_finished and @progress() is :cooling(_) | :cooled)
 
   // **Ending.** It begins when evening out ends, and its time is counted as a stage's is.
@@ -275,6 +279,23 @@ export fn Load.step(edit self, air: AirReading?, now: Moment) -> Instructions {
     trusted_air = if result.air_fault is none { air?.climate } else { none }
     ends_evening = @position() != old @position() and old @stage == @plan.stages.size - 1
     @progress() == before.progress_after(ends_evening, trusted_air, gap.clamp(0s, 2m), evening)
+  }
+
+  // No part of an ending is skipped or cut short.
+  claim if @ending is some(ending) {
+    match old @progress() {
+      :not_begun => not @is_finished
+        and (ending.progress is :not_begun
+          or result.conditioning_left.micros() == ending.terms.conditioning_time)
+      :conditioning(left) =>
+        not @is_finished and left - result.conditioning_left <= gap.clamp(0s, 2m)
+      :cooling(_) => ending.progress is :cooling(_)
+        or (air is some(reading)
+          and result.air_fault is none
+          and max(reading.climate.temperature, result.target.temperature)
+            <= ending.terms.unloading_temperature)
+      :cooled => ending.progress is :cooled
+    }
   }
 
   // **Cooling.** The target starts at evening out's, never rises, and never outruns the rate.
@@ -386,12 +407,12 @@ export fn Load.step(edit self, air: AirReading?, now: Moment) -> Instructions {
   elapsed = (now - @sensors.checked_at).clamp(0s, longest_step)
   air_fault = @sensors.find_fault(air, @running.heat, now, @settings)
   trusted_air = if air_fault is none { air?.climate } else { none }
-  if trusted_air is not none { @count_time(elapsed) }
-  @notice_cooled(trusted_air)
+  if trusted_air is some(climate) { @count_time(elapsed, climate) }
   @review_weights(now)
 
-  // If that began the cooling, the kiln may be cool enough already.
-  @notice_cooled(trusted_air)
+  // If cooling has just begun, the kiln may be cool enough already. This comes after the weights
+  // are reviewed, so that a load never goes straight from conditioning to finished.
+  if trusted_air is some(climate) { @notice_cooled(climate) }
   @switch_floor()
   target = @target()
 
@@ -412,6 +433,7 @@ export fn Load.step(edit self, air: AirReading?, now: Moment) -> Instructions {
     target,
     weighings_wanted: @weighings_wanted(now),
     is_floor_on: @ending?.is_floor_on else false,
+    conditioning_left: if @progress() is :conditioning(left) { left } else { 0s },
   }
 }
 
@@ -486,16 +508,15 @@ fn Load.target(self) -> Climate {
   if @ending is some(ending) { ending.target(planned) } else { planned }
 }
 
-fn Load.count_time(edit self, elapsed: Duration) {
-  proved require elapsed >= 0s
+fn Load.count_time(edit self, elapsed: Duration, air: Climate) {
+  proved require elapsed >= 0s and air.is_possible()
 
   @time_in_stage += elapsed
-  if edit @ending is some(ending) { ending.count_time(elapsed) }
+  if edit @ending is some(ending) { ending.count_time(elapsed, air, @plan.evening_climate()) }
 }
 
-fn Load.notice_cooled(edit self, air: Climate?) {
-  climate = air else return
-  if edit @ending is some(ending) { ending.notice_cooled(climate, @plan.evening_climate()) }
+fn Load.notice_cooled(edit self, air: Climate) {
+  if edit @ending is some(ending) { ending.notice_cooled(air, @plan.evening_climate()) }
 }
 
 fn Load.switch_floor(edit self) {
@@ -634,6 +655,7 @@ fn Load.phase(self) -> Phase {
 
   match @progress() {
     :not_begun => if @stage == @plan.stages.size - 1 { :evening_out } else { :drying }
+    :conditioning(_) => :conditioning
     :cooling(_) | :cooled => :cooling
   }
 }

@@ -25,12 +25,18 @@ pub data Ending {
 
 const longest_conditioning: Duration = 24h * 7
 
+// Air that's further under the target than either of these doesn't count as conditioning.
+const most_degrees_under: Celsius = 5
+const most_points_under: Percent = 5
+
 // Air that's this far under the cooling target isn't heated up to it again.
 const too_cold_to_reheat: Celsius = 5
 
 pub type Progress =
   // The load is drying or evening out.
   | not_begun
+  // It has this much conditioning left.
+  | conditioning(Duration)
   // It has been cooling for this long.
   | cooling(Duration)
   // It's waiting for its last weights, or has finished.
@@ -43,6 +49,7 @@ pub type EndingState {
   pub readonly progress: Progress = :not_begun,
 }
   claim @terms.is_possible()
+  claim if @progress is :conditioning(left) { 0 < left.micros() <= @terms.conditioning_time }
   claim if @progress is :cooling(time) { time >= 0s }
 
 pub EndingState is Bytes
@@ -58,15 +65,24 @@ pub fn EndingState.switch_floor(edit self, driest: Percent, finish: Finish) {
   if driest <= @terms.floor_moisture { @is_floor_on = true }
 }
 
-pub fn EndingState.begin(edit self) { @progress = :cooling(0s) }
+pub fn EndingState.begin(edit self) { @progress = conditioning_for(@terms.conditioning_time * 1us) }
 
 pub fn EndingState.start_over(edit self) { @progress = :not_begun }
 
 // Counts a step that had no air fault.
-pub fn EndingState.count_time(edit self, elapsed: Duration) {
-  proved require elapsed >= 0s
+pub fn EndingState.count_time(edit self, elapsed: Duration, air: Climate, evening: Climate) {
+  proved require elapsed >= 0s and air.is_possible()
 
-  if @progress is :cooling(time) { @progress = :cooling(time + elapsed) }
+  match @progress {
+    :conditioning(left) => if can_condition(air, @target(evening)) {
+      @progress = conditioning_for(left - elapsed)
+    }
+    :cooling(time) => {
+      @progress = :cooling(time + elapsed)
+      @notice_cooled(air, evening)
+    }
+    :not_begun | :cooled => {}
+  }
 }
 
 pub fn EndingState.notice_cooled(edit self, air: Climate, evening: Climate) {
@@ -82,6 +98,7 @@ pub fn EndingState.target(self, planned: Climate) -> Climate {
   var target = planned
   match @progress {
     :not_begun => {}
+    :conditioning(_) => target.humidity = max(planned.humidity, @terms.conditioning_humidity)
     :cooling(time) => target.temperature = @terms.cooling_target(planned.temperature, time)
     :cooled => target.temperature = min(planned.temperature, @terms.unloading_temperature)
   }
@@ -98,6 +115,18 @@ pub fn EndingState.allows_heat(self, air: Climate, target: Climate) -> Bool {
 
   is_cooling = @progress is :cooling(_) | :cooled
   not is_cooling or air.temperature + too_cold_to_reheat > target.temperature
+}
+
+// Too much conditioning does harm, so cooling follows it without waiting for weights.
+fn conditioning_for(left: Duration) -> Progress {
+  if left > 0s { :conditioning(left) } else { :cooling(0s) }
+}
+
+fn can_condition(air: Climate, target: Climate) -> Bool {
+  proved require air.is_possible()
+
+  air.temperature + most_degrees_under >= target.temperature
+    and air.humidity + most_points_under >= target.humidity
 }
 
 // The fall is rounded down, so that the target is never lower than the rate allows.
@@ -133,8 +162,14 @@ pub spec fn Ending.is_within_limits(self, finish: Finish) -> Bool {
 // The target is exactly what this ending makes of the planned air.
 pub spec fn EndingState.gives(self, target: Climate, planned: Climate) -> Bool {
   for_floor = if @is_floor_on { @terms.floor_humidity } else { planned.humidity }
-  target.humidity == max(planned.humidity, for_floor) and match @progress {
-    :not_begun => target.temperature == planned.temperature
+  for_phase = if @progress is :conditioning(_) {
+    @terms.conditioning_humidity
+  } else {
+    planned.humidity
+  }
+
+  target.humidity == max(planned.humidity, max(for_floor, for_phase)) and match @progress {
+    :not_begun | :conditioning(_) => target.temperature == planned.temperature
     :cooling(time) => @terms.is_cooling_target(target.temperature, planned.temperature, time)
     :cooled => target.temperature == min(planned.temperature, @terms.unloading_temperature)
   }
@@ -163,7 +198,14 @@ pub spec fn EndingState.progress_after(
   evening: Climate,
 ) -> Progress {
   next: Progress = match @progress {
-    :not_begun if ends_evening => :cooling(0s)
+    :not_begun if ends_evening and @terms.conditioning_time == 0 => :cooling(0s)
+    :not_begun if ends_evening => :conditioning(@terms.conditioning_time * 1us)
+    :conditioning(left)
+      if air is some(reading) and @terms.is_near_target(reading, evening) => if elapsed >= left {
+        :cooling(0s)
+      } else {
+        :conditioning(left - elapsed)
+      }
     :cooling(time) if air is not none => :cooling(time + elapsed)
     else => @progress
   }
@@ -175,4 +217,10 @@ pub spec fn EndingState.progress_after(
     and reading.temperature <= unloading
 
   if has_cooled { :cooled } else { next }
+}
+
+// The air is no more than 5 degrees and 5 points under the target for conditioning.
+spec fn Ending.is_near_target(self, air: Climate, evening: Climate) -> Bool {
+  evening.temperature.units - air.temperature.units <= 50
+    and max(evening.humidity, @conditioning_humidity).units - air.humidity.units <= 50
 }

@@ -136,9 +136,8 @@ fn evened_out(take load: Load) -> Kiln {
 
 // It began to cool at minute 360.
 fn cooling_kiln() -> Kiln {
-  var kiln = Kiln(load_with(Ending { ..gentle_ending, conditioning_time: 0 }))
-  kiln.run_to(356)
-  for _ in 0..4 { kiln.round([2240, 2200]) }
+  var kiln = evened_out(load_with(gentle_ending))
+  kiln.run_to(360)
   kiln
 }
 
@@ -146,6 +145,82 @@ test "with no ending, a load finishes as soon as it's evened out" {
   tests = [tested_at(12), tested_at(10)]
   kiln =
     evened_out(Load.new([peroba()], tests, furniture, Settings { min_stage_time: 0s }, at(-4m)))
+  expect kiln.last.phase == :finished and kiln.last.target == air(55, 68)
+}
+
+test "conditioning follows evening out, and gives way to cooling with no weighing" {
+  var kiln = evened_out(load_with(gentle_ending))
+  for minute in 0..360 {
+    expect kiln.last.phase == :conditioning and kiln.last.conditioning_left == 6h - 1m * minute
+    expect kiln.last.stage == 3 and kiln.last.stage_count == 4
+    expect kiln.last.target == air(55, 85) and kiln.last.weighings_wanted == 0
+    kiln.step(kiln.last.target)
+  }
+
+  expect kiln.last.phase == :cooling and kiln.last.conditioning_left == 0s
+}
+
+test "conditioning is never drier than evening out, and owes nothing to a floor that was on" {
+  ending = Ending {
+    ..gentle_ending,
+    floor_moisture: 9.9,
+    floor_humidity: 90,
+    conditioning_humidity: 60,
+  }
+
+  var kiln = Kiln(load_with(ending))
+  for _ in 0..3 { kiln.round([2240, 2198]) }
+  expect kiln.last.target == air(55, 90)
+
+  kiln.round([2240, 2200])
+  expect kiln.last.phase == :conditioning and kiln.last.target == air(55, 68)
+}
+
+test "only air that's near its target counts as conditioning, and a power cut for two minutes" {
+  var kiln = evened_out(load_with(gentle_ending))
+  for _ in 0..10 { kiln.step(air(55, 79.9)) }
+  for _ in 0..10 { kiln.step(air(49.9, 85)) }
+  for _ in 0..10 { kiln.step(none) }
+  expect kiln.last.conditioning_left == 6h
+
+  for _ in 0..10 { kiln.step(air(50, 80)) }
+  expect kiln.last.conditioning_left == 350m
+
+  kiln.restart()
+  kiln.minute += 300
+  kiln.step(air(55, 85))
+  expect kiln.last.conditioning_left == 348m
+}
+
+test "conditioning stands still while the thermometer is stuck" {
+  var kiln = evened_out(load_with(gentle_ending))
+  for _ in 0..100 { kiln.step(air(52, 85)) }
+  expect kiln.last.air_fault == :stuck and kiln.last.conditioning_left == 330m
+}
+
+test "a doubt doesn't prolong conditioning" {
+  var kiln = evened_out(load_with(gentle_ending))
+  expect kiln.load.weigh(0, 2500, kiln.now()) == :weigh_again(:sudden_gain)
+  kiln.run_to(360)
+  expect kiln.last.phase == :cooling and kiln.last.weighings_wanted == 1
+}
+
+test "a long conditioning still has its daily round of weights" {
+  var kiln = evened_out(load_with(Ending { ..gentle_ending, conditioning_time: 48h.micros() }))
+  kiln.run_to(1438)
+  expect kiln.last.weighings_wanted == 0
+  kiln.run_to(1439)
+  expect kiln.last.weighings_wanted == 2
+  kiln.round([2240, 2200])
+  expect kiln.last.phase == :conditioning and kiln.last.weighings_wanted == 0
+}
+
+test "cooling is reported for a step, even if the kiln is cool and the weights are fresh" {
+  var kiln = evened_out(load_with(Ending { ..gentle_ending, unloading_temperature: 60 }))
+  kiln.run_to(359)
+  kiln.round([2240, 2200])
+  expect kiln.last.phase == :cooling and kiln.last.weighings_wanted == 0
+  kiln.run_to(361)
   expect kiln.last.phase == :finished and kiln.last.target == air(55, 68)
 }
 
