@@ -14,7 +14,7 @@ import ./src/sample { Doubt, Grams, MoistureTest, Sample }
 import ./src/schedule { Schedule }
 import ./src/sensors { AirFault, AirReading, SensorWatch, is_sound }
 import ./src/settings { Settings }
-import ./src/units { Climate, Percent }
+import ./src/units { Climate, Percent, is_moisture }
 
 // C numbers these cases in order, so add new ones last. A number in a case is a sample's index.
 pub type BadLoad = bad_plan(BadPlan) | bad_settings | no_samples | bad_test(Size) | bad_ending
@@ -71,12 +71,11 @@ pub type Load {
   claim @settings.is_usable() and @samples.size > 0 and @stage < @plan.stages.size
   // The load is never in a stage that's meant for drier wood than its wettest sample.
   claim @stage == 0
+    or @is_evened_out()
     or every sample in @samples { sample.moisture <= @plan.stages[@stage - 1].until }
   // **Evened out.**
   claim if @is_evened_out() {
-    @stage == @plan.stages.size - 1 and every sample in @samples {
-      @plan.finish.min_moisture <= sample.moisture <= @plan.finish.max_moisture
-    }
+    @stage == @plan.stages.size - 1 and every sample in @samples { @may_end_at(sample.moisture) }
   }
   claim if @ending is some(ending) {
     ending.terms.floor_moisture < @plan.finish.min_moisture
@@ -228,21 +227,28 @@ export fn Load.retest(edit self, index: Int, calibration: MoistureTest, now: Mom
   @put_sample(index, sample)
 }
 
-// A sample that turns out too wet for this stage takes the load back to one that suits it.
+// A sample that turns out too wet for this stage takes the load back to one that suits it. So does
+// one that has left the range for conditioning and cooling.
 fn Load.put_sample(edit self, index: Int, take sample: Sample) {
   proved require 0 <= index < @samples.size and not @is_finished
   claim @is_back_only_for(@samples[index], old self)
 
-  if @is_evened_out() and not @plan.finish.accepts(sample.moisture) {
-    if edit @ending is some(ending) { ending.start_over() }
+  var moisture = sample.moisture
+  @samples[index] = sample
+
+  if edit @ending is some(ending) and ending.progress is not :not_begun {
+    if @plan.tolerates(moisture, ending.terms.allowed_gain) { return }
+    ending.start_over()
     @time_in_stage = 0s
+
+    // The others are no longer allowed their gain either.
+    wettest = @samples.max_by(other => other.moisture) else never
+    moisture = wettest.moisture
   }
 
-  while @stage > 0 and sample.moisture > @plan.stages[@stage - 1].until {
+  while @stage > 0 and moisture > @plan.stages[@stage - 1].until {
     (@stage, @time_in_stage) = (@stage - 1, 0s)
   }
-
-  @samples[index] = sample
 }
 
 // Call this at least once a minute with the latest air reading, or with none if either sensor gave
@@ -614,6 +620,15 @@ spec fn Load.seems_done(self, served: Duration, progress: Progress) -> Bool {
   }
 }
 
+// It's in the final range, plus an ending's gain, and dry enough for the last drying stage.
+spec fn Load.may_end_at(self, moisture: Percent) -> Bool {
+  gain = @ending?.terms.allowed_gain else 0
+  is_moisture(moisture)
+    and @plan.finish.min_moisture <= moisture
+    and moisture - gain <= @plan.finish.max_moisture
+    and (@plan.stages.size == 2 or moisture <= @plan.stages[@plan.stages.size - 3].until)
+}
+
 spec fn Load.has_fresh_weights(self, now: Moment) -> Bool {
   every sample in @samples { @is_fresh(sample, now) }
 }
@@ -635,12 +650,14 @@ spec fn Load.wants(self, sample: Sample, now: Moment) -> Bool {
 }
 
 // If the load went back, it's in a stage that this sample has yet to finish, and the whole of that
-// stage's minimum time is ahead of it.
+// stage's minimum time is ahead of it. It leaves its ending exactly when this sample is out of
+// range, and any sample may then set the stage.
 spec fn Load.is_back_only_for(self, sample: Sample, before: Load) -> Bool {
-  if before.is_evened_out() and not @plan.finish.accepts(sample.moisture) {
+  if before.is_evened_out() and not @may_end_at(sample.moisture) {
     @progress() is :not_begun
       and @time_in_stage == 0s
-      and (@stage == before.stage or sample.moisture > @plan.stages[@stage].until)
+      and (@stage == before.stage
+        or any other in @samples { other.moisture > @plan.stages[@stage].until })
   } else if @ending != before.ending {
     false
   } else if @stage == before.stage {

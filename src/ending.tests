@@ -2,7 +2,7 @@
 
 import ../drying { Instructions, Load, Phase }
 import ./equipment { all_off }
-import ./fixtures { at, furniture, gentle_ending, peroba, tested_at }
+import ./fixtures { at, furniture, gentle_ending, grams_at, peroba, tested_at }
 import ./sample { Grams }
 import ./schedule { Schedule }
 import ./sensors { AirReading }
@@ -251,7 +251,7 @@ test "a load that has cooled asks for each board, and finishes on their weights"
   }
 
   expect kiln.last.weighings_wanted == 2
-  kiln.weigh(0, 2240)
+  kiln.weigh(0, 2260)
   kiln.run_to(602)
   expect kiln.last.phase == :cooling and kiln.last.weighings_wanted == 1
 
@@ -294,7 +294,7 @@ test "warm air holds the load, and so does a doubt once it has cooled" {
     kiln.step(air(35.1, 68))
     expect kiln.last.phase == :cooling and kiln.last.weighings_wanted == 0
     if minute == 660 {
-      kiln.weigh(0, 2240)
+      kiln.weigh(0, 2260)
       kiln.weigh(1, 2220)
     }
   }
@@ -350,4 +350,80 @@ test "a board that's too dry sends a cooling load back to evening out" {
   kiln.run_to(each(420, 601))
   kiln.round([2240, 2198])
   expect kiln.last.phase == :evening_out and kiln.last.target == air(55, 68)
+}
+
+test "a weight or a retest outside the range and the gain sends a conditioning load back" {
+  (index, moisture, phase, stage, target): (Int, Percent, Phase, Size, Climate) = each(
+    (0, 13.5, :conditioning, 3, air(55, 85)),
+    (0, 13.6, :drying, 2, air(55, 40)),
+    (1, 9.9, :evening_out, 3, air(55, 68)),
+  )
+
+  var kiln = evened_out(load_with(gentle_ending))
+  kiln.run_to(330)
+  if each(true, false) {
+    kiln.weigh(index, grams_at(moisture))
+  } else {
+    kiln.load.retest(index, tested_at(moisture), kiln.now())
+  }
+
+  kiln.restart()
+  kiln.run_to(331)
+  expect (kiln.last.phase, kiln.last.stage, kiln.last.target) == (phase, stage, target)
+  expect kiln.last.conditioning_left == if phase is :conditioning { 29m } else { 0s }
+}
+
+test "a load that went back is conditioned again in full, even if no step saw it go" {
+  var kiln = evened_out(load_with(gentle_ending))
+  kiln.run_to(each(330, 420, 601))
+  kiln.weigh(1, 2198)
+  if each(true, false) { kiln.step(kiln.last.target) }
+  kiln.round([2240, 2200])
+  expect kiln.last.phase == :conditioning and kiln.last.conditioning_left == 6h
+
+  kiln.run_to(kiln.minute + 360)
+  expect kiln.last.phase == :cooling and kiln.last.target == air(55, 68)
+  expect kiln.last.weighings_wanted == 0
+}
+
+test "the gain doesn't excuse a board that's too wet for the last drying stage" {
+  var schedule = peroba()
+  schedule.stages[1].until = 13
+  (weight, phase, stage, target): (Grams, Phase, Size, Climate) =
+    each((2260, :cooling, 3, air(50, 68)), (2262, :drying, 1, air(50, 60)))
+
+  var kiln = evened_out(load_with(gentle_ending, schedule: schedule))
+  kiln.run_to(420)
+  kiln.weigh(0, weight)
+  kiln.run_to(421)
+  expect (kiln.last.phase, kiln.last.stage, kiln.last.target) == (phase, stage, target)
+}
+
+test "a board that's too dry sends the load to the stage that suits the wettest" {
+  var kiln = cooling_kiln()
+  kiln.round([2260, 2198])
+  expect kiln.last.phase == :drying and kiln.last.stage == 2
+}
+
+test "the minimum stage time holds a load that went back, but not its ending" {
+  tests = [tested_at(12), tested_at(10)]
+  var kiln =
+    Kiln(Load.new_with_ending([peroba()], tests, furniture, gentle_ending, Settings {}, at(-4m)))
+  for stage in 1..=4 {
+    kiln.run_to(720 * stage - 1)
+    kiln.round([2240, 2200])
+  }
+
+  kiln.run_to(2880 + 601)
+  if each(true, false) {
+    kiln.round([2240, 2200])
+    expect kiln.last.phase == :finished
+  } else {
+    kiln.weigh(1, 2198)
+    kiln.run_to(kiln.minute + 718)
+    kiln.round([2240, 2200])
+    expect kiln.last.phase == :evening_out
+    kiln.step(kiln.last.target)
+    expect kiln.last.phase == :conditioning
+  }
 }

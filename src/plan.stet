@@ -73,6 +73,18 @@ pub fn Plan.target(self, stage: Size, driest: Percent) -> Climate {
 
 pub fn Plan.evening_climate(self) -> Climate { @stages[@stages.size - 1].climate }
 
+// Says whether wood that has been evened out may be at this moisture, if it's allowed that gain.
+// The air is still as hot as the last drying stage's, so the wood has to be dry enough for that
+// stage.
+pub fn Plan.tolerates(self, moisture: Percent, gain: Percent) -> Bool {
+  proved require is_moisture(moisture) and is_moisture(gain)
+
+  last_drying = @stages.size - 2
+  moisture >= @finish.min_moisture
+    and moisture - gain <= @finish.max_moisture
+    and (last_drying == 0 or moisture <= @stages[last_drying - 1].until)
+}
+
 pub fn Finish.accepts(self, moisture: Percent) -> Bool {
   @min_moisture <= moisture <= @max_moisture
 }
@@ -243,7 +255,11 @@ pub proof fn suits_wood(
 ) {
   require plan.is_merged(), 0 <= stage < plan.stages.size
   require plan.is_gentlest_for(climate, stage, driest)
-  require driest <= moisture, stage == 0 or moisture <= plan.stages[stage - 1].until
+  require driest <= moisture
+
+  // Evening out is no harsher than the last drying stage, so it suits whatever that does.
+  require min(stage, plan.stages.size - 2) == 0
+    or moisture <= plan.stages[min(stage, plan.stages.size - 2) - 1].until
   claim plan.suits(climate, moisture)
 
   own = plan.stages.find_where(other => other.until < moisture) else (plan.stages.size - 2)
