@@ -14,7 +14,7 @@ import ./src/sample { Doubt, Grams, MoistureTest, Sample }
 import ./src/schedule { Schedule }
 import ./src/sensors { AirFault, AirReading, SensorWatch, is_sound }
 import ./src/settings { Settings }
-import ./src/units { Climate, Percent, is_moisture }
+import ./src/units { Climate, Percent }
 
 // C numbers these cases in order, so add new ones last. A number in a case is a sample's index.
 pub type BadLoad = bad_plan(BadPlan) | bad_settings | no_samples | bad_test(Size) | bad_ending
@@ -71,14 +71,22 @@ pub type Load {
   claim @settings.is_usable() and @samples.size > 0 and @stage < @plan.stages.size
   // The load is never in a stage that's meant for drier wood than its wettest sample.
   claim @stage == 0
-    or @is_evened_out()
+    or (@ending is some(ending) and ending.has_begun())
     or every sample in @samples { sample.moisture <= @plan.stages[@stage - 1].until }
   // **Evened out.**
-  claim if @is_evened_out() {
-    @stage == @plan.stages.size - 1 and every sample in @samples { @may_end_at(sample.moisture) }
+  claim if @is_finished and @ending is none {
+    @stage == @plan.stages.size - 1 and every sample in @samples {
+      @plan.finish.min_moisture <= sample.moisture <= @plan.finish.max_moisture
+    }
+  }
+  // **Ending.**
+  claim if @ending is some(ending) and ending.has_begun() {
+    @stage == @plan.stages.size - 1
+      and every sample in @samples { @plan.may_end_at(sample.moisture, ending.terms.allowed_gain) }
   }
   claim if @ending is some(ending) {
     ending.terms.floor_moisture < @plan.finish.min_moisture
+      and not (ending.has_begun() and ending.is_floor_on)
       and (not @is_finished or ending.progress is :cooled)
   }
   // These two also cover methods that are added later. The C header doesn't list them as
@@ -236,7 +244,7 @@ fn Load.put_sample(edit self, index: Int, take sample: Sample) {
   var moisture = sample.moisture
   @samples[index] = sample
 
-  if edit @ending is some(ending) and ending.progress is not :not_begun {
+  if edit @ending is some(ending) and ending.has_begun() {
     if @plan.tolerates(moisture, ending.terms.allowed_gain) { return }
     ending.start_over()
     @time_in_stage = 0s
@@ -339,8 +347,12 @@ export fn Load.step(edit self, air: AirReading?, now: Moment) -> Instructions {
   claim @last_round == old @last_round
   claim result.weighings_wanted == @samples.count(sample => @wants(sample, now))
 
-  // A stage is never left waiting for weights that nobody was asked for.
-  claim if @seems_done(@time_in_stage, @progress()) { result.weighings_wanted > 0 }
+  // A stage is never left waiting for weights that nobody was asked for. A load that has only just
+  // begun to cool may have them already.
+  claim if @seems_done(@time_in_stage, @progress()) {
+    result.weighings_wanted > 0
+      or ((old @progress()) is :conditioning(_) and @has_fresh_weights(now))
+  }
 
   // The target is no gentler than some stage that applies, or than the ending asks for.
   claim {
@@ -612,21 +624,13 @@ spec fn Load.may_move_on(self, served: Duration, progress: Progress, now: Moment
 // The minimum time is up, and every estimate is ready, however old it is. In an ending, the load
 // has cooled.
 spec fn Load.seems_done(self, served: Duration, progress: Progress) -> Bool {
-  if @progress() is not :not_begun { return not @is_finished and progress is :cooled }
+  if @progress() is :conditioning(_) { return false }
+  if @progress() is :cooling(_) | :cooled { return not @is_finished and progress is :cooled }
 
   not @is_finished and served >= @settings.min_stage_time and every sample in @samples {
     sample.moisture <= @plan.stages[@stage].until
       and (@stage < @plan.stages.size - 1 or sample.moisture >= @plan.finish.min_moisture)
   }
-}
-
-// It's in the final range, plus an ending's gain, and dry enough for the last drying stage.
-spec fn Load.may_end_at(self, moisture: Percent) -> Bool {
-  gain = @ending?.terms.allowed_gain else 0
-  is_moisture(moisture)
-    and @plan.finish.min_moisture <= moisture
-    and moisture - gain <= @plan.finish.max_moisture
-    and (@plan.stages.size == 2 or moisture <= @plan.stages[@plan.stages.size - 3].until)
 }
 
 spec fn Load.has_fresh_weights(self, now: Moment) -> Bool {
@@ -653,7 +657,9 @@ spec fn Load.wants(self, sample: Sample, now: Moment) -> Bool {
 // stage's minimum time is ahead of it. It leaves its ending exactly when this sample is out of
 // range, and any sample may then set the stage.
 spec fn Load.is_back_only_for(self, sample: Sample, before: Load) -> Bool {
-  if before.is_evened_out() and not @may_end_at(sample.moisture) {
+  if before.ending is some(ending)
+      and ending.progress is not :not_begun
+      and not @plan.may_end_at(sample.moisture, ending.terms.allowed_gain) {
     @progress() is :not_begun
       and @time_in_stage == 0s
       and (@stage == before.stage
@@ -678,8 +684,6 @@ fn Load.phase(self) -> Phase {
 }
 
 fn Load.progress(self) -> Progress { @ending?.progress else :not_begun }
-
-fn Load.is_evened_out(self) -> Bool { @is_finished or @progress() is not :not_begun }
 
 // Moves the load on if it may, and retires the weights that were used or have gone stale.
 fn Load.review_weights(edit self, now: Moment) {

@@ -65,7 +65,13 @@ pub fn EndingState.switch_floor(edit self, driest: Percent, finish: Finish) {
   if driest <= @terms.floor_moisture { @is_floor_on = true }
 }
 
-pub fn EndingState.begin(edit self) { @progress = conditioning_for(@terms.conditioning_time * 1us) }
+// The load has been evened out, so no sample needs the floor.
+pub fn EndingState.begin(edit self) {
+  @is_floor_on = false
+  @progress = conditioning_for(@terms.conditioning_time * 1us)
+}
+
+pub fn EndingState.has_begun(self) -> Bool { @progress is not :not_begun }
 
 pub fn EndingState.start_over(edit self) { @progress = :not_begun }
 

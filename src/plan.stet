@@ -125,6 +125,13 @@ pub spec fn Plan.suits(self, climate: Climate, moisture: Percent) -> Bool {
   }
 }
 
+// It's in the final range plus the gain, and dry enough for the last drying stage.
+pub spec fn Plan.may_end_at(self, moisture: Percent, gain: Percent) -> Bool {
+  @finish.min_moisture <= moisture
+    and moisture - gain <= @finish.max_moisture
+    and (@stages.size < 3 or moisture <= @stages[@stages.size - 3].until)
+}
+
 // The climate is exactly the coolest and dampest of the stages that apply.
 pub spec fn Plan.is_gentlest_for(self, climate: Climate, stage: Int, driest: Percent) -> Bool {
   (every index, other in @stages {
