@@ -1,5 +1,6 @@
 // A small kiln program. It dries three sample boards of two species in a simulated kiln, with one
-// mistyped weight and one sensor outage on the way. The schedules are made up.
+// mistyped weight and one sensor outage on the way, and then conditions and cools them. The
+// schedules and the ending are made up.
 //
 // Temperatures are in tenths of a degree, and humidity and moisture in tenths of a percent.
 #include "drying.h"
@@ -84,16 +85,19 @@ static void print_stage(const drying_Load *load, drying_Instructions next) {
   static const char *const phases[] = {
       [drying_Phase_drying] = "drying",
       [drying_Phase_evening_out] = "evening out",
+      [drying_Phase_conditioning] = "conditioning",
+      [drying_Phase_cooling] = "cooling",
       [drying_Phase_finished] = "finished",
   };
 
-  printf("day %4.1f  %-11s  samples", day(), phases[next.phase]);
+  printf("day %4.1f  %-12s  samples", day(), phases[next.phase]);
   for (int i = 0; i < board_count; i++) {
     printf(" %4.1f%%", drying_Load_report(load, i, now).value.moisture / 10.0);
   }
 
-  if (next.phase != drying_Phase_finished) {
-    printf("  target %.0f C, %.0f%%", next.target.temperature / 10.0, next.target.humidity / 10.0);
+  printf("  target %.0f C, %.0f%%", next.target.temperature / 10.0, next.target.humidity / 10.0);
+  if (next.conditioning_left > 0) {
+    printf(" for %.0f h", (double)next.conditioning_left / drying_hour);
   }
 
   putchar('\n');
@@ -107,10 +111,19 @@ int main(void) {
   }
 
   drying_Finish finish = {.min_moisture = 100, .max_moisture = 120, .humidity = 680};
+  drying_Ending ending = {
+      .floor_moisture = 80,
+      .floor_humidity = 500,
+      .conditioning_humidity = 850,
+      .conditioning_time = 6 * drying_hour,
+      .allowed_gain = 15,
+      .cooling_rate = 50,
+      .unloading_temperature = 350,
+  };
   drying_Settings settings = drying_Settings_defaults();
-  drying_LoadOrBadLoad begun =
-      drying_Load_new((drying_ScheduleSlice){schedules, COUNT(schedules)},
-                      (drying_MoistureTestSlice){tests, COUNT(tests)}, &finish, &settings, now);
+  drying_LoadOrBadLoad begun = drying_Load_new_with_ending(
+      (drying_ScheduleSlice){schedules, COUNT(schedules)},
+      (drying_MoistureTestSlice){tests, COUNT(tests)}, &finish, &ending, &settings, now);
   if (begun.kind != drying_LoadOrBadLoad_ok) {
     fprintf(stderr, "the load was refused, for reason %d\n", begun.failed.kind);
     return 1;
@@ -124,6 +137,11 @@ int main(void) {
     if (next.air_fault.is_some != last.air_fault.is_some) {
       printf("day %4.1f  %s\n", day(),
              next.air_fault.is_some ? "an air sensor failed" : "the air sensors are back");
+    }
+
+    if (next.is_floor_on != last.is_floor_on) {
+      printf("day %4.1f  the floor is %s, and the humidity target is %.0f%%\n", day(),
+             next.is_floor_on ? "on" : "off", next.target.humidity / 10.0);
     }
 
     if (next.weighings_wanted > 0) weigh_wanted_boards(load);

@@ -16,6 +16,17 @@
 
 static const drying_Finish finish = {.min_moisture = 100, .max_moisture = 120, .humidity = 680};
 
+// It has the longest conditioning and the slowest cooling that there can be.
+static const drying_Ending longest_ending = {
+    .floor_moisture = 80,
+    .floor_humidity = 500,
+    .conditioning_humidity = 850,
+    .conditioning_time = INT64_C(7) * 86400 * 1000000,
+    .allowed_gain = 15,
+    .cooling_rate = 1,
+    .unloading_temperature = -200,
+};
+
 // One sample at 31%, which weighs 2 kg oven-dry. The arguments are on the stack, so the load has
 // to keep its own copies.
 static drying_LoadOrBadLoad begin(int64_t second_stage_humidity) {
@@ -123,6 +134,30 @@ static void no_number_from_a_sensor_or_a_person_aborts(int64_t wild) {
   drying_drop_Load(&load);
 }
 
+static void a_wild_number_anywhere_is_a_bad_ending(int64_t wild) {
+  drying_Stage stage = {.climate = {.temperature = 400, .humidity = 800}, .until = 100};
+  drying_Schedule schedule = {.temperature_limit = 500, .stages = {.data = &stage, .size = 1}};
+  drying_MoistureTest test = {.weight = 2620, .moisture = 310, .weighed_at = 0};
+  drying_Settings settings = drying_Settings_defaults();
+  for (size_t at = 0; at < sizeof(drying_Ending); at += sizeof wild) {
+    drying_Ending ending = longest_ending;
+    memcpy((char *)&ending + at, &wild, sizeof wild);
+    drying_LoadOrBadLoad begun = drying_Load_new_with_ending(
+        (drying_ScheduleSlice){&schedule, 1}, (drying_MoistureTestSlice){&test, 1}, &finish,
+        &ending, &settings, 0);
+    CHECK(begun.kind == drying_LoadOrBadLoad_failed);
+    CHECK(begun.failed.kind == drying_BadLoad_bad_ending);
+  }
+}
+
+static void phases_and_refusals_keep_their_numbers(void) {
+  CHECK(drying_Phase_drying == 0 && drying_Phase_evening_out == 1 && drying_Phase_finished == 2);
+  CHECK(drying_Phase_conditioning == 3 && drying_Phase_cooling == 4);
+  CHECK(drying_BadLoad_bad_plan == 0 && drying_BadLoad_bad_settings == 1);
+  CHECK(drying_BadLoad_no_samples == 2 && drying_BadLoad_bad_test == 3);
+  CHECK(drying_BadLoad_bad_ending == 4);
+}
+
 static void an_unknown_sample_is_refused(int64_t wild) {
   drying_Load load = new_load();
   CHECK(drying_Load_weigh(&load, wild, 2620, 0).kind == drying_VerdictOrRefusal_failed);
@@ -149,7 +184,7 @@ static void a_restored_load_carries_on(void) {
 }
 
 // No two stages end at the same moisture, so the plan is nearly as long as one can be.
-static void a_very_large_load_finishes(void) {
+static void a_very_large_load_finishes(bool has_ending) {
   enum { species = 100, stages_each = 48, samples = 1000 };
   static drying_Stage stages[species][stages_each];
   static drying_Schedule schedules[species];
@@ -168,9 +203,12 @@ static void a_very_large_load_finishes(void) {
 
   drying_Settings settings = drying_Settings_defaults();
   settings.min_stage_time = drying_minute;
+  drying_ScheduleSlice all_schedules = {schedules, species};
+  drying_MoistureTestSlice all_tests = {tests, samples};
   drying_LoadOrBadLoad begun =
-      drying_Load_new((drying_ScheduleSlice){schedules, species},
-                      (drying_MoistureTestSlice){tests, samples}, &finish, &settings, 0);
+      has_ending ? drying_Load_new_with_ending(all_schedules, all_tests, &finish, &longest_ending,
+                                               &settings, 0)
+                 : drying_Load_new(all_schedules, all_tests, &finish, &settings, 0);
   CHECK(begun.kind == drying_LoadOrBadLoad_ok);
 
   drying_Instructions next = step(&begun.ok, 600, 500, 0);
@@ -180,6 +218,16 @@ static void a_very_large_load_finishes(void) {
     drying_Moment now = (stage + 1) * settings.min_stage_time;
     for (int i = 0; i < samples; i++) drying_Load_weigh(&begun.ok, i, 2220, now);
     next = step(&begun.ok, 600, 500, now);
+  }
+
+  // Cooling from 50 degrees takes 700 hours. The air is a step behind, and the weights another.
+  enum { conditioning_minutes = 7 * 24 * 60, ending_minutes = conditioning_minutes + 700 * 60 + 2 };
+  for (int minute = 0; has_ending && minute < ending_minutes; minute++) {
+    bool is_conditioning = minute < conditioning_minutes;
+    CHECK(next.phase == (is_conditioning ? drying_Phase_conditioning : drying_Phase_cooling));
+    drying_Moment now = (next.stage_count + minute) * drying_minute;
+    for (int i = 0; i < next.weighings_wanted; i++) drying_Load_weigh(&begun.ok, i, 2220, now);
+    next = step(&begun.ok, next.target.temperature, next.target.humidity, now + drying_minute);
   }
 
   CHECK(next.phase == drying_Phase_finished);
@@ -199,8 +247,12 @@ int main(void) {
 
   no_number_from_a_sensor_or_a_person_aborts(INT64_MIN);
   no_number_from_a_sensor_or_a_person_aborts(INT64_MAX);
+  a_wild_number_anywhere_is_a_bad_ending(INT64_MIN);
+  a_wild_number_anywhere_is_a_bad_ending(INT64_MAX);
+  phases_and_refusals_keep_their_numbers();
   a_garbled_time_on_a_reading_turns_off_the_heat();
   a_retest_may_be_dated_an_hour_after_the_call();
   a_restored_load_carries_on();
-  a_very_large_load_finishes();
+  a_very_large_load_finishes(false);
+  a_very_large_load_finishes(true);
 }
