@@ -8,21 +8,26 @@ A library for a kiln program in C. It steps a mixed load of salvaged boards thro
     cc -O2 -iquote out hosts/c/kiln.c out/libdrying.a -pthread -lm -o out/kiln
     out/kiln
 
-[hosts/c/kiln.c](hosts/c/kiln.c) is a small caller to start from. Its kiln is simulated, and its schedules are made up, so don't dry wood by them.
+[hosts/c/kiln.c](hosts/c/kiln.c) is a small caller to start from. Its kiln is simulated, and its schedules and ending are made up, so don't dry wood by them.
 
-    day  0.0  drying       samples 34.0% 19.0% 27.0%  target 40 C, 85%
-    day  2.0  drying       samples 29.5% 16.4% 22.7%  target 45 C, 85%
+    day  0.0  drying        samples 34.0% 19.0% 27.0%  target 40 C, 85%
+    day  2.0  drying        samples 29.5% 16.4% 22.7%  target 45 C, 85%
     day  3.0  4461 g isn't plausible: weigh the peroba beam again
     ...
-    day 16.0  evening out  samples 11.6%  7.0%  8.3%  target 55 C, 68%
-    day 21.0  finished     samples 11.3% 10.2% 10.0%
+    day 13.0  the floor is on, and the humidity target is 50%
+    day 17.0  evening out   samples 11.6%  8.0%  8.9%  target 55 C, 68%
+    day 21.0  conditioning  samples 11.4% 10.2% 10.0%  target 55 C, 85% for 6 h
+    day 21.0  the floor is off, and the humidity target is 85%
+    day 21.3  cooling       samples 11.4% 10.2% 10.0%  target 55 C, 68%
+    day 21.5  finished      samples 11.5% 10.6% 10.3%  target 35 C, 68%
 
 ## Calling it
 
 | Call | When |
 |-|-|
 | `drying_Load_new` | Once, with a schedule for each species, a moisture test for each sample board, the final moisture range, and settings from `drying_Settings_defaults` |
-| `drying_Load_step` | At least once a minute, with the air reading. Set the relays to what it returns |
+| `drying_Load_new_with_ending` | In its place, for a load that has an [ending](#the-ending) |
+| `drying_Load_step` | At least once a minute, with the air reading. Set the relays to what it returns. It also gives the phase, the target, whether the floor is on and the conditioning time left |
 | `drying_Load_report` | To get a sample's moisture, and whether to weigh it now |
 | `drying_Load_weigh` | When a sample has been weighed |
 | `drying_Load_retest` | When a sample was damaged or swapped, or a true weight keeps being doubted |
@@ -41,32 +46,58 @@ The numbers in brackets are the default settings.
 - **Doubts.** A weight is implausible if the board couldn't weigh that, or if its moisture moved too fast since any weight that was believed (half a point of noise, plus 5 points a day). However long the gap, it's also implausible if it's further from the board's estimate than the noise plus three days' change (15.5 points). Neither repeating it nor waiting gets it believed, so retest the board if it was true. **A slip inside the allowance is believed,** and can advance a stage and get the true weight doubted.
 - **Sensors.** Everything is off while the air reading is missing, impossible or old (2 minutes), or if heating (30 minutes of it) hasn't moved the thermometer. It has moved when it reads half a degree above or below where it last moved to. But a fall has to be 2 degrees if the heat has been on since the step before, or if it's already stuck. Heating adds up until a move, and only a move clears that fault. So a working kiln that dips by less than 2 degrees under heat, and is slow to climb back, is called stuck too.
 - **Humidifier.** It's taken to be a water mist, and may run while the kiln is too hot. Steam would add heat.
-- **Evening out.** The last stage holds the humidity that you chose until every sample is in the final range. Then everything is off, and the kiln cools closed.
+- **Evening out.** The last stage holds the humidity that you chose until every sample is in the final range. A load with no ending is then finished: everything is off, and the kiln cools closed.
+
+## The ending
+
+A `drying_Ending` holds these. A value outside its limits is refused as a bad ending.
+
+| Field | Limits |
+|-|-|
+| `floor_moisture` | From 0% to just under the final range's minimum |
+| `floor_humidity`, `conditioning_humidity` | 0 to 100% |
+| `conditioning_time` | None to seven days |
+| `allowed_gain` | 0 to 3 points |
+| `cooling_rate` | 0.1 to 60 degrees an hour |
+| `unloading_temperature` | -20 to 150 degrees |
+
+- **Floor.** From the step where any sample is at or under the floor, until one where they're all up to the range's minimum, the humidity target is at least the floor humidity.
+- **Conditioning** follows evening out, unless its time is none. It has the same target, with the conditioning humidity if that's damper. Its time counts as a stage's does, but only while the air is no more than 5 degrees and 5 points under the target.
+- **Cooling** begins when that time is up, with no weighing. The humidity target is evening out's again, and the temperature target falls at your rate to the unloading temperature. The heat is off if the air is 5 degrees or more under it.
+- **Finishing.** Once a step with no fault has both the target and the air at or under the unloading temperature, each sample without a fresh weight is asked for. The load finishes when they all have one, and keeps its last target.
+- **Going back.** In conditioning and cooling, a sample may be over the final range by the gain, if it's still dry enough for the last drying stage. One that's wetter, or under the range, sends the load back to the drying stage that suits the wettest, or to evening out if none is over the range. Both phases are then done again in full.
+
+The two phases keep evening out's stage number, and have no minimum time. In C they're numbered after `drying_Phase_finished`, so compare phases only for equality.
+
+**A kiln that can't get damp or cool enough never finishes.** Neither phase has a time limit. If the air stays too dry or too cold for conditioning to count, the kiln goes on working toward that target, so watch that the time left is falling. Choose an unloading temperature that the kiln can reach on a hot day.
 
 ## What's proved
 
-- **Fresh weights.** The load moves on, by one stage, exactly when the minimum time is up and every sample has a fresh, undoubted weight that shows it's ready. It goes back just as far as a wetter sample needs. Either way, the minimum time starts again. Only a step with no air fault counts toward it, and for two minutes at most.
+- **Fresh weights.** The load moves on, by one stage, exactly when the minimum time is up and every sample has a fresh, undoubted weight that shows it's ready. It goes back just as far as a wetter sample needs. Either way, the minimum time starts again. Only a step with no air fault counts toward it, and for two minutes at most. An ending has its own rules, below.
 - **Temperature limit.** The temperature target never exceeds any species' limit, and the heat is only on when the reading is under all of them.
-- **Gentlest limits.** The drying stages reach the final moisture. Each has the lowest temperature and the highest humidity that the schedules have for the moistures that it covers, within the limits. Evening out is no harsher than the stage before it. The load is never in a stage that's meant for drier wood than its wettest sample's estimate. The target is no harsher than any schedule has for any sample's estimate, and it's exactly the gentlest of the load's stage and the later drying stages that the driest sample has reached.
-- **Relays.** They work toward the target that's reported, and each starts and stops exactly where NOTES.md says.
+- **Gentlest limits.** The drying stages reach the final moisture. Each has the lowest temperature and the highest humidity that the schedules have for the moistures that it covers, within the limits. Evening out is no harsher than the stage before it. The load is never in a stage that's meant for drier wood than its wettest sample's estimate, apart from an ending's gain. The target is no harsher than any schedule has for any sample's estimate, and it's exactly the gentlest of the load's stage and the later drying stages that the driest sample has reached, until an ending makes it damper or cooler.
+- **Relays.** They work toward the target that's reported, and each starts and stops exactly where NOTES.md says, except that in cooling the heat is off 5 degrees or more under the target.
 - **Estimates.** A moisture estimate is the exact figure for the weight and the moisture test, rounded up to a tenth of a percent.
 - **Implausible weights.** Such a weight leaves the estimate as it was, holds the load, and has that board asked for again. Until the board has a good weight or a new test, no wait, repeat or other bad reading gets it believed. A good weight never gets one believed that came too fast after the earlier ones. No single weighing moves an estimate by more than the noise plus three days' change. A plausible weight is always taken until the load is finished.
-- **Weighings.** A sample is asked for exactly when it's doubted, or when it has no fresh weight and either a round is due or the stage looks done.
+- **Weighings.** A sample is asked for exactly when it's doubted, or when it has no fresh weight and a round is due, the stage looks done or the load has cooled.
 - **Failed sensor.** Everything is off when the air reading is missing, impossible or old, or when the thermometer is stuck. A fault is reported in just those cases. Heating adds up until a move, exactly as above, and a stuck thermometer gets no more heat until it rises by half a degree or falls by 2.
-- **Evened out.** A finished load has been through every stage for its minimum time, as counted above, and each sample's estimate is in the final range.
+- **Evened out.** A finished load has been through every stage for its minimum time, as counted above, and each sample's estimate is in the final range, plus the gain if it has an ending.
+- **Floor.** It comes on and goes off exactly as above, and while it's on the humidity target is at least the floor's.
+- **Ending.** Evening out, conditioning and cooling come in that order. Conditioning starts with its whole time, which is counted exactly as above. The load finishes exactly when it was already cooling before that step, has cooled, and has a fresh, undoubted weight for every sample, other than those that ended evening out. A weight or a retest sends it back exactly as above, and the ending then starts over.
+- **Cooling.** From step to step, the temperature target never rises. It starts at evening out's, and is the lowest tenth that your rate allows for the time counted, down to the unloading temperature.
 - **Saves.** What `save` returns is always restored, to the same load with its relays off. Bytes whose checksum is wrong are refused.
-- **Refusals.** A load, a weighing or a retest is refused exactly when something is wrong with it, such as a test that's dated more than an hour ahead, and a refused call changes nothing.
-- No call changes a load's plan or settings. No call panics, and every call on a load comes to an end.
+- **Refusals.** A load, a weighing or a retest is refused exactly when something is wrong with it, such as a test that's dated more than an hour ahead or an ending outside its limits, and a refused call changes nothing.
+- No call changes a load's plan, its settings or its ending's values. No call panics, and every call on a load comes to an end.
 
 ### Where the proofs stop
 
 - They're about the Stet source, and each is about one call, or a save and its restore. They take your times, weights and moisture tests as given, and don't say that the wood will ever dry.
 - A stage's time counts whether or not the air has reached its target.
 - A sample that's down to the final moisture is treated as just above it, since a schedule's stages below that are left out.
-- A restored load knows nothing of what happened after its save, such as more heating on a stuck thermometer. A program that keeps restarting from one save would heat it without end, which is why it has to save every few minutes.
-- A release's out/drying.h lists two `every method` claims on `drying_Load` as "not proved": that the plan and the settings never change, and that only `step` moves the load on. `stet prove` does prove them for each method that changes a load, but they can't cover a function that makes a new one. So `weigh`, `retest` and `step` make them again, `new` and `save` have claims of their own, and the header lists all of those as proved. A header from `stet build` lists every claim as not proved, since a build proves none.
+- A restored load knows nothing of what happened after its save, such as more heating on a stuck thermometer. A program that keeps restarting from one save would heat it without end, which is why it has to save every few minutes. Conditioning since the save is done again, and the cooling target goes back to what it was at the save.
+- A release's out/drying.h lists two `every method` claims on `drying_Load` as "not proved": that the plan and the settings never change, and that only `step` moves the load on. `stet prove` does prove them for each method that changes a load, but they can't cover a function that makes a new one. So `weigh`, `retest` and `step` make them again, `new`, `new_with_ending` and `save` have claims of their own, and the header lists all of those as proved. A header from `stet build` lists every claim as not proved, since a build proves none.
 
-**Only tested:** which settings are usable, and their defaults; which reason a refusal gives; that the plan has no more stages than it needs; that the checksum notices a flipped bit or a save that's cut short; that saves from both earlier releases are still read, whatever their tests' dates, and the first's samples judged by their last weights; the code that passes values to and from C; and the C caller.
+**Only tested:** which settings are usable, and their defaults; which reason a refusal gives; that the plan has no more stages than it needs; that the checksum notices a flipped bit or a save that's cut short; that saves from earlier releases are still read, whatever their tests' dates, and the first's samples judged by their last weights; the code that passes values to and from C; and the C caller.
 
 **Checked at run time:** a `now` that's more than 18,000 years from 1970, or a setting of twice that long, aborts the program. So does running out of memory. A reading with such a time is just stale, and a moisture test is refused. `restore` checks the temperature limits and the stage of what it reads, but not that the plan is the gentlest, so don't edit a save and mend its checksum.
 
