@@ -683,7 +683,12 @@ fn Load.phase(self) -> Phase {
   }
 }
 
-fn Load.progress(self) -> Progress { @ending?.progress else :not_begun }
+fn Load.progress(self) -> Progress {
+  // The claims on `step` go by this function, so a slip here would change them too.
+  claim if @ending is some(ending) { result == ending.progress } else { result is :not_begun }
+
+  @ending?.progress else :not_begun
+}
 
 // Moves the load on if it may, and retires the weights that were used or have gone stale.
 fn Load.review_weights(edit self, now: Moment) {
