@@ -1,7 +1,7 @@
 # Notes
 
 ## Open questions
-- Can a load have cooled at the very step that begins cooling? It matters only if the unloading temperature is at or over evening out's. For now it can, and that step asks for the last weights. But it finishes at the next step at the soonest, even on fresh weights from conditioning, so that cooling is always reported.
+- If the weight that ended evening out is taken back, is its board still allowed the gain? For now it is, as after a retest. So with a range up to 12% and a gain of 1.5, a board that goes back to 13% leaves the load in conditioning, though it was never truly in the range.
 
 ## Rules that must always hold
 1. The load leaves a stage for the next, ends evening out or finishes only when fresh weights of every sample show that the wettest is ready.
@@ -14,6 +14,8 @@
 8. No single weighing moves a board's estimate by more than the noise plus three days' change.
 9. A load with an ending finishes only after evening out, full conditioning and cooling, in that order, on fresh weights.
 10. During cooling, the temperature target never rises, and is never lower than my rate allows.
+11. A weight that I took back has no part in its board's estimate, or in which later weights are believed.
+12. A refused call changes nothing.
 
 ## Other rules
 - A load always begins at the first stage, even if its wood is already drier.
@@ -43,7 +45,12 @@
 - Air that's hotter or damper than the target counts toward conditioning, by however much.
 - The step that begins conditioning or cooling counts no time toward it.
 - The cooling target falls whether or not the air keeps up, so the vent opens if the air lags by 3 degrees.
+- A load may have cooled at the step that begins cooling. It finishes at the next step at the soonest.
 - A load that has cooled stays so, unless it's sent back. It can finish even if the air has warmed again, or a sensor has failed.
 - A weight from conditioning or cooling counts toward finishing for as long as it's fresh.
 - A load that's sent back from conditioning or cooling serves the stage's minimum time again, even in evening out. The gain is no longer allowed, so one board that's too dry sends it back to drying if another is over the range.
-- A finished load stays finished, and refuses weights and retests.
+- A doubt that a weight had cleared comes back when that weight is taken back. If it was a sudden change, the allowance is again stopped at that time.
+- The weight that a board goes back to is never fresh, however recent it is. So no stage ends, and the load doesn't finish, until that board is weighed again.
+- The estimate that a board goes back to sends the load back just as a retest at that moisture would.
+- Taking back undoes nothing else that the weight led to. A load that it sent back stays back, a round that it completed stays done, and a floor that it switched stays so until the estimates switch it again.
+- A finished load stays finished, and refuses weights, retests and taking back.
