@@ -630,6 +630,19 @@ test "a load that it finished stays finished, with its target" {
   expect instructions.target == Climate { temperature: 55, humidity: 68 }
 }
 
+// The fourth release, the last that couldn't take a weight back, wrote this, so don't write it
+// again. It has an ending. Two peroba boards were tested at 34% and 33%, and believed at 29% and
+// 32% a day later. A minute after that, the first was doubted at 32%.
+const fourth_mistyped: [u8] = embed "golden/mistyped_fourth_release.bin"
+
+test "a save from the fourth release keeps its estimates and its doubt" {
+  load = Load.restore(fourth_mistyped)
+  expect load.report(0, at(25h))
+    == SampleReport { moisture: 29, weighed_at: at(24h), needs_weighing: true, doubt: :sudden_gain }
+  expect load.report(1, at(25h))
+    == SampleReport { moisture: 32, weighed_at: at(24h), needs_weighing: false, doubt: none }
+}
+
 test "a power cut neither counts as heating nor keeps weights fresh" {
   var load = load_of([15])
   expect load.round([15], 12h - 1m).equipment == warming
