@@ -18,7 +18,7 @@ import ./src/units { Climate, Percent }
 
 // C numbers these cases in order, so add new ones last. A number in a case is a sample's index.
 pub type BadLoad = bad_plan(BadPlan) | bad_settings | no_samples | bad_test(Size) | bad_ending
-pub type Refusal = unknown_sample | already_finished | bad_test
+pub type Refusal = unknown_sample | already_finished | bad_test | nothing_to_take_back
 pub type BadSave = damaged | unreadable
 pub type Verdict = accepted(Percent) | weigh_again(Doubt)
 pub type Phase = drying | evening_out | finished | conditioning | cooling
@@ -233,6 +233,18 @@ export fn Load.retest(edit self, index: Int, calibration: MoistureTest, now: Mom
   if not 0 <= index < @samples.size { fail :unknown_sample }
   sample = Sample.from_test(calibration, now) else fail :bad_test
   @put_sample(index, sample)
+}
+
+// Takes back a sample's last believed weight, and any that were doubted after it. Returns the
+// estimate from before that weight. The sample has to be weighed again before the load moves on.
+export fn Load.take_back(edit self, index: Int) -> Percent fails Refusal {
+  claim terminates
+
+  if @is_finished { fail :already_finished }
+  sample = @samples.get(index) else fail :unknown_sample
+  earlier = sample.without_last_weight() else fail :nothing_to_take_back
+  @put_sample(index, earlier)
+  earlier.moisture
 }
 
 // A sample that turns out too wet for this stage takes the load back to one that suits it. So does
@@ -643,11 +655,12 @@ spec fn Load.is_fresh(self, sample: Sample, now: Moment) -> Bool {
     and 0s <= now - sample.weighed_at <= @settings.weight_fresh_for
 }
 
-// A doubted sample is always asked for. So is any without a fresh weight, once the stage seems done
-// or the next round is due.
+// A sample that's doubted, or whose weight was taken back, is always asked for. So is any without a
+// fresh weight, once the stage seems done or the next round is due.
 spec fn Load.wants(self, sample: Sample, now: Moment) -> Bool {
   is_overdue = now < @last_round or now - @last_round >= @settings.weigh_every
   sample.doubt is not none
+    or sample.awaits_new_weight()
     or (not @is_finished
       and not @is_fresh(sample, now)
       and (@seems_done(@time_in_stage, @progress()) or is_overdue))

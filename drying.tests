@@ -643,6 +643,30 @@ test "a save from the fourth release keeps its estimates and its doubt" {
     == SampleReport { moisture: 32, weighed_at: at(24h), needs_weighing: false, doubt: none }
 }
 
+test "an earlier release's save has nothing to take back" {
+  var load = Load.restore(
+    each(first_release_save, first_odd_dates, second_odd_dates, third_evening_out, fourth_mistyped)
+  )
+
+  before = copy load
+  for index in 0..before.samples.size { expect load.take_back(index) fails :nothing_to_take_back }
+  expect load == before
+}
+
+test "its next believed weight can be taken back" {
+  (saved, estimate): ([u8], Percent) = each((first_release_save, 29.1), (fourth_mistyped, 29))
+  var load = Load.restore(saved)
+  expect load.weigh(0, grams_at(28.8), at(25h)) == :accepted(28.8)
+  expect load.take_back(0) == estimate
+}
+
+test "a finished load refuses a taking back before anything else" {
+  var load = evening_load()
+  expect load.round([11, 10], 72h).phase == :finished
+  if each(true, false) { load = Load.restore(third_finished) }
+  expect load.take_back(each(-1, 0, 1, 2)) fails :already_finished
+}
+
 test "a power cut neither counts as heating nor keeps weights fresh" {
   var load = load_of([15])
   expect load.round([15], 12h - 1m).equipment == warming

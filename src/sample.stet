@@ -29,12 +29,30 @@ const furthest_test_ahead: Duration = 1h
 // One weighing is allowed at most this many days' change, or else a long gap would excuse any slip.
 const most_days_of_change = 3
 
+// The parts of a sample that come back when a weight is taken back.
+data Snapshot {
+  moisture: Percent,
+  weighed_at: Moment,
+  doubt: Doubt?,
+  jumped_at: Moment?,
+  merged: History?,
+}
+
+// Whether a sample's last believed weight can be taken back.
+type Undo =
+  // No weight has been believed since its moisture test, or since an earlier release saved it.
+  | unavailable
+  | available(Snapshot)
+  // A weight was taken back, and none has been believed since.
+  | used
+
 pub type Sample {
   pub readonly calibration: Calibration,
   // These two come from the last weight that was believed.
   pub readonly moisture: Percent,
   pub readonly weighed_at: Moment,
-  // False once that weight has been used to advance a stage, or has gone stale.
+  // False once that weight has been used to advance a stage, has gone stale or has been gone back
+  // to.
   pub readonly counts: Bool = false,
   // Why the latest weight wasn't believed, if it wasn't.
   pub readonly doubt: Doubt? = none,
@@ -42,8 +60,11 @@ pub type Sample {
   pub readonly jumped_at: Moment? = none,
   // None if that last weight is all that's known, as after a test or in the first release's saves.
   merged: History? = none,
+  undo: Undo = :unavailable,
 }
   claim @calibration.weight > 0 and is_moisture(@calibration.moisture) and is_moisture(@moisture)
+  claim if @undo is :available(earlier) { is_moisture(earlier.moisture) }
+  claim if @undo is :used { not @counts }
 
 pub Sample is Bytes
 
@@ -110,19 +131,36 @@ pub fn Sample.weigh(edit self, weight: Grams, now: Moment, settings: Settings) {
   }
 
   merged = @history().plus(moisture, now, settings)
-  self = Sample { calibration: @calibration, moisture, weighed_at: now, counts: true, merged }
+  undo = Undo.available(@snapshot())
+  self = Sample { calibration: @calibration, moisture, weighed_at: now, counts: true, merged, undo }
 }
+
+// Returns the sample as it was just before its last believed weight, or none if that can't be taken
+// back. The weight before it isn't fresh again, since it may have advanced a stage already.
+pub fn Sample.without_last_weight(self) -> Sample? {
+  :available(earlier) = @undo else return none
+  Snapshot { moisture, weighed_at, doubt, jumped_at, merged } = earlier
+  Sample { calibration: @calibration, moisture, weighed_at, doubt, jumped_at, merged, undo: :used }
+}
+
+// Says whether a weight was taken back, with no believed weight or new test since.
+pub fn Sample.awaits_new_weight(self) -> Bool { @undo is :used }
 
 pub fn Sample.is_fresh(self, now: Moment, settings: Settings) -> Bool {
   @counts and @doubt is none and @weighed_at.is_within_last(settings.weight_fresh_for, now)
 }
 
 pub fn Sample.needs_weighing(self, is_round_due: Bool, now: Moment, settings: Settings) -> Bool {
-  @doubt is not none or (is_round_due and not @is_fresh(now, settings))
+  @doubt is not none or @awaits_new_weight() or (is_round_due and not @is_fresh(now, settings))
 }
 
 // The moisture estimate stays, but it takes a new weight for the sample to be fresh again.
 pub fn Sample.expire(edit self) { @counts = false }
+
+fn Sample.snapshot(self) -> Snapshot {
+  Sample { moisture, weighed_at, doubt, jumped_at, merged, .. } = self
+  Snapshot { moisture, weighed_at, doubt, jumped_at, merged }
+}
 
 fn Sample.history(self) -> History { @merged else History.new(@moisture, @weighed_at) }
 
@@ -165,6 +203,7 @@ pub spec fn Sample.is_after_weighing(
       doubt: none,
       jumped_at: none,
       merged: before.history().plus(moisture, now, settings),
+      undo: :available(before.snapshot()),
     }
   } else {
     doubt: Doubt = if moisture < before.moisture { :sudden_loss } else { :sudden_gain }
@@ -197,6 +236,7 @@ pub spec fn Sample.is_just_tested(self, calibration: MoistureTest) -> Bool {
     and not @counts
     and @doubt is none
     and @jumped_at is none
+    and @undo is :unavailable
     and @history() == History.new(@moisture, @weighed_at)
 }
 
