@@ -1,7 +1,7 @@
 # Notes
 
 ## Open questions
-- If the weight that ended evening out is taken back, is its board still allowed the gain? For now it is, as after a retest. So with a range up to 12% and a gain of 1.5, a board that goes back to 13% leaves the load in conditioning, though it was never truly in the range.
+- If a mistyped weight has switched the floor off at a step, should taking it back put the floor on again? For now it doesn't, since the ticket leaves the floor's rule alone. So with a floor of 8%, a board that goes back from 10% to 9% has no floor until it's down to 8% again.
 
 ## Rules that must always hold
 1. The load leaves a stage for the next, ends evening out or finishes only when fresh weights of every sample show that the wettest is ready.

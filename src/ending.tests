@@ -427,3 +427,47 @@ test "the minimum stage time holds a load that went back, but not its ending" {
     expect kiln.last.phase == :conditioning
   }
 }
+
+test "taking back the weight that ended evening out sends the load back, if the board was too dry" {
+  (weight, phase): (Grams, Phase) = each((2200, :conditioning), (2198, :evening_out))
+  var kiln = Kiln(load_with(gentle_ending))
+  for _ in 0..3 { kiln.round([2240, weight]) }
+  kiln.round([2240, 2202])
+  expect kiln.last.phase == :conditioning
+
+  _ = kiln.load.take_back(1)
+  kiln.run_to(1)
+  expect kiln.last.phase == phase and kiln.last.weighings_wanted == 1
+}
+
+test "a weight that's taken back doesn't prolong conditioning, but holds a load that has cooled" {
+  var kiln = evened_out(load_with(gentle_ending))
+  expect kiln.load.take_back(1) == 10
+  kiln.run_to(360)
+  expect kiln.last.phase == :cooling and kiln.last.weighings_wanted == 1
+
+  kiln.run_to(601)
+  for index in [0, 1, 1] { kiln.weigh(index, 2220) }
+  expect kiln.load.take_back(1) == 11
+  kiln.run_to(602)
+  expect kiln.last.phase == :cooling and kiln.last.weighings_wanted == 1
+
+  kiln.weigh(1, 2220)
+  kiln.run_to(603)
+  expect kiln.last.phase == :finished
+}
+
+test "a floor that a weight switched stays so when that weight is taken back" {
+  (tested, mistyped, is_floor_on): (Percent, Grams, Bool) = each((9, 2160, true), (8, 2200, false))
+  var kiln = Kiln(load_with(gentle_ending, [34, tested]))
+  kiln.run_to(720)
+  kiln.weigh(1, 2180)
+  kiln.run_to(1440)
+  expect kiln.last.is_floor_on != is_floor_on
+
+  kiln.weigh(1, mistyped)
+  kiln.run_to(1441)
+  expect kiln.load.take_back(1) == 9
+  kiln.run_to(1442)
+  expect kiln.last.is_floor_on == is_floor_on
+}

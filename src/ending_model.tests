@@ -9,8 +9,9 @@ import ./sensors { AirReading }
 import ./settings { Settings }
 import ./units { Celsius, Climate, Percent }
 
-// `fresh_from` is none if the board has no weight that counts.
-data Board { moisture: Percent, fresh_from: Moment? = none }
+// `fresh_from` is none if the board has no weight that counts, and `earlier` if it has none to
+// take back.
+data Board { moisture: Percent, fresh_from: Moment? = none, earlier: Percent? = none }
 
 fn Board.is_fresh(self, now: Moment) -> Bool {
   @fresh_from is some(time) and 0s <= now - time <= 2h
@@ -119,7 +120,8 @@ type Pair { load: Load, model: Model, now: Moment }
 
 fn Pair.weigh(edit self, index: Int, moisture: Percent) {
   if @load.weigh(index, grams_at(moisture), @now) is :accepted(_) {
-    @model.believe(index, Board { moisture, fresh_from: @now })
+    earlier = @model.boards[index].moisture
+    @model.believe(index, Board { moisture, fresh_from: @now, earlier })
   } else {
     @model.boards[index].fresh_from = none
   }
@@ -166,6 +168,7 @@ type Event =
   | round
   | weighing(BoardIndex, Moisture)
   | retest(BoardIndex, Moisture)
+  | take_back(BoardIndex)
 
 fn Pair.undergo(edit self, event: Event) {
   if @model.phase is :finished { return }
@@ -187,6 +190,12 @@ fn Pair.undergo(edit self, event: Event) {
     :retest(index, moisture) => {
       @load.retest(index, MoistureTest { ..tested_at(moisture), weighed_at: @now.micros() }, @now)
       @model.believe(index, Board { moisture })
+    }
+    :take_back(index) => if @model.boards[index].earlier is some(moisture) {
+      expect @load.take_back(index) == moisture
+      @model.believe(index, Board { moisture })
+    } else {
+      expect @load.take_back(index) fails :nothing_to_take_back
     }
   }
 }

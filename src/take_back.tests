@@ -1,7 +1,8 @@
 // These take weights back, by the calls that a kiln program has.
 
 import ../drying { Instructions, Load, SampleReport }
-import ./fixtures { at, furniture, peroba, tested_at }
+import ./fixtures { at, furniture, grams_at, peroba, tested_at }
+import ./sample { Grams, MoistureTest }
 import ./sensors { AirReading }
 import ./settings { Settings }
 import ./units { Climate, Percent }
@@ -114,4 +115,127 @@ test "a doubt that the weight had cleared comes back, and still stops the allowa
   expect load.take_back(0) == 34
   expect load.report(0, at(1h))?.doubt == :sudden_loss
   expect load.weigh(0, 2500, at(72h)) == :weigh_again(:sudden_loss)
+}
+
+test "a stage that the mistyped weight began is left again" {
+  var load = new_load([34], Settings { min_stage_time: 0s })
+  _ = load.weigh(0, 2580, at(24h))
+  expect step(edit load, 24h).stage == 1
+  expect load.take_back(0) == 34
+
+  instructions = step(edit load, 24h + 1m)
+  expect instructions.stage == 0 and not instructions.equipment.heat
+}
+
+test "the weight before it advances nothing, however recent it is" {
+  var load = new_load([29], Settings { min_stage_time: 0s })
+  _ = load.weigh(0, 2580, at(1h))
+  _ = load.weigh(0, 2578, at(1h))
+  expect load.take_back(0) == 29 and step(edit load, 1h).stage == 0
+  _ = load.weigh(0, 2580, at(1h))
+  expect step(edit load, 1h).stage == 1
+}
+
+test "a load that the weight sent back stays back" {
+  var load = new_load([30], Settings { min_stage_time: 0s })
+  _ = load.weigh(0, 2600, at(1h))
+  expect step(edit load, 1h).stage == 1
+  expect load.weigh(0, 2606, at(2h)) == :accepted(30.3)
+  expect load.take_back(0) == 30 and step(edit load, 2h).stage == 0
+}
+
+test "a round that the weight completed stays done" {
+  var load = mistyped_load()
+  _ = load.take_back(0)
+  expect step(edit load, 47h).weighings_wanted == 1 and step(edit load, 48h).weighings_wanted == 2
+}
+
+data Entry { weight: Grams, time: Moment, is_believed: Bool }
+
+// A board's page in the owner's logbook. Weights that are taken back are rubbed out.
+data Page {
+  calibration: MoistureTest,
+  entries: List<Entry> = [],
+  is_fresh: Bool = false,
+  is_taken_back: Bool = false,
+}
+
+// Returns a load of just this board, in which nothing was ever taken back.
+fn Page.replay(self, settings: Settings) -> Load {
+  start = Moment.epoch() + @calibration.weighed_at * 1us
+  var load = Load.new([peroba()], [@calibration], furniture, settings, start)
+  for entry in @entries { _ = load.weigh(0, entry.weight, entry.time) }
+  load
+}
+
+type Board = Int where 0 <= it <= 1
+type Change = Percent where -3 <= it <= 1
+type Hours = Int where -2 <= it <= 30
+
+type Event =
+  | weighing(Board, Change)
+  | broken_scale(Board)
+  | take_back(Board)
+  | retest(Board)
+  | wait(Hours)
+  | power_cut
+
+test "a load judges weights as if those that were taken back had never been entered" (
+  events: List<Event>,
+) {
+  // No stage ever ends, or looks done.
+  settings = Settings { min_stage_time: 1_000_000h }
+  var pages = [Page { calibration: tested_at(34) }, Page { calibration: tested_at(33) }]
+  var load = new_load(settings: settings), clock = 0h, last_round = 0h
+  for event in events {
+    now = at(clock)
+    match event {
+      :weighing(board, _) | :broken_scale(board) => {
+        var replayed = pages[board].replay(settings)
+        last = replayed.report(0, now) else panic("it has one board")
+        weight = if event is :weighing(_, change) { grams_at(last.moisture + change) } else { 0 }
+        verdict = replayed.weigh(0, weight, now)
+        expect load.weigh(board, weight, now) == verdict
+
+        is_believed = verdict is :accepted(_)
+        pages[board].entries.push(Entry { weight, time: now, is_believed })
+        pages[board].is_fresh = is_believed
+        if is_believed { pages[board].is_taken_back = false }
+        if pages.all(page => page.is_fresh) { last_round = clock }
+      }
+      :take_back(board) => {
+        edit page = pages[board]
+        position = page.entries.find_last_where(entry => entry.is_believed)
+        if position is some(kept) and not page.is_taken_back {
+          page.entries.truncate(kept)
+          (page.is_fresh, page.is_taken_back) = (false, true)
+          expect page.replay(settings).report(0, now)?.moisture == load.take_back(board)
+        } else {
+          expect load.take_back(board) fails :nothing_to_take_back
+        }
+      }
+      :retest(board) => {
+        calibration = MoistureTest { ..tested_at(31), weighed_at: now.micros() }
+        load.retest(board, calibration, now)
+        pages[board] = Page { calibration }
+      }
+      :wait(hours) => {
+        clock += 1h * hours
+        _ = step(edit load, clock)
+        for edit page in pages {
+          last = page.entries.last() else continue
+          if not 0s <= at(clock) - last.time <= 2h { page.is_fresh = false }
+        }
+      }
+      :power_cut => load = Load.restore(load.save())
+    }
+
+    is_round_due = not 0s <= clock - last_round < 24h
+    for board, page in pages {
+      expected = page.replay(settings).report(0, at(clock)) else panic("it has one board")
+      needs_weighing =
+        page.is_taken_back or expected.doubt is not none or (is_round_due and not page.is_fresh)
+      expect load.report(board, at(clock)) == SampleReport { ..expected, needs_weighing }
+    }
+  }
 }
