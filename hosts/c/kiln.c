@@ -1,5 +1,5 @@
-// A small kiln program. It dries three sample boards of two species in a simulated kiln, with one
-// mistyped weight and one sensor outage on the way, and then conditions and cools them. The
+// A small kiln program. It dries three sample boards of two species in a simulated kiln, with two
+// mistyped weights and one sensor outage on the way, and then conditions and cools them. The
 // schedules and the ending are made up.
 //
 // Temperatures are in tenths of a degree, and humidity and moisture in tenths of a percent.
@@ -59,12 +59,18 @@ static drying_AirReadingOrNone read_air(void) {
   return (drying_AirReadingOrNone){.is_some = true, .value = {.climate = air, .taken_at = now}};
 }
 
+static int64_t true_weight(int board) {
+  return lround(boards[board].dry_grams * (1 + boards[board].moisture / 100));
+}
+
+// The second slip is small enough to be believed.
 static int64_t read_scale(int board) {
   static int weighings;
-  bool is_mistyped = ++weighings == 10;
-  int64_t grams = lround(boards[board].dry_grams * (1 + boards[board].moisture / 100));
-  return is_mistyped ? grams - 900 : grams;
+  weighings++;
+  return true_weight(board) - (weighings == 10 ? 900 : weighings == 20 ? 60 : 0);
 }
+
+static bool owner_sees_slip(int board, int64_t grams) { return grams != true_weight(board); }
 
 // The part that calls the library.
 
@@ -77,6 +83,11 @@ static void weigh_wanted_boards(drying_Load *load) {
     if (verdict.kind != drying_VerdictOrRefusal_ok || verdict.ok.kind != drying_Verdict_accepted) {
       printf("day %4.1f  %d g isn't plausible: weigh the %s again\n", day(), (int)grams,
              boards[i].name);
+    } else if (owner_sees_slip(i, grams)) {
+      drying_Decimal1OrRefusal earlier = drying_Load_take_back(load, i);
+      if (earlier.kind != drying_Decimal1OrRefusal_ok) continue;
+      printf("day %4.1f  %d g is taken back: the %s is at %.1f%% again\n", day(), (int)grams,
+             boards[i].name, earlier.ok / 10.0);
     }
   }
 }

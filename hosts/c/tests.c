@@ -156,12 +156,33 @@ static void phases_and_refusals_keep_their_numbers(void) {
   CHECK(drying_BadLoad_bad_plan == 0 && drying_BadLoad_bad_settings == 1);
   CHECK(drying_BadLoad_no_samples == 2 && drying_BadLoad_bad_test == 3);
   CHECK(drying_BadLoad_bad_ending == 4);
+  CHECK(drying_Refusal_unknown_sample == 0 && drying_Refusal_already_finished == 1);
+  CHECK(drying_Refusal_bad_test == 2 && drying_Refusal_nothing_to_take_back == 3);
+}
+
+static bool refuses_to_take_back(drying_Load *load, int64_t index, drying_Refusal reason) {
+  drying_Decimal1OrRefusal answer = drying_Load_take_back(load, index);
+  return answer.kind == drying_Decimal1OrRefusal_failed && answer.failed == reason;
+}
+
+static void a_mistyped_weight_is_taken_back_once(void) {
+  drying_Load load = new_load();
+  drying_Moment now = 24 * drying_hour;
+  CHECK(drying_Load_weigh(&load, 0, 2520, now).ok.accepted == 260);
+  CHECK(drying_Load_weigh(&load, 0, 2580, now).ok.kind == drying_Verdict_weigh_again);
+
+  drying_Decimal1OrRefusal earlier = drying_Load_take_back(&load, 0);
+  CHECK(earlier.kind == drying_Decimal1OrRefusal_ok && earlier.ok == 310);
+  CHECK(refuses_to_take_back(&load, 0, drying_Refusal_nothing_to_take_back));
+  CHECK(drying_Load_weigh(&load, 0, 2580, now).ok.accepted == 290);
+  drying_drop_Load(&load);
 }
 
 static void an_unknown_sample_is_refused(int64_t wild) {
   drying_Load load = new_load();
   CHECK(drying_Load_weigh(&load, wild, 2620, 0).kind == drying_VerdictOrRefusal_failed);
   CHECK(!drying_Load_report(&load, wild, 0).is_some);
+  CHECK(refuses_to_take_back(&load, wild, drying_Refusal_unknown_sample));
   drying_drop_Load(&load);
 }
 
@@ -216,6 +237,8 @@ static void a_very_large_load_finishes(bool has_ending) {
   for (int64_t stage = 0; stage < next.stage_count; stage++) {
     CHECK(next.stage == stage && next.target.temperature <= 500);
     drying_Moment now = (stage + 1) * settings.min_stage_time;
+    CHECK(drying_Load_weigh(&begun.ok, stage % samples, 2210, now).ok.accepted == 105);
+    CHECK(drying_Load_take_back(&begun.ok, stage % samples).ok == 110);
     for (int i = 0; i < samples; i++) drying_Load_weigh(&begun.ok, i, 2220, now);
     next = step(&begun.ok, 600, 500, now);
   }
@@ -231,6 +254,7 @@ static void a_very_large_load_finishes(bool has_ending) {
   }
 
   CHECK(next.phase == drying_Phase_finished);
+  CHECK(refuses_to_take_back(&begun.ok, 0, drying_Refusal_already_finished));
   drying_drop_Load(&begun.ok);
 }
 
@@ -252,6 +276,7 @@ int main(void) {
   phases_and_refusals_keep_their_numbers();
   a_garbled_time_on_a_reading_turns_off_the_heat();
   a_retest_may_be_dated_an_hour_after_the_call();
+  a_mistyped_weight_is_taken_back_once();
   a_restored_load_carries_on();
   a_very_large_load_finishes(false);
   a_very_large_load_finishes(true);
