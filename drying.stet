@@ -191,6 +191,9 @@ export fn Load.weigh(edit self, index: Int, weight: Grams, now: Moment) -> Verdi
     @samples[index].holds_out_against(weight, (old @samples)[index], @settings)
   }
 
+  // **Taking back.**
+  claim if succeeds { @samples[index].keeps_way_back((old @samples)[index]) }
+
   claim if succeeds { @is_back_only_for(@samples[index], old self) }
 
   // Only a weighing that leaves every sample fresh puts off the next round.
@@ -239,6 +242,31 @@ export fn Load.retest(edit self, index: Int, calibration: MoistureTest, now: Mom
 // estimate from before that weight. The sample has to be weighed again before the load moves on.
 export fn Load.take_back(edit self, index: Int) -> Percent fails Refusal {
   claim terminates
+
+  // The plan, the settings and the relays stay as they are, and the load doesn't move on.
+  claim @keeps_setup_of(old self) and @takes_no_step_from(old self)
+
+  claim succeeds
+    == (not @is_finished
+      and 0 <= index < @samples.size
+      and (old @samples)[index].without_last_weight() is not none)
+  claim if fails { identical(self, old self) }
+  claim @samples.size == old @samples.size
+  claim every other in 0..@samples.size {
+    other == index or identical(@samples[other], (old @samples)[other])
+  }
+
+  // **Taking back.** `weigh` claims what `without_last_weight` gives.
+  claim if succeeds {
+    after = @samples[index]
+    (old @samples)[index].without_last_weight() == after
+      and result == after.moisture
+      and after.awaits_new_weight()
+      and after.without_last_weight() is none
+  }
+
+  claim @last_round == old @last_round
+  claim if succeeds { @is_back_only_for(@samples[index], old self) }
 
   if @is_finished { fail :already_finished }
   sample = @samples.get(index) else fail :unknown_sample
@@ -406,6 +434,19 @@ export fn Load.step(edit self, air: AirReading?, now: Moment) -> Instructions {
 
   // **Implausible weights.**
   claim every sample in @samples { sample.doubt is none or result.weighings_wanted > 0 }
+
+  // **Taking back.** The load waits for that board's new weight, and asks for it.
+  claim every sample in @samples {
+    if sample.awaits_new_weight() {
+      @position() == old @position() and result.weighings_wanted > 0
+    }
+  }
+
+  // A weight never gets too old to take back, and no wait ends the asking that follows.
+  claim every index, sample in @samples {
+    sample.without_last_weight() == (old @samples)[index].without_last_weight()
+      and sample.awaits_new_weight() == (old @samples)[index].awaits_new_weight()
+  }
 
   // **Failed sensor.**
   claim (result.air_fault is none or result.air_fault == :stuck) == is_sound(air, now, @settings)

@@ -51,8 +51,8 @@ pub type Sample {
   // These two come from the last weight that was believed.
   pub readonly moisture: Percent,
   pub readonly weighed_at: Moment,
-  // False once that weight has been used to advance a stage, has gone stale or has been gone back
-  // to.
+  // False once that weight has been used to advance a stage or has gone stale, and after a taking
+  // back.
   pub readonly counts: Bool = false,
   // Why the latest weight wasn't believed, if it wasn't.
   pub readonly doubt: Doubt? = none,
@@ -108,6 +108,9 @@ pub fn Sample.weigh(edit self, weight: Grams, now: Moment, settings: Settings) {
   claim if @doubt is none {
     @history() == (old self).history().plus(@moisture, now, settings)
   }
+
+  // **Taking back.**
+  claim @keeps_way_back(old self)
 
   // No weighing excuses a weight that came too fast after what was already believed.
   claim every other: Grams, later: Moment {
@@ -236,7 +239,8 @@ pub spec fn Sample.is_just_tested(self, calibration: MoistureTest) -> Bool {
     and not @counts
     and @doubt is none
     and @jumped_at is none
-    and @undo is :unavailable
+    and @without_last_weight() is none
+    and not @awaits_new_weight()
     and @history() == History.new(@moisture, @weighed_at)
 }
 
@@ -249,4 +253,41 @@ pub spec fn MoistureTest.is_possible(self, now: Moment) -> Bool {
 
 pub spec fn Sample.has_only_aged_since(self, before: Sample) -> Bool {
   self == before or self == Sample { ..before, counts: false }
+}
+
+// After a weighing, a believed weight can be taken back without a trace. A doubted one changes
+// neither what a taking back would give, nor whether the board is waiting after one.
+pub spec fn Sample.keeps_way_back(self, before: Sample) -> Bool {
+  if @doubt is none {
+    not @awaits_new_weight()
+      and @without_last_weight() is some(earlier)
+      and earlier.is_judged_like(before)
+  } else {
+    @without_last_weight() == before.without_last_weight()
+      and @awaits_new_weight() == before.awaits_new_weight()
+  }
+}
+
+// They differ at most in freshness, and in what can be taken back.
+pub spec fn Sample.is_judged_like(self, other: Sample) -> Bool {
+  other == Sample { ..self, counts: other.counts, undo: other.undo }
+}
+
+// **Taking back.** Two such samples give any weight the same verdict, and are still alike after it.
+// So a weight that was taken back has no part in any later one.
+pub proof fn are_weighed_alike(
+  one: Sample,
+  other: Sample,
+  one_after: Sample,
+  other_after: Sample,
+  weight: Grams,
+  now: Moment,
+  settings: Settings,
+) {
+  require settings.is_usable(), one.is_judged_like(other)
+  require one_after.is_after_weighing(one, weight, now, settings)
+  require other_after.is_after_weighing(other, weight, now, settings)
+
+  claim one_after.moisture == other_after.moisture and one_after.doubt == other_after.doubt
+  claim one_after.is_judged_like(other_after)
 }
