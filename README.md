@@ -14,6 +14,8 @@ A library for a kiln program in C. It steps a mixed load of salvaged boards thro
     day  2.0  drying        samples 29.5% 16.4% 22.7%  target 45 C, 85%
     day  3.0  4461 g isn't plausible: weigh the peroba beam again
     ...
+    day  6.0  5099 g is taken back: the peroba beam is at 24.6% again
+    ...
     day 13.0  the floor is on, and the humidity target is 50%
     day 17.0  evening out   samples 11.6%  8.0%  8.9%  target 55 C, 68%
     day 21.0  conditioning  samples 11.4% 10.2% 10.0%  target 55 C, 85% for 6 h
@@ -30,8 +32,9 @@ A library for a kiln program in C. It steps a mixed load of salvaged boards thro
 | `drying_Load_step` | At least once a minute, with the air reading. Set the relays to what it returns. It also gives the phase, the target, whether the floor is on and the conditioning time left |
 | `drying_Load_report` | To get a sample's moisture, and whether to weigh it now |
 | `drying_Load_weigh` | When a sample has been weighed |
+| `drying_Load_take_back` | When a sample's last believed weight [was wrong](#take-back-or-retest). It returns the estimate from before that weight |
 | `drying_Load_retest` | When a sample was damaged or swapped, or a true weight keeps being doubted |
-| `drying_Load_save`, `drying_Load_restore` | To outlast a power cut. Save every few minutes, after each weighing and retest, and when the stage, the phase or the fault changes. Free the bytes with `drying_drop_U8List` |
+| `drying_Load_save`, `drying_Load_restore` | To outlast a power cut. Save every few minutes, after each weighing, retest and taking back, and when the stage, the phase or the fault changes. Free the bytes with `drying_drop_U8List` |
 | `drying_drop_Load` | At the end |
 
 Temperatures are in tenths of a degree Celsius, humidity and moisture in tenths of a percent, and weights in grams. Times are in microseconds, as in `time(NULL) * drying_second`. Use a load from one thread at a time. out/drying.h describes each type.
@@ -43,10 +46,22 @@ The numbers in brackets are the default settings.
 - **Stages.** The schedules are merged into one, which takes the lowest temperature and the highest humidity at each moisture. The wettest sample sets the pace, so cut samples from the wettest and thickest wood of each species. A species needn't have a sample, but **wood that's wetter than every sample will be rushed.** If the driest sample has reached a later stage that's cooler or damper, that holds the air back too. A stage has a minimum time (12 hours), which only passes while the kiln is running. A sample that turns out too wet for a stage sends the load back.
 - **Moisture tests.** A test may be of any age. One that's dated more than an hour after the call is refused as a bad test, for a new load or a retest.
 - **Weights.** Every sample is asked for regularly (daily), or sooner if a stage looks done. A weight is fresh for a while (2 hours), and advances one stage at most.
-- **Doubts.** A weight is implausible if the board couldn't weigh that, or if its moisture moved too fast since any weight that was believed (half a point of noise, plus 5 points a day). However long the gap, it's also implausible if it's further from the board's estimate than the noise plus three days' change (15.5 points). Neither repeating it nor waiting gets it believed, so retest the board if it was true. **A slip inside the allowance is believed,** and can advance a stage and get the true weight doubted.
+- **Doubts.** A weight is implausible if the board couldn't weigh that, or if its moisture moved too fast since any weight that was believed (half a point of noise, plus 5 points a day). However long the gap, it's also implausible if it's further from the board's estimate than the noise plus three days' change (15.5 points). Neither repeating it nor waiting gets it believed, so retest the board if it was true. **A slip inside the allowance is believed,** and can advance a stage and get the true weight doubted, so take it back.
 - **Sensors.** Everything is off while the air reading is missing, impossible or old (2 minutes), or if heating (30 minutes of it) hasn't moved the thermometer. It has moved when it reads half a degree above or below where it last moved to. But a fall has to be 2 degrees if the heat has been on since the step before, or if it's already stuck. Heating adds up until a move, and only a move clears that fault. So a working kiln that dips by less than 2 degrees under heat, and is slow to climb back, is called stuck too.
 - **Humidifier.** It's taken to be a water mist, and may run while the kiln is too hot. Steam would add heat.
 - **Evening out.** The last stage holds the humidity that you chose until every sample is in the final range. A load with no ending is then finished: everything is off, and the kiln cools closed.
+
+## Take back or retest?
+
+**Take a weight back when the number was wrong, and the board is as it was:** it was mistyped or misread, or was another board's, and it was believed. That costs no wood. Do it before you enter the right weight, since if that's believed too, the wrong one is out of reach. Don't do it for a slip that was doubted, or you'll take back the good weight before it. Just weigh again.
+
+- The board's estimate and weighing time go back to what they were just before its last believed weight, however old that is.
+- Weights that were doubted after it go too, and later ones are judged as if none of these had been entered. So a doubt from before it comes back.
+- The board is asked for until it has a new believed weight or a retest. Meanwhile no stage ends, and the load doesn't finish.
+- If the earlier estimate doesn't suit the stage or the ending, the load goes back. Taking back never moves it forward.
+- It goes back by one weight only. If the board has had no believed weight since the load began, its last retest or its last taking back, the call is refused with `drying_Refusal_nothing_to_take_back`. A board in an earlier release's save has nothing to take back until its next believed weight.
+
+**Retest when the board has changed, or taking back can't reach the mistake:** it lost a piece or a nail or was swapped, its moisture test was wrong, the wrong weight isn't its last believed one, or a true weight is still doubted.
 
 ## The ending
 
@@ -78,15 +93,16 @@ The two phases keep evening out's stage number, and have no minimum time. In C t
 - **Gentlest limits.** The drying stages reach the final moisture. Each has the lowest temperature and the highest humidity that the schedules have for the moistures that it covers, within the limits. Evening out is no harsher than the stage before it. The load is never in a stage that's meant for drier wood than its wettest sample's estimate, apart from an ending's gain. The target is no harsher than any schedule has for any sample's estimate, and it's exactly the gentlest of the load's stage and the later drying stages that the driest sample has reached, until an ending makes it damper or cooler.
 - **Relays.** They work toward the target that's reported, and each starts and stops exactly where NOTES.md says, except that in cooling the heat is off 5 degrees or more under the target.
 - **Estimates.** A moisture estimate is the exact figure for the weight and the moisture test, rounded up to a tenth of a percent.
-- **Implausible weights.** Such a weight leaves the estimate as it was, holds the load, and has that board asked for again. Until the board has a good weight or a new test, no wait, repeat or other bad reading gets it believed. A good weight never gets one believed that came too fast after the earlier ones. No single weighing moves an estimate by more than the noise plus three days' change. A plausible weight is always taken until the load is finished.
-- **Weighings.** A sample is asked for exactly when it's doubted, or when it has no fresh weight and a round is due, the stage looks done or the load has cooled.
+- **Implausible weights.** Such a weight leaves the estimate as it was, holds the load, and has that board asked for again. Until the board has a good weight, a new test or a weight taken back, no wait, repeat or other bad reading gets it believed. A good weight never gets one believed that came too fast after the earlier ones. No single weighing moves an estimate by more than the noise plus three days' change. A plausible weight is always taken until the load is finished.
+- **Weighings.** A sample is asked for exactly when it's doubted, when a weight was taken back and it has had no believed weight or retest since, or when it has no fresh weight and a round is due, the stage looks done or the load has cooled.
+- **Taking back.** A believed weight can be taken back, once, through any wait or doubted weights, until the board has another or a retest, or the load is finished. The board then has the estimate, weighing time and doubt that it had just before that weight, and each later weight gets the verdict that it would have had without it. The other samples are untouched, and no stage ends until that board is weighed again.
 - **Failed sensor.** Everything is off when the air reading is missing, impossible or old, or when the thermometer is stuck. A fault is reported in just those cases. Heating adds up until a move, exactly as above, and a stuck thermometer gets no more heat until it rises by half a degree or falls by 2.
 - **Evened out.** A finished load has been through every stage for its minimum time, as counted above, and each sample's estimate is in the final range, plus the gain if it has an ending.
 - **Floor.** It comes on and goes off exactly as above, and while it's on the humidity target is at least the floor's.
-- **Ending.** Evening out, conditioning and cooling come in that order. Conditioning starts with its whole time, which is counted exactly as above. The load finishes exactly when it was already cooling before that step, has cooled, and has a fresh, undoubted weight for every sample, other than those that ended evening out. A weight or a retest sends it back exactly as above, and the ending then starts over.
+- **Ending.** Evening out, conditioning and cooling come in that order. Conditioning starts with its whole time, which is counted exactly as above. The load finishes exactly when it was already cooling before that step, has cooled, and has a fresh, undoubted weight for every sample, other than those that ended evening out. A weight, a retest or a taking back sends it back exactly as above, and the ending then starts over.
 - **Cooling.** From step to step, the temperature target never rises. It starts at evening out's, and is the lowest tenth that your rate allows for the time counted, down to the unloading temperature.
 - **Saves.** What `save` returns is always restored, to the same load with its relays off. Bytes whose checksum is wrong are refused.
-- **Refusals.** A load, a weighing or a retest is refused exactly when something is wrong with it, such as a test that's dated more than an hour ahead or an ending outside its limits, and a refused call changes nothing.
+- **Refusals.** A load, a weighing, a retest or a taking back is refused exactly when something is wrong with it, such as a test that's dated more than an hour ahead or an ending outside its limits, and a refused call changes nothing.
 - No call changes a load's plan, its settings or its ending's values. No call panics, and every call on a load comes to an end.
 
 ### Where the proofs stop
@@ -95,9 +111,9 @@ The two phases keep evening out's stage number, and have no minimum time. In C t
 - A stage's time counts whether or not the air has reached its target.
 - A sample that's down to the final moisture is treated as just above it, since a schedule's stages below that are left out.
 - A restored load knows nothing of what happened after its save, such as more heating on a stuck thermometer. A program that keeps restarting from one save would heat it without end, which is why it has to save every few minutes. Conditioning since the save is done again, and the cooling target goes back to what it was at the save.
-- A release's out/drying.h lists two `every method` claims on `drying_Load` as "not proved": that the plan and the settings never change, and that only `step` moves the load on. `stet prove` does prove them for each method that changes a load, but they can't cover a function that makes a new one. So `weigh`, `retest` and `step` make them again, `new`, `new_with_ending` and `save` have claims of their own, and the header lists all of those as proved. A header from `stet build` lists every claim as not proved, since a build proves none.
+- A release's out/drying.h lists two `every method` claims on `drying_Load` as "not proved": that the plan and the settings never change, and that only `step` moves the load on. `stet prove` does prove them for each method that changes a load, but they can't cover a function that makes a new one. So `weigh`, `retest`, `take_back` and `step` make them again, `new`, `new_with_ending` and `save` have claims of their own, and the header lists all of those as proved. A header from `stet build` lists every claim as not proved, since a build proves none.
 
-**Only tested:** which settings are usable, and their defaults; which reason a refusal gives; that the plan has no more stages than it needs; that the checksum notices a flipped bit or a save that's cut short; that saves from earlier releases are still read, whatever their tests' dates, and the first's samples judged by their last weights; the code that passes values to and from C; and the C caller.
+**Only tested:** which settings are usable, and their defaults; which reason a refusal gives; that the plan has no more stages than it needs; that the checksum notices a flipped bit or a save that's cut short; that saves from earlier releases are still read, whatever their tests' dates, with nothing to take back, and the first's samples judged by their last weights; the code that passes values to and from C; and the C caller.
 
 **Checked at run time:** a `now` that's more than 18,000 years from 1970, or a setting of twice that long, aborts the program. So does running out of memory. A reading with such a time is just stale, and a moisture test is refused. `restore` checks the temperature limits and the stage of what it reads, but not that the plan is the gentlest, so don't edit a save and mend its checksum.
 
