@@ -78,7 +78,7 @@ A `drying_Ending` holds these. A value outside its limits is refused as a bad en
 
 - **Floor.** From the step where any sample is at or under the floor, until one where they're all up to the range's minimum, the humidity target is at least the floor humidity.
 - **Conditioning** follows evening out, unless its time is none. It has the same target, with the conditioning humidity if that's damper. Its time counts as a stage's does, but only while the air is no more than 5 degrees and 5 points under the target.
-- **Cooling** begins when that time is up, with no weighing. The humidity target is evening out's again, and the temperature target falls at your rate to the unloading temperature. The heat is off if the air is 5 degrees or more under it.
+- **Cooling** begins when that time is up, with no weighing. The humidity target is evening out's again, and the temperature target falls at your rate to the unloading temperature. The heat is off if the air is 5 degrees or more under the target.
 - **Finishing.** Once a step with no fault has both the target and the air at or under the unloading temperature, each sample without a fresh weight is asked for. The load finishes when they all have one, and keeps its last target.
 - **Going back.** In conditioning and cooling, a sample may be over the final range by the gain, if it's still dry enough for the last drying stage. One that's wetter, or under the range, sends the load back to the drying stage that suits the wettest, or to evening out if none is over the range. Both phases are then done again in full.
 
@@ -88,37 +88,48 @@ The two phases keep evening out's stage number, and have no minimum time. In C t
 
 ## What's proved
 
-- **Fresh weights.** The load moves on, by one stage, exactly when the minimum time is up and every sample has a fresh, undoubted weight that shows it's ready. It goes back just as far as a wetter sample needs. Either way, the minimum time starts again. Only a step with no air fault counts toward it, and for two minutes at most. An ending has its own rules, below.
+- **Fresh weights.** The load moves on by one stage exactly when the minimum time is up, and every sample has a fresh, undoubted weight that shows it's ready. It goes back just as far as a wetter sample needs. An ending has its own rules, below.
+- **Minimum time.** It starts again whenever the stage changes. Only a step with no air fault counts toward it, and for two minutes at most.
 - **Temperature limit.** The temperature target never exceeds any species' limit, and the heat is only on when the reading is under all of them.
-- **Gentlest limits.** The drying stages reach the final moisture. Each has the lowest temperature and the highest humidity that the schedules have for the moistures that it covers, within the limits. Evening out is no harsher than the stage before it. The load is never in a stage that's meant for drier wood than its wettest sample's estimate, apart from an ending's gain. The target is no harsher than any schedule has for any sample's estimate, and it's exactly the gentlest of the load's stage and the later drying stages that the driest sample has reached, until an ending makes it damper or cooler.
-- **Relays.** They work toward the target that's reported, and each starts and stops exactly where NOTES.md says, except that in cooling the heat is off 5 degrees or more under the target.
-- **Estimates.** A moisture estimate is the exact figure for the weight and the moisture test, rounded up to a tenth of a percent.
-- **Implausible weights.** Such a weight leaves the estimate as it was, holds the load, and has that board asked for again. Until the board has a good weight, a new test or a weight taken back, no wait, repeat or other bad reading gets it believed. A good weight never gets one believed that came too fast after the earlier ones. No single weighing moves an estimate by more than the noise plus three days' change. A plausible weight is always taken until the load is finished.
-- **Weighings.** A sample is asked for exactly when it's doubted, when a weight was taken back and it has had no believed weight or retest since, or when it has no fresh weight and a round is due, the stage looks done or the load has cooled.
-- **Taking back.** A believed weight can be taken back, once, through any wait or doubted weights, until the board has another or a retest, or the load is finished. The board then has the estimate, weighing time and doubt that it had just before that weight, and each later weight gets the verdict that it would have had without it. The other samples are untouched, and no stage ends until that board is weighed again.
-- **Failed sensor.** Everything is off when the air reading is missing, impossible or old, or when the thermometer is stuck. A fault is reported in just those cases. Heating adds up until a move, exactly as above, and a stuck thermometer gets no more heat until it rises by half a degree or falls by 2.
-- **Evened out.** A finished load has been through every stage for its minimum time, as counted above, and each sample's estimate is in the final range, plus the gain if it has an ending.
-- **Floor.** It comes on and goes off exactly as above, and while it's on the humidity target is at least the floor's.
-- **Ending.** Evening out, conditioning and cooling come in that order. Conditioning starts with its whole time, which is counted exactly as above. The load finishes exactly when it was already cooling before that step, has cooled, and has a fresh, undoubted weight for every sample, other than those that ended evening out. A weight, a retest or a taking back sends it back exactly as above, and the ending then starts over.
-- **Cooling.** From step to step, the temperature target never rises. It starts at evening out's, and is the lowest tenth that your rate allows for the time counted, down to the unloading temperature.
+- **Merged schedules.** The drying stages reach the top of the final range. Each has the lowest temperature and the highest humidity that any schedule has for its moistures, within the temperature limits. Evening out is no hotter or drier than the stage before it.
+- **Gentlest limits.** The target is no hotter or drier than any schedule allows at any sample's estimate, leaving out a schedule's stages below the top of the final range. It's exactly the gentlest of the load's stage and the later drying stages that the driest sample has reached, until an ending makes it damper or cooler. The load is never in a stage that's meant for drier wood than its wettest sample, apart from an ending's gain.
+- **Relays.** They work toward the target that's reported, and each starts and stops exactly where NOTES.md says. In cooling, the heat is also off if the air is 5 degrees or more under the target.
+- **Estimates.** A moisture estimate is the exact figure for the weight and the moisture test, rounded up to a tenth of a percent. No single weighing moves it by more than the noise plus three days' change.
+- **Implausible weights.** Such a weight leaves the estimate as it was, and that board is asked for again. Meanwhile no stage ends, and the load doesn't finish. Waiting, repeating it or entering other bad weights never gets it believed, though it may be believed after a good weight, a retest or a taking back. A plausible weight is always believed, until the load is finished.
+- **Weighings.** A sample is asked for in just these cases:
+  - Its latest weight was doubted.
+  - A weight was taken back, and it has had no believed weight or retest since.
+  - It has no fresh weight, the load isn't finished, and the regular weighing is due, the stage looks done or the load has cooled.
+- **Taking back.** A board's last believed weight can be taken back once, however old it is, unless the board has been retested since or the load is finished. The board then has the estimate, weighing time and doubt that it had just before that weight, and later weights are judged as if it had never been entered. The other samples are untouched, and no stage ends until that board is weighed again.
+- **Failed sensor.** Everything is off when the air reading is missing, impossible or old, or when the thermometer is called stuck by [the rule above](#how-it-dries). A fault is reported in just those cases. A stuck thermometer gets no more heat until it rises by half a degree or falls by 2.
+- **Evened out.** A finished load has been through every stage for its minimum time, and each sample's estimate is in the final range, plus the gain if it has an ending.
+- **Floor.** Each step switches it exactly [as above](#the-ending), and while it's on the humidity target is at least the floor's.
+- **Ending.** Evening out, conditioning and cooling come in that order. Conditioning gets its whole time, counted as above. A weight, a retest or a taking back sends the load back exactly as above, and the ending then starts over.
+- **Cooling.** Unless the load is sent back, the temperature target never rises from step to step. It starts at evening out's, and falls at your rate for the time counted, rounded up to a tenth, down to the unloading temperature.
+- **Finishing.** A load with an ending finishes as soon as it has cooled and every sample has a fresh, undoubted weight, but never at the step that begins cooling. The weights that ended evening out don't count again.
 - **Saves.** What `save` returns is always restored, to the same load with its relays off. Bytes whose checksum is wrong are refused.
-- **Refusals.** A load, a weighing, a retest or a taking back is refused exactly when something is wrong with it, such as a test that's dated more than an hour ahead or an ending outside its limits, and a refused call changes nothing.
-- No call changes a load's plan, its settings or its ending's values. No call panics, and every call on a load comes to an end.
+- **Refusals.** A refused call changes nothing. (A doubted weight isn't a refusal.) Calls are refused in just these cases:
+  - A new load has no schedules or no samples, or a bad schedule, final range, humidity, setting, moisture test or ending.
+  - A weighing, a retest or a taking back is for a finished load or an unknown sample.
+  - A retest has a bad moisture test, or there's no weight to take back.
+- No call changes a load's schedules, stages, settings or ending values. Every call on a load returns, apart from the aborts under "Checked at run time".
 
 ### Where the proofs stop
 
 - They're about the Stet source, and each is about one call, or a save and its restore. They take your times, weights and moisture tests as given, and don't say that the wood will ever dry.
+- **After a sudden loss or gain, "plausible" goes by the clock's time at that doubt,** and not by the time now, until the doubt is cleared. That holds even if the clock was wrong and has been put right. If it was ahead, a slip of up to 15.5 points can be believed at once. If it was behind, true weights stay doubted. [REVIEWS.md](REVIEWS.md) has both cases.
+- **Taking back restores the board, and not the whole load.** A load that the slip sent back stays back, and repeats its ending. A floor that the slip switched off stays off until a sample is down to it again.
 - A stage's time counts whether or not the air has reached its target.
-- A sample that's down to the final moisture is treated as just above it, since a schedule's stages below that are left out.
-- A restored load knows nothing of what happened after its save, such as more heating on a stuck thermometer. A program that keeps restarting from one save would heat it without end, which is why it has to save every few minutes. Conditioning since the save is done again, and the cooling target goes back to what it was at the save.
-- A release's out/drying.h lists two `every method` claims on `drying_Load` as "not proved": that the plan and the settings never change, and that only `step` moves the load on. `stet prove` does prove them for each method that changes a load, but they can't cover a function that makes a new one. So `weigh`, `retest`, `take_back` and `step` make them again, `new`, `new_with_ending` and `save` have claims of their own, and the header lists all of those as proved. A header from `stet build` lists every claim as not proved, since a build proves none.
+- A restored load knows nothing of what happened after its save. Conditioning since then is done again, the cooling target goes back to what it was, and heating on a stuck thermometer is forgotten. A program that keeps restarting from one save would heat without end, which is why it has to save every few minutes.
+- A release's out/drying.h lists two `every method` claims as "not proved": that the stages and settings never change, and that only `step` moves the load on. Both are proved for each call that changes a load, and the header lists them again under those calls. A header from `stet build` lists every claim as not proved, since a build proves none.
 
-**Only tested:** which settings are usable, and their defaults; which reason a refusal gives; that the plan has no more stages than it needs; that the checksum notices a flipped bit or a save that's cut short; that saves from earlier releases are still read, whatever their tests' dates, with nothing to take back, and the first's samples judged by their last weights; the code that passes values to and from C; and the C caller.
+**Only tested:** which settings are usable, and their defaults; which reason a refusal gives; that the merged schedule has no more stages than it needs; that a new load begins with its floor off; that the checksum notices a flipped bit or a save that's cut short; that saves from earlier releases are still read, whatever their tests' dates, with nothing to take back, and the first release's samples judged by their last weights; the code that passes values to and from C; and the C caller.
 
 **Checked at run time:** a `now` that's more than 18,000 years from 1970, or a setting of twice that long, aborts the program. So does running out of memory. A reading with such a time is just stale, and a moisture test is refused. `restore` checks the temperature limits and the stage of what it reads, but not that the plan is the gentlest, so don't edit a save and mend its checksum.
 
-The library can't see a welded relay, a stuck hygrometer, a sensor that drifts, a moisture test that's wrong or dated too early, a clock that has stopped or a program that has stopped calling it. Nor can it see a failed thermometer that still seems to move:
+The library can't see a welded relay, a stuck hygrometer, a sensor that drifts, a moisture test that's wrong or dated too early, a clock that has stopped or a program that has stopped calling it. Nor can it see these failed thermometers:
 
+- One that freezes at a reading that calls for no heat. The kiln then goes cold with no fault, while stage and conditioning time can go on counting.
 - One that flickers by 2 degrees or more.
 - One that flickers by half a degree or more, if the heat keeps stopping before it's called stuck, since a small fall then counts. Missing readings, restarts, very dry air or a flicker that reaches the target can each do that.
 - A probe that has fallen out and follows the room. Each half degree that the room warms, or 2 that it cools, buys another half hour of heat.
