@@ -185,6 +185,36 @@ test "a board that truly dried by more in one gap stays doubted until a retest" 
   expect load.weigh(0, grams_at(15), at(480h)) == :accepted(15)
 }
 
+// It was believed at 32% at hour 24, and a slip was then doubted with the clock 30 days ahead.
+fn doubted_ahead() -> Load {
+  var load = lone_board()
+  load.run_until(24h)
+  expect load.weigh(0, 2640, at(24h)) == :accepted(32)
+  expect load.weigh(0, 2064, at(24h * 31)) == :weigh_again(:sudden_loss)
+  load
+}
+
+test "a doubt while the clock was ahead excuses no loss, at once or after a wait" {
+  var load = doubted_ahead()
+  load.run_until(24h + 5m)
+  expect load.weigh(0, 2340, at(24h + 5m)) == :weigh_again(:sudden_loss)
+
+  instructions = load.step_at(24h + 6m)
+  expect instructions.stage == 0 and instructions.weighings_wanted == 1
+
+  load.run_until(120h)
+  expect load.weigh(0, 2340, at(120h)) == :weigh_again(:sudden_loss)
+  expect load.weigh(0, 2640, at(120h)) == :accepted(32)
+}
+
+test "a day after such a doubt, the board is allowed just a day's change" {
+  (weight, verdict): (Grams, Verdict) =
+    each((2530, :accepted(26.5)), (2528, :weigh_again(:sudden_loss)))
+  var load = doubted_ahead()
+  load.run_until(48h)
+  expect load.weigh(0, weight, at(48h)) == verdict
+}
+
 test "a sample that takes up water sends the load back" {
   var load = load_of([31, 20])
   expect load.round([29, 20], 24h).stage == 1
