@@ -186,6 +186,12 @@ export fn Load.weigh(edit self, index: Int, weight: Grams, now: Moment) -> Verdi
     moved.abs() <= @settings.weighing_noise.units + 3 * @settings.max_daily_change.units
   }
 
+  // Whatever was doubted before, a believed weight didn't come too fast by the time of its
+  // weighing.
+  claim if succeeds and result is :accepted(_) {
+    (old @samples)[index].could_weigh(weight, now, @settings)
+  }
+
   // Neither repeating a doubted weight nor waiting gets it believed.
   claim if succeeds and result is :weigh_again(_) {
     @samples[index].holds_out_against(weight, (old @samples)[index], @settings)

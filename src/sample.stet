@@ -183,7 +183,7 @@ pub spec fn Sample.is_plausible(self, weight: Grams, now: Moment, settings: Sett
 }
 
 // By then, the board has had time to reach this weight from each one that was believed.
-spec fn Sample.could_weigh(self, weight: Grams, time: Moment, settings: Settings) -> Bool {
+pub spec fn Sample.could_weigh(self, weight: Grams, time: Moment, settings: Settings) -> Bool {
   moisture = @estimate(weight) else return false
   settings.is_usable() and @history().allows(moisture, time, settings)
 }

@@ -112,7 +112,7 @@ test "a weight just under oven-dry is impossible, however slowly the board got t
 // Checks each verdict against a plain list of the weights that were believed. A weighing is the
 // minutes since the one before, and the change from the board's estimate.
 fn check_verdicts(weighings: [(Int, Percent)]) {
-  var sample = board(35), clock = 0, first_jump: Int? = none
+  var sample = board(35), clock = 0, jumps = List<Int>()
   var believed: List<(Int, Percent)> = [(0, 35)]
   for (wait, change) in weighings {
     clock += wait
@@ -124,14 +124,19 @@ fn check_verdicts(weighings: [(Int, Percent)]) {
       continue
     }
 
+    until = min(clock, jumps.min() else clock)
     fits = change.abs() <= 15.5 and believed.all(((minute, earlier)) => {
-      minutes = max(first_jump else clock, latest) - minute
+      minutes = max(until, latest) - minute
       ((moisture - earlier).abs() - 0.5) * (24 * 60) <= Percent(5) * minutes
     })
 
     expect doubt == if fits { none } else if change < 0 { :sudden_loss } else { :sudden_gain }
-    if fits { believed.push((max(clock, latest), moisture)) }
-    first_jump = if fits { none } else { first_jump else clock }
+    if fits {
+      believed.push((max(clock, latest), moisture))
+      jumps.clear()
+    } else {
+      jumps.push(clock)
+    }
   }
 }
 
@@ -151,4 +156,13 @@ test "and after days or weeks, just if it's also within 15.5 points of the estim
   weighings: List<(Days, Leap)>,
 ) {
   check_verdicts(weighings.map(((days, leap)) => (days * 24 * 60, leap)))
+}
+
+type Hours = Int where -100 <= it <= 100
+type Drift = Percent where -12 <= it <= 12
+
+test "and likewise if the clock jumps by days in either direction" (
+  weighings: List<(Hours, Drift)>,
+) {
+  check_verdicts(weighings.map(((hours, drift)) => (hours * 60, drift)))
 }
