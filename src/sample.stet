@@ -56,7 +56,7 @@ pub type Sample {
   pub readonly counts: Bool = false,
   // Why the latest weight wasn't believed, if it wasn't.
   pub readonly doubt: Doubt? = none,
-  // The time of the first sudden change since the last weight that was believed.
+  // The earliest time, by the clock, of a sudden change since the last weight that was believed.
   pub readonly jumped_at: Moment? = none,
   // None if that last weight is all that's known, as after a test or in the first release's saves.
   merged: History? = none,
@@ -126,10 +126,10 @@ pub fn Sample.weigh(edit self, weight: Grams, now: Moment, settings: Settings) {
 
   // The allowance stops growing at a sudden change. Otherwise a board that lost a corner would be
   // believed after a few days, and taken for drier than it is from then on.
-  if @is_leap(moisture, settings)
-      or not @history().allows(moisture, @jumped_at else now, settings) {
+  until = min(now, @jumped_at else now)
+  if @is_leap(moisture, settings) or not @history().allows(moisture, until, settings) {
     @doubt = if moisture < @moisture { :sudden_loss } else { :sudden_gain }
-    @jumped_at = @jumped_at else now
+    @jumped_at = until
     return
   }
 
@@ -179,6 +179,7 @@ pub spec fn Sample.is_plausible(self, weight: Grams, now: Moment, settings: Sett
   moisture = @estimate(weight) else return false
   change = (moisture.units - @moisture.units).abs()
   change <= settings.weighing_noise.units + 3 * settings.max_daily_change.units
+    and @could_weigh(weight, now, settings)
     and @could_weigh(weight, @jumped_at else now, settings)
 }
 
@@ -188,7 +189,7 @@ pub spec fn Sample.could_weigh(self, weight: Grams, time: Moment, settings: Sett
   settings.is_usable() and @history().allows(moisture, time, settings)
 }
 
-// A plausible weight is taken. Any other only records why it wasn't, and when the first jump was.
+// A plausible weight is taken. Any other only records why it wasn't, and the earliest jump.
 pub spec fn Sample.is_after_weighing(
   self,
   before: Sample,
@@ -210,7 +211,7 @@ pub spec fn Sample.is_after_weighing(
     }
   } else {
     doubt: Doubt = if moisture < before.moisture { :sudden_loss } else { :sudden_gain }
-    self == Sample { ..before, doubt, jumped_at: before.jumped_at else now }
+    self == Sample { ..before, doubt, jumped_at: min(now, before.jumped_at else now) }
   }
 }
 
