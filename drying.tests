@@ -215,6 +215,33 @@ test "a day after such a doubt, the board is allowed just a day's change" {
   expect load.weigh(0, weight, at(48h)) == verdict
 }
 
+test "a doubt while the clock read 1970 doesn't hold up true weights, or excuse false ones" {
+  weighings: [(Grams, Verdict); 2] = each(
+    [(2640, :accepted(32)), (2668, :accepted(33.4))],
+    [(2500, :weigh_again(:sudden_loss)), (2500, :weigh_again(:sudden_loss))],
+  )
+
+  [(first, first_verdict), (second, second_verdict)] = weighings
+  var load = lone_board()
+  load.run_until(24h)
+  load = Load.restore(load.save())
+  expect load.weigh(0, first, Moment.epoch()) == :weigh_again(:sudden_loss)
+  expect load.step_at(25h).weighings_wanted == 1
+  expect load.weigh(0, first, at(25h)) == first_verdict
+  load.run_until(72h)
+  expect load.weigh(0, second, at(72h)) == second_verdict
+}
+
+test "nor does it undo the stop at an earlier sudden change" {
+  var load = lone_board()
+  load.run_until(24h)
+  expect load.weigh(0, 2500, at(24h)) == :weigh_again(:sudden_loss)
+  expect load.weigh(0, 2500, Moment.epoch()) == :weigh_again(:sudden_loss)
+  load.run_until(72h)
+  expect load.weigh(0, 2500, at(72h)) == :weigh_again(:sudden_loss)
+  expect load.weigh(0, 2640, at(72h)) == :accepted(32)
+}
+
 test "a sample that takes up water sends the load back" {
   var load = load_of([31, 20])
   expect load.round([29, 20], 24h).stage == 1
@@ -688,6 +715,29 @@ test "its next believed weight can be taken back" {
   var load = Load.restore(saved)
   expect load.weigh(0, grams_at(28.8), at(25h)) == :accepted(28.8)
   expect load.take_back(0) == estimate
+}
+
+// The fifth release, the last in which every sudden change stopped the allowance, wrote this, so
+// don't write it again. Three peroba boards were tested at 34%, and each was doubted at 32%. The
+// first and the last were doubted in 1970, and the last was then believed at 33.8% at hour 24. The
+// second was believed at 33% at hour 24, and then doubted with the clock at hour 12.
+const fifth_clock_behind: [u8] = embed "golden/clock_behind_fifth_release.bin"
+
+test "a doubt that an earlier release made with the clock behind doesn't stop the allowance" {
+  var load = Load.restore(fifth_clock_behind)
+  expect load.take_back(2) == 34
+  for index in 0..3 {
+    expect load.report(index, at(48h))?.doubt == :sudden_loss
+    expect load.weigh(index, 2640, at(48h)) == :accepted(32)
+  }
+}
+
+test "the next sudden change does stop it" {
+  var load = Load.restore(fifth_clock_behind)
+  index = each(0, 1)
+  expect load.weigh(index, 2400, at(48h)) == :weigh_again(:sudden_loss)
+  expect load.weigh(index, 2400, at(480h)) == :weigh_again(:sudden_loss)
+  expect load.weigh(index, 2640, at(480h)) == :accepted(32)
 }
 
 test "a finished load refuses a taking back before anything else" {

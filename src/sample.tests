@@ -104,6 +104,22 @@ test "a weighing while the clock read 1970 doesn't excuse the next one" {
   expect sample.doubt_of(grams_at(5), 1h) == :sudden_loss
 }
 
+test "nor does one that the first release saved, which counts as made at the board's test" {
+  var sample = Sample { ..board(35), weighed_at: Moment.epoch() }
+  expect sample.doubt_of(grams_at(34.4), -24h) == :sudden_loss
+  expect sample.doubt_of(grams_at(29.4), 24h) == :sudden_loss
+  expect sample.doubt_of(grams_at(29.5), 24h) is none
+}
+
+test "a doubt stops the allowance unless it's before the latest believed weight, by however little" {
+  var sample = board(35)
+  expect sample.doubt_of(grams_at(33), 24h) is none
+
+  (elapsed, doubt): (Duration, Doubt?) = each((24h - 1us, none), (24h, :sudden_loss))
+  expect sample.doubt_of(grams_at(31), elapsed) == :sudden_loss
+  expect sample.doubt_of(grams_at(31), 48h) == doubt
+}
+
 test "a weight just under oven-dry is impossible, however slowly the board got there" {
   var sample = board(0.7)
   expect sample.doubt_of(grams_at(-0.1), 4h) == :impossible
