@@ -192,6 +192,14 @@ export fn Load.weigh(edit self, index: Int, weight: Grams, now: Moment) -> Verdi
     (old @samples)[index].could_weigh(weight, now, @settings)
   }
 
+  // A doubt while the clock is behind has no part in any later verdict.
+  claim if succeeds and result is :weigh_again(_) and (old @samples)[index].is_clock_behind(now) {
+    every other: Grams, time: Moment {
+      @samples[index].is_plausible(other, time, @settings)
+        == (old @samples)[index].is_plausible(other, time, @settings)
+    }
+  }
+
   // Neither repeating a doubted weight nor waiting gets it believed.
   claim if succeeds and result is :weigh_again(_) {
     @samples[index].holds_out_against(weight, (old @samples)[index], @settings)

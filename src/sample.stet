@@ -183,6 +183,11 @@ pub spec fn Sample.is_plausible(self, weight: Grams, now: Moment, settings: Sett
     and @could_weigh(weight, @jumped_at else now, settings)
 }
 
+// This time is earlier than the board's test, or than some weight that was believed since.
+pub spec fn Sample.is_clock_behind(self, time: Moment) -> Bool {
+  time < @calibration.weighed_at or time < @history().as_of
+}
+
 // By then, the board has had time to reach this weight from each one that was believed.
 pub spec fn Sample.could_weigh(self, weight: Grams, time: Moment, settings: Settings) -> Bool {
   moisture = @estimate(weight) else return false

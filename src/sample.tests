@@ -150,7 +150,7 @@ fn check_verdicts(weighings: [(Int, Percent)]) {
     if fits {
       believed.push((max(clock, latest), moisture))
       jumps.clear()
-    } else {
+    } else if clock >= latest {
       jumps.push(clock)
     }
   }
