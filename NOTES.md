@@ -38,7 +38,9 @@
 - A gap between steps counts toward that time for two minutes at most, so neither a power cut nor a jump of the clock uses it up.
 - A load that the first release saved starts its stage's minimum time again when it's restored. No earlier release can read today's saves.
 - An earlier release's save may hold a test that's dated further ahead than an hour. That board is allowed only the noise until that date, or until a retest.
-- If the clock is set back, weights from its future are stale, and a board is allowed no further change until the clock catches up or the board is retested. A jump forward ages them as if the time had passed.
+- If the clock is set back, weights from its future are stale, and a board is allowed no further change until the clock catches up with its test and every weight believed since, or the board is retested. A weight that's doubted meanwhile doesn't stop the allowance, so waiting can get it believed. A jump forward ages them as if the time had passed.
+- An earlier release saved only the time of a board's first sudden change. If the clock was behind then, the allowance grows until the next one after the upgrade.
+- A weight that the first release believed before the time of the board's test counts as made at that time.
 - A `now` or a setting that's out by thousands of years may abort the program.
 - A retest clears a doubt, and the board is next asked for in the usual round.
 - A load whose final range starts at 0% can't have an ending, since no floor is under that. If a load has something else wrong besides its ending, that's the reason given.
@@ -50,7 +52,7 @@
 - A load that has cooled stays so, unless it's sent back. It can finish even if the air has warmed again, or a sensor has failed.
 - A weight from conditioning or cooling counts toward finishing for as long as it's fresh.
 - A load that's sent back from conditioning or cooling serves the stage's minimum time again, even in evening out. The gain is no longer allowed, so one board that's too dry sends it back to drying if another is over the range.
-- A doubt that a weight had cleared comes back when that weight is taken back. If it was a sudden change, the allowance is again stopped at that time.
+- A doubt that a weight had cleared comes back when that weight is taken back. If it had stopped the allowance, that's again stopped at the same time.
 - The weight that a board goes back to is never fresh, however recent it is. So no stage ends, and the load doesn't finish, until that board is weighed again.
 - The estimate that a board goes back to sends the load back just as a retest at that moisture would.
 - Taking back undoes nothing else that the weight led to. A load that it sent back stays back, a round that it completed stays done, and a floor that it switched stays so until the estimates switch it again.

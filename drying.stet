@@ -200,9 +200,9 @@ export fn Load.weigh(edit self, index: Int, weight: Grams, now: Moment) -> Verdi
     }
   }
 
-  // Neither repeating a doubted weight nor waiting gets it believed.
+  // Neither repeating a doubted weight nor waiting gets it believed, unless the clock was behind.
   claim if succeeds and result is :weigh_again(_) {
-    @samples[index].holds_out_against(weight, (old @samples)[index], @settings)
+    @samples[index].holds_out_against(weight, (old @samples)[index], now, @settings)
   }
 
   // **Taking back.**

@@ -54,6 +54,11 @@ pub fn History.plus(self, moisture: Percent, time: Moment, settings: Settings) -
   }
 }
 
+// Returns this history as if any weighing before that time had been made then.
+pub fn History.no_earlier_than(self, time: Moment) -> History {
+  History { ..self, as_of: max(@as_of, time) }
+}
+
 pub fn History.allows(self, moisture: Percent, time: Moment, settings: Settings) -> Bool {
   proved require is_moisture(moisture) and settings.is_usable()
 

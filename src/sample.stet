@@ -57,6 +57,7 @@ pub type Sample {
   // Why the latest weight wasn't believed, if it wasn't.
   pub readonly doubt: Doubt? = none,
   // The earliest time, by the clock, of a sudden change since the last weight that was believed.
+  // An earlier release may have saved one from a clock that was behind, which `stopped_at` ignores.
   pub readonly jumped_at: Moment? = none,
   // None if that last weight is all that's known, as after a test or in the first release's saves.
   merged: History? = none,
@@ -104,7 +105,7 @@ pub fn Sample.weigh(edit self, weight: Grams, now: Moment, settings: Settings) {
 
   // **Implausible weights.**
   claim @is_after_weighing(old self, weight, now, settings)
-  claim if @doubt is not none { @holds_out_against(weight, old self, settings) }
+  claim if @doubt is not none { @holds_out_against(weight, old self, now, settings) }
   claim if @doubt is none {
     @history() == (old self).history().plus(@moisture, now, settings)
   }
@@ -126,14 +127,17 @@ pub fn Sample.weigh(edit self, weight: Grams, now: Moment, settings: Settings) {
 
   // The allowance stops growing at a sudden change. Otherwise a board that lost a corner would be
   // believed after a few days, and taken for drier than it is from then on.
-  until = min(now, @jumped_at else now)
-  if @is_leap(moisture, settings) or not @history().allows(moisture, until, settings) {
+  history = @history()
+  until = min(now, @stopped_at() else now)
+  if @is_leap(moisture, settings) or not history.allows(moisture, until, settings) {
     @doubt = if moisture < @moisture { :sudden_loss } else { :sudden_gain }
-    @jumped_at = until
+
+    // A clock that's behind allows no change, so it gets true weights doubted too.
+    if now >= history.as_of { @jumped_at = until }
     return
   }
 
-  merged = @history().plus(moisture, now, settings)
+  merged = history.plus(moisture, now, settings)
   undo = Undo.available(@snapshot())
   self = Sample { calibration: @calibration, moisture, weighed_at: now, counts: true, merged, undo }
 }
@@ -165,7 +169,20 @@ fn Sample.snapshot(self) -> Snapshot {
   Snapshot { moisture, weighed_at, doubt, jumped_at, merged }
 }
 
-fn Sample.history(self) -> History { @merged else History.new(@moisture, @weighed_at) }
+// The first release may have saved a weight from before the board's test, which counts as made
+// then.
+fn Sample.history(self) -> History {
+  (@merged else History.new(@moisture, @weighed_at)).no_earlier_than(@calibration.weighed_at)
+}
+
+// Returns the time at which the allowance stopped growing, if it has.
+fn Sample.stopped_at(self) -> Moment? {
+  claim result
+    == if @jumped_at is some(time) and @is_clock_behind(time) { none } else { @jumped_at }
+
+  time = try @jumped_at
+  if time < @history().as_of { none } else { time }
+}
 
 // Says whether this moisture is too far from the estimate for one weighing, however long the gap.
 fn Sample.is_leap(self, moisture: Percent, settings: Settings) -> Bool {
@@ -180,7 +197,7 @@ pub spec fn Sample.is_plausible(self, weight: Grams, now: Moment, settings: Sett
   change = (moisture.units - @moisture.units).abs()
   change <= settings.weighing_noise.units + 3 * settings.max_daily_change.units
     and @could_weigh(weight, now, settings)
-    and @could_weigh(weight, @jumped_at else now, settings)
+    and @could_weigh(weight, @stopped_at() else now, settings)
 }
 
 // This time is earlier than the board's test, or than some weight that was believed since.
@@ -194,7 +211,8 @@ pub spec fn Sample.could_weigh(self, weight: Grams, time: Moment, settings: Sett
   settings.is_usable() and @history().allows(moisture, time, settings)
 }
 
-// A plausible weight is taken. Any other only records why it wasn't, and the earliest jump.
+// A plausible weight is taken. Any other only records why it wasn't, and the earliest jump
+// while the clock wasn't behind.
 pub spec fn Sample.is_after_weighing(
   self,
   before: Sample,
@@ -216,19 +234,22 @@ pub spec fn Sample.is_after_weighing(
     }
   } else {
     doubt: Doubt = if moisture < before.moisture { :sudden_loss } else { :sudden_gain }
-    self == Sample { ..before, doubt, jumped_at: min(now, before.jumped_at else now) }
+    earliest = min(now, before.stopped_at() else now)
+    jumped_at = if before.is_clock_behind(now) { before.jumped_at } else { earliest }
+    self == Sample { ..before, doubt, jumped_at }
   }
 }
 
-// No wait gets this weight believed, nor any other that was already ruled out. So a damaged board
-// can't pass for a dry one, whatever bad readings come in between.
+// No wait gets this weight believed, unless the clock was behind, nor any other that was already
+// ruled out. So a damaged board can't pass for a dry one, whatever bad readings come in between.
 pub spec fn Sample.holds_out_against(
   self,
   weight: Grams,
   before: Sample,
+  now: Moment,
   settings: Settings,
 ) -> Bool {
-  @rules_out(weight, settings) and every other: Grams {
+  (@rules_out(weight, settings) or before.is_clock_behind(now)) and every other: Grams {
     if before.rules_out(other, settings) { @rules_out(other, settings) }
   }
 }
