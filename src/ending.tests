@@ -57,10 +57,11 @@ fn air(temperature: Celsius, humidity: Percent) -> Climate { Climate { temperatu
 // A load, with the minute of its last step and what that returned.
 type Kiln { load: Load, minute: Int, last: Instructions }
 
-// Takes the first step at minute -4, so that four rounds of weights end at minute 0.
-fn Kiln.new(take load: Load) -> Kiln {
-  last = load.step(AirReading { climate: air(40, 80), taken_at: at(-4m).micros() }, at(-4m))
-  Kiln { load, minute: -4, last }
+// Takes the first step. From minute -4, four rounds of weights end at minute 0.
+fn Kiln.new(take load: Load, minute: Int = -4) -> Kiln {
+  now = at(1m * minute)
+  last = load.step(AirReading { climate: air(40, 80), taken_at: now.micros() }, now)
+  Kiln { load, minute, last }
 }
 
 fn Kiln.now(self) -> Moment { at(1m * @minute) }
@@ -329,6 +330,59 @@ test "a load stays cooled through a restart, warmer air or a failed sensor" {
   kiln.weigh(1, 2200)
   kiln.step(reading)
   expect kiln.last.phase == :finished
+}
+
+// One board at 12% with the default settings, whose first step is at minute 0.
+fn lone_board_kiln(schedules: [Schedule] = [peroba()]) -> Kiln {
+  load =
+    Load.new_with_ending(schedules, [tested_at(12)], furniture, gentle_ending, Settings {}, at(0m))
+  Kiln(load, minute: 0)
+}
+
+// Weighs that board whenever it's asked for. With no `reading`, the air is on target.
+fn Kiln.tend_to(edit self, minute: Int, reading: Climate? = none) {
+  while @minute < minute {
+    if @last.weighings_wanted > 0 { @weigh(0, 2240) }
+    @step(reading else @last.target)
+  }
+}
+
+// It began to cool at minute 3244, and its air has stayed at 56 degrees up to that minute.
+fn hot_kiln(minute: Int) -> Kiln {
+  var kiln = lone_board_kiln()
+  kiln.tend_to(3244)
+  expect kiln.last.phase == :cooling
+  kiln.tend_to(minute, air(56, 68))
+  kiln
+}
+
+test "one bad reading doesn't finish a hot load" {
+  var kiln = hot_kiln(3543)
+  kiln.step(air(0, 68))
+  expect kiln.last.weighings_wanted == 1
+  kiln.tend_to(3600, air(56, 68))
+  expect kiln.last.phase == :cooling and kiln.last.target.temperature == 35
+
+  readings: List<(Climate?, Phase)> = [
+    (none, :cooling),
+    (air(35.1, 68), :cooling),
+    (air(35, 68), :finished),
+  ]
+  for (reading, phase) in readings {
+    kiln.step(reading)
+    expect kiln.last.phase == phase
+  }
+}
+
+test "nor does it if the weights are fresh already, though two cool readings do" {
+  (first, second, phase): (Celsius, Celsius, Phase) = each((0, 56, :cooling), (35, 35, :finished))
+  var kiln = hot_kiln(3540)
+  kiln.weigh(0, 2240)
+  kiln.tend_to(3543, air(56, 68))
+  kiln.step(air(first, 68))
+  expect kiln.last.phase == :cooling and kiln.last.weighings_wanted == 0
+  kiln.step(air(second, 68))
+  expect kiln.last.phase == phase and kiln.last.weighings_wanted == 0
 }
 
 test "a target that's under the unloading temperature stays put, and new weights are needed" {
