@@ -366,6 +366,15 @@ export fn Load.step(edit self, air: AirReading?, now: Moment) -> Instructions {
     }
   }
 
+  // **Finishing.** A load with an ending is never finished on a failed sensor, in air that's too
+  // hot to unload in, or on the one reading that it cooled by.
+  claim if @is_finished and not old @is_finished and @ending is some(ending) {
+    (old @progress()) is :cooled
+      and result.air_fault is none
+      and air is some(reading)
+      and reading.climate.temperature <= ending.terms.unloading_temperature
+  }
+
   // **Cooling.** The target starts at evening out's, never rises, and never outruns the rate.
   claim result.target == @target()
   claim if @ending is some(ending) and ending.progress is :cooling(_) | :cooled {

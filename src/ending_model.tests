@@ -85,11 +85,11 @@ fn Model.step(edit self, air: Climate?, gap: Duration, now: Moment) {
     if is_near or @phase is :cooling { @time_in_phase += gap.clamp(0s, 2m) }
   }
 
-  @notice_cooled(air)
   moves_on = @boards.all(board => board.is_fresh(now)) and match @phase {
     :drying => @boards.all(board => board.moisture <= stages[@stage].until)
     :evening_out => @boards.all(board => 10 <= board.moisture <= 12)
-    :cooling => @has_cooled
+    :cooling =>
+      @has_cooled and air is some(reading) and reading.temperature <= @terms.unloading_temperature
     else => false
   }
 
@@ -106,10 +106,6 @@ fn Model.step(edit self, air: Climate?, gap: Duration, now: Moment) {
   }
 
   if @phase is :conditioning and @conditioning_left() <= 0s { @enter(:cooling) }
-  @notice_cooled(air)
-}
-
-fn Model.notice_cooled(edit self, air: Climate?) {
   if @phase is :cooling and air is some(reading) {
     hottest = max(reading.temperature, @target().temperature)
     if hottest <= @terms.unloading_temperature { @has_cooled = true }
