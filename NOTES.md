@@ -17,6 +17,7 @@
 11. A weight that I took back has no part in its board's estimate, or in which later weights are believed.
 12. A refused call changes nothing.
 13. Whatever was doubted before, no weight is believed that came too fast by the time of its own weighing.
+14. A load with an ending never finishes on a failed sensor, or on a reading over the unloading temperature.
 
 ## Other rules
 - A load always begins at the first stage, even if its wood is already drier.
@@ -48,8 +49,8 @@
 - Air that's hotter or damper than the target counts toward conditioning, by however much.
 - The step that begins conditioning or cooling counts no time toward it.
 - The cooling target falls whether or not the air keeps up, so the vent opens if the air lags by 3 degrees.
-- A load may have cooled at the step that begins cooling. It finishes at the next step at the soonest.
-- A load that has cooled stays so, unless it's sent back. It can finish even if the air has warmed again, or a sensor has failed.
+- A load may have cooled at the step that begins cooling.
+- A load that has cooled stays so, unless it's sent back. While warm air or a failed sensor keeps it from finishing, each board is asked for again whenever its weight goes stale.
 - A weight from conditioning or cooling counts toward finishing for as long as it's fresh.
 - A load that's sent back from conditioning or cooling serves the stage's minimum time again, even in evening out. The gain is no longer allowed, so one board that's too dry sends it back to drying if another is over the range.
 - A doubt that a weight had cleared comes back when that weight is taken back. If it had stopped the allowance, that's again stopped at the same time.

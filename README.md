@@ -79,7 +79,7 @@ A `drying_Ending` holds these. A value outside its limits is refused as a bad en
 - **Floor.** From the step where any sample is at or under the floor, until one where they're all up to the range's minimum, the humidity target is at least the floor humidity.
 - **Conditioning** follows evening out, unless its time is none. It has the same target, with the conditioning humidity if that's damper. Its time counts as a stage's does, but only while the air is no more than 5 degrees and 5 points under the target.
 - **Cooling** begins when that time is up, with no weighing. The humidity target is evening out's again, and the temperature target falls at your rate to the unloading temperature. The heat is off if the air is 5 degrees or more under the target.
-- **Finishing.** Once a step with no fault has both the target and the air at or under the unloading temperature, each sample without a fresh weight is asked for. The load finishes when they all have one, and keeps its last target.
+- **Finishing.** Once a step with no fault has both the target and the air at or under the unloading temperature, each sample without a fresh weight is asked for. The load has then cooled. It finishes at a later step, when they all have one, there's no fault, and the reading is again at or under the unloading temperature. It keeps its last target. One bad low reading can't finish a hot load, but **a bad reading at that later step too still can.**
 - **Going back.** In conditioning and cooling, a sample may be over the final range by the gain, if it's still dry enough for the last drying stage. One that's wetter, or under the range, sends the load back to the drying stage that suits the wettest, or to evening out if none is over the range. Both phases are then done again in full.
 
 The two phases keep evening out's stage number, and have no minimum time. In C they're numbered after `drying_Phase_finished`, so compare phases only for equality.
@@ -106,7 +106,7 @@ The two phases keep evening out's stage number, and have no minimum time. In C t
 - **Floor.** Each step switches it exactly [as above](#the-ending), and while it's on the humidity target is at least the floor's.
 - **Ending.** Evening out, conditioning and cooling come in that order. Conditioning gets its whole time, counted as above. A weight, a retest or a taking back sends the load back exactly as above, and the ending then starts over.
 - **Cooling.** Unless the load is sent back, the temperature target never rises from step to step. It starts at evening out's, and falls at your rate for the time counted, rounded up to a tenth, down to the unloading temperature.
-- **Finishing.** A load with an ending finishes as soon as it has cooled and every sample has a fresh, undoubted weight, but never at the step that begins cooling. The weights that ended evening out don't count again.
+- **Finishing.** A load with an ending finishes at the first step, after the one where it cooled, that has no fault, a reading at or under the unloading temperature, and a fresh, undoubted weight of every sample. The weights that ended evening out don't count again.
 - **Saves.** What `save` returns is always restored, to the same load with its relays off. Bytes whose checksum is wrong are refused.
 - **Refusals.** A refused call changes nothing. (A doubted weight isn't a refusal.) Calls are refused in just these cases:
   - A new load has no schedules or no samples, or a bad schedule, final range, humidity, setting, moisture test or ending.

@@ -328,8 +328,9 @@ export fn Load.step(edit self, air: AirReading?, now: Moment) -> Instructions {
   claim @time_in_stage == if @position() != old @position() { 0s } else { served }
 
   // **Fresh weights.** The load moves on exactly when it may, and by one stage.
+  spec sound_air = if result.air_fault is none { air?.climate } else { none }
   claim @position()
-    == old @position() + (if (old self).may_move_on(served, @progress(), now) { 1 } else { 0 })
+    == old @position() + (if (old self).may_move_on(served, sound_air, now) { 1 } else { 0 })
   claim if @position() != old @position() {
     every sample in @samples { not sample.counts }
   }
@@ -344,9 +345,8 @@ export fn Load.step(edit self, air: AirReading?, now: Moment) -> Instructions {
   // **Ending.** It begins when evening out ends, and its time is counted as a stage's is.
   spec evening = (old @plan).stages[(old @plan).stages.size - 1].climate
   claim if (old @ending) is some(before) {
-    trusted_air = if result.air_fault is none { air?.climate } else { none }
     ends_evening = @position() != old @position() and old @stage == @plan.stages.size - 1
-    @progress() == before.progress_after(ends_evening, trusted_air, gap.clamp(0s, 2m), evening)
+    @progress() == before.progress_after(ends_evening, sound_air, gap.clamp(0s, 2m), evening)
   }
 
   // No part of an ending is skipped or cut short.
@@ -410,11 +410,10 @@ export fn Load.step(edit self, air: AirReading?, now: Moment) -> Instructions {
   claim @last_round == old @last_round
   claim result.weighings_wanted == @samples.count(sample => @wants(sample, now))
 
-  // A stage is never left waiting for weights that nobody was asked for. A load that has only just
-  // begun to cool may have them already.
-  claim if @seems_done(@time_in_stage, @progress()) {
-    result.weighings_wanted > 0
-      or ((old @progress()) is :conditioning(_) and @has_fresh_weights(now))
+  // A stage is never left waiting for weights that nobody was asked for. A load that has cooled
+  // may have them already, and be waiting for its air.
+  claim if @seems_done(@time_in_stage) {
+    result.weighings_wanted > 0 or (@progress() is :cooled and @has_fresh_weights(now))
   }
 
   // The target is no gentler than some stage that applies, or than the ending asks for.
@@ -502,10 +501,10 @@ export fn Load.step(edit self, air: AirReading?, now: Moment) -> Instructions {
   air_fault = @sensors.find_fault(air, @running.heat, now, @settings)
   trusted_air = if air_fault is none { air?.climate } else { none }
   if trusted_air is some(climate) { @count_time(elapsed, climate) }
-  @review_weights(now)
+  @review_weights(trusted_air, now)
 
-  // If cooling has just begun, the kiln may be cool enough already. This comes after the weights
-  // are reviewed, so that a load never goes straight from conditioning to finished.
+  // This comes after the weights are reviewed, so that one reading can't both cool a load and
+  // finish it.
   if trusted_air is some(climate) { @notice_cooled(climate) }
   @switch_floor()
   target = @target()
@@ -693,15 +692,18 @@ spec fn Load.position(self) -> Int {
   @stage + (if @progress() is :not_begun { 0 } else { 1 }) + (if @is_finished { 1 } else { 0 })
 }
 
-spec fn Load.may_move_on(self, served: Duration, progress: Progress, now: Moment) -> Bool {
-  @seems_done(served, progress) and @has_fresh_weights(now)
+// `air` is none if the step has a fault. Only the finish of an ending depends on it.
+spec fn Load.may_move_on(self, served: Duration, air: Climate?, now: Moment) -> Bool {
+  if not (@seems_done(served) and @has_fresh_weights(now)) { return false }
+  ending = @ending else return true
+  ending.progress is :not_begun
+    or (air is some(reading) and reading.temperature <= ending.terms.unloading_temperature)
 }
 
 // The minimum time is up, and every estimate is ready, however old it is. In an ending, the load
 // has cooled.
-spec fn Load.seems_done(self, served: Duration, progress: Progress) -> Bool {
-  if @progress() is :conditioning(_) { return false }
-  if @progress() is :cooling(_) | :cooled { return not @is_finished and progress is :cooled }
+spec fn Load.seems_done(self, served: Duration) -> Bool {
+  if @progress() is not :not_begun { return not @is_finished and @progress() is :cooled }
 
   not @is_finished and served >= @settings.min_stage_time and every sample in @samples {
     sample.moisture <= @plan.stages[@stage].until
@@ -727,7 +729,7 @@ spec fn Load.wants(self, sample: Sample, now: Moment) -> Bool {
     or sample.awaits_new_weight()
     or (not @is_finished
       and not @is_fresh(sample, now)
-      and (@seems_done(@time_in_stage, @progress()) or is_overdue))
+      and (@seems_done(@time_in_stage) or is_overdue))
 }
 
 // If the load went back, it's in a stage that this sample has yet to finish, and the whole of that
@@ -768,8 +770,9 @@ fn Load.progress(self) -> Progress {
 }
 
 // Moves the load on if it may, and retires the weights that were used or have gone stale.
-fn Load.review_weights(edit self, now: Moment) {
-  moves_on = @looks_ready() and @is_freshly_weighed(now)
+fn Load.review_weights(edit self, air: Climate?, now: Moment) {
+  is_held = @ending is some(ending) and ending.waits_for_cool_air(air)
+  moves_on = not is_held and @looks_ready() and @is_freshly_weighed(now)
   if moves_on { @advance() }
   for edit sample in @samples {
     if moves_on or not sample.is_fresh(now, @settings) { sample.expire() }

@@ -39,7 +39,7 @@ pub type Progress =
   | conditioning(Duration)
   // It has been cooling for this long.
   | cooling(Duration)
-  // It's waiting for its last weights, or has finished.
+  // It's waiting for its last weights and another cool reading, or has finished.
   | cooled
 
 // A load's ending, and how far it has got.
@@ -83,10 +83,7 @@ pub fn EndingState.count_time(edit self, elapsed: Duration, air: Climate, evenin
     :conditioning(left) => if can_condition(air, @target(evening)) {
       @progress = conditioning_for(left - elapsed)
     }
-    :cooling(time) => {
-      @progress = :cooling(time + elapsed)
-      @notice_cooled(air, evening)
-    }
+    :cooling(time) => @progress = :cooling(time + elapsed)
     :not_begun | :cooled => {}
   }
 }
@@ -95,6 +92,13 @@ pub fn EndingState.notice_cooled(edit self, air: Climate, evening: Climate) {
   if @progress is not :cooling(_) { return }
   hottest = max(air.temperature, @target(evening).temperature)
   if hottest <= @terms.unloading_temperature { @progress = :cooled }
+}
+
+// A load may have cooled by a bad reading, or warmed again since, so it takes another to finish it.
+// `air` is none if the step has a fault.
+pub fn EndingState.waits_for_cool_air(self, air: Climate?) -> Bool {
+  is_cool = air is some(reading) and reading.temperature <= @terms.unloading_temperature
+  @progress is :cooled and not is_cool
 }
 
 // Returns the air for a load whose stage calls for `planned`.

@@ -309,16 +309,18 @@ test "warm air holds the load, and so does a doubt once it has cooled" {
   expect kiln.last.phase == :finished
 }
 
-test "weights that are still fresh finish the load at the step where it has cooled" {
+test "weights that are still fresh finish the load at the step after it has cooled" {
   var kiln = cooling_kiln()
-  (minute, phase): (Int, Phase) = each((480, :cooling), (481, :finished))
+  (minute, phase): (Int, Phase) = each((481, :cooling), (482, :finished))
   kiln.run_to(minute)
   kiln.round([2240, 2200])
   kiln.run_to(601)
+  expect kiln.last.phase == :cooling and kiln.last.weighings_wanted == 0
+  kiln.run_to(602)
   expect kiln.last.phase == phase
 }
 
-test "a load stays cooled through a restart, warmer air or a failed sensor" {
+test "a load stays cooled through a restart, warmer air or a failed sensor, but isn't finished" {
   var kiln = cooling_kiln()
   kiln.run_to(601)
   kiln.restart()
@@ -329,6 +331,26 @@ test "a load stays cooled through a restart, warmer air or a failed sensor" {
   kiln.weigh(0, 2240)
   kiln.weigh(1, 2200)
   kiln.step(reading)
+  expect kiln.last.phase == :cooling and kiln.last.weighings_wanted == 0
+
+  // The weights go stale meanwhile.
+  while kiln.minute < 723 { kiln.step(reading) }
+  expect kiln.last.phase == :cooling and kiln.last.weighings_wanted == 2
+  kiln.weigh(0, 2240)
+  kiln.weigh(1, 2200)
+  kiln.step(air(35, 68))
+  expect kiln.last.phase == :finished
+}
+
+test "a thermometer that's stuck under the unloading temperature finishes nothing" {
+  var kiln = cooling_kiln()
+  kiln.run_to(601)
+  for _ in 0..40 { kiln.step(air(33, 68)) }
+  kiln.weigh(0, 2240)
+  kiln.weigh(1, 2200)
+  kiln.step(air(33, 68))
+  expect kiln.last.air_fault == :stuck and kiln.last.phase == :cooling
+  kiln.step(air(33.5, 68))
   expect kiln.last.phase == :finished
 }
 
