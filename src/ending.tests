@@ -2,7 +2,7 @@
 
 import ../drying { Instructions, Load, Phase }
 import ./equipment { all_off }
-import ./fixtures { at, furniture, gentle_ending, grams_at, peroba, tested_at }
+import ./fixtures { at, furniture, gentle_ending, grams_at, hardy, peroba, tested_at }
 import ./sample { Grams }
 import ./schedule { Schedule }
 import ./sensors { AirReading }
@@ -473,6 +473,29 @@ test "the gain doesn't excuse a board that's too wet for the last drying stage" 
   kiln.weigh(0, weight)
   kiln.run_to(421)
   expect (kiln.last.phase, kiln.last.stage, kiln.last.target) == (phase, stage, target)
+}
+
+test "a hardier species neither delays conditioning nor narrows the gain" {
+  var kiln = lone_board_kiln(each([peroba(), hardy()], [hardy(), peroba()]))
+  kiln.tend_to(2884)
+  expect kiln.last.stage_count == 4
+  expect kiln.last.phase == :conditioning and kiln.last.conditioning_left == 6h
+
+  kiln.tend_to(3214)
+  expect kiln.load.weigh(0, 2260, kiln.now()) == :accepted(13)
+  kiln.run_to(3215)
+  expect kiln.last.phase == :conditioning and kiln.last.conditioning_left == 29m
+}
+
+// The fifth release wrote this as that load began, so don't write it again.
+const fifth_six_stages: [u8] = embed "../golden/six_stages_fifth_release.bin"
+
+test "such a load in an earlier release's save keeps its six stages" {
+  var kiln = Kiln(Load.restore(fifth_six_stages), minute: 0)
+  kiln.restart()
+  kiln.tend_to(721 * 6)
+  expect kiln.last.stage_count == 6
+  expect kiln.last.phase == :conditioning and kiln.last.conditioning_left == 6h
 }
 
 test "a board that's too dry sends the load to the stage that suits the wettest" {

@@ -21,6 +21,14 @@ pub fn imbuia() -> Schedule {
   Schedule { temperature_limit: 65, stages: [stage(45, 85, until: 25), stage(58, 35, until: 8)] }
 }
 
+// Peroba is at least as gentle at every moisture.
+pub fn hardy() -> Schedule {
+  Schedule {
+    temperature_limit: 80,
+    stages: [stage(60, 40, until: 25), stage(70, 35, until: 12.5), stage(80, 30, until: 8)],
+  }
+}
+
 pub const furniture = Finish { min_moisture: 10, max_moisture: 12, humidity: 68 }
 
 pub const gentle_ending = Ending {

@@ -1,4 +1,4 @@
-import ./fixtures { furniture, imbuia, peroba, stage }
+import ./fixtures { furniture, hardy, imbuia, peroba, stage }
 
 test "each stage takes the coolest and dampest of what the species allow" {
   expect Plan.new([peroba(), imbuia()], furniture).stages == [
@@ -13,6 +13,32 @@ test "each stage takes the coolest and dampest of what the species allow" {
 test "the order of the species doesn't matter, and nor does listing one twice" {
   expect Plan.new([imbuia(), peroba(), imbuia()], furniture).stages
     == Plan.new([peroba(), imbuia()], furniture).stages
+}
+
+test "a hardier species changes nothing" {
+  expect Plan.new(each([peroba(), hardy()], [hardy(), peroba()]), furniture).stages
+    == Plan.new([peroba()], furniture).stages
+}
+
+test "neighbors that the limit makes alike are one stage, but evening out is its own" {
+  capped = Schedule {
+    temperature_limit: 50,
+    stages: [stage(40, 80, until: 30), stage(55, 60, until: 20), stage(60, 60, until: 10)],
+  }
+
+  expect Plan.new([capped], Finish { ..furniture, humidity: 60 }).stages
+    == [stage(40, 80, until: 30), stage(50, 60, until: 12), stage(50, 60, until: 12)]
+}
+
+test "stages that are alike stay apart if another is between them" {
+  var schedule = peroba()
+  schedule.stages[2] = stage(40, 80, until: 10)
+  expect Plan.new([schedule], furniture).stages == [
+    stage(40, 80, until: 30),
+    stage(50, 60, until: 20),
+    stage(40, 80, until: 12),
+    stage(40, 80, until: 12),
+  ]
 }
 
 test "stages below the final moisture are left out, and evening out is never the drier" {
