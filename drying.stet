@@ -661,6 +661,7 @@ spec fn Load.has_just_begun(
   @plan.schedules == schedules
     and @plan.finish == finish
     and @plan.is_merged()
+    and @plan.has_fewest_stages()
     and @settings == settings
     and @samples.size == tests.size
     and @position() == 0

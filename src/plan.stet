@@ -39,6 +39,7 @@ pub fn Plan.new(schedules: [Schedule], finish: Finish) -> Plan fails BadPlan {
 
   // **Gentlest limits.**
   claim if succeeds { result.is_merged() }
+  claim if succeeds { result.has_fewest_stages() }
   claim terminates
 
   if schedules.is_empty() { fail :no_schedules }
@@ -117,6 +118,16 @@ pub spec fn Plan.is_merged(self) -> Bool {
     and evening.climate.humidity == max(last.climate.humidity, @finish.humidity)
 }
 
+// A drying stage ends exactly where the gentlest air changes, so a species that changes none of
+// that air adds no stage. It's not part of `is_merged`, since an earlier release's plan may have
+// more.
+pub spec fn Plan.has_fewest_stages(self) -> Bool {
+  every index in 0..@stages.size - 1 {
+    is_gentlest_throughout(@stages, index, @schedules)
+      and (index == 0 or @stages[index].climate != @stages[index - 1].climate)
+  }
+}
+
 // The climate is no harsher than any schedule has for wood at this moisture. Wood that's down to
 // the final moisture counts as just above it, since a schedule's stages below that are left out.
 pub spec fn Plan.suits(self, climate: Climate, moisture: Percent) -> Bool {
@@ -161,6 +172,14 @@ spec fn is_gentlest(climate: Climate, until: Percent, schedules: [Schedule]) -> 
     and (any schedule in schedules { climate.temperature == schedule.asks_for(until).temperature })
     and (climate.humidity == 0
       or any schedule in schedules { climate.humidity == schedule.asks_for(until).humidity })
+}
+
+spec fn is_gentlest_throughout(stages: [Stage], index: Int, schedules: [Schedule]) -> Bool {
+  every moisture: Percent {
+    if stages[index].until <= moisture and (index == 0 or moisture < stages[index - 1].until) {
+      is_gentlest(stages[index].climate, moisture, schedules)
+    }
+  }
 }
 
 // At every moisture that this stage covers, it's as gentle as each schedule is at that moisture.
