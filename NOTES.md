@@ -18,6 +18,7 @@
 12. A refused call changes nothing.
 13. Whatever was doubted before, no weight is believed that came too fast by the time of its own weighing.
 14. A load with an ending never finishes on a failed sensor, or on a reading over the unloading temperature.
+15. A species that changes no target adds no stage.
 
 ## Other rules
 - A load always begins at the first stage, even if its wood is already drier.

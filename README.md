@@ -43,7 +43,7 @@ Temperatures are in tenths of a degree Celsius, humidity and moisture in tenths 
 
 The numbers in brackets are the default settings.
 
-- **Stages.** The schedules are merged into one, which takes the lowest temperature and the highest humidity at each moisture. The wettest sample sets the pace, so cut samples from the wettest and thickest wood of each species. A species needn't have a sample, but **wood that's wetter than every sample will be rushed.** If the driest sample has reached a later stage that's cooler or damper, that holds the air back too. A stage has a minimum time (12 hours), which only passes while the kiln is running. A sample that turns out too wet for a stage sends the load back.
+- **Stages.** The schedules are merged into one, which takes the lowest temperature and the highest humidity at each moisture. Neighboring drying stages with the same air are one stage, even in a single schedule, but a load that an earlier release saved keeps its stages. The wettest sample sets the pace, so cut samples from the wettest and thickest wood of each species. A species needn't have a sample, but **wood that's wetter than every sample will be rushed.** If the driest sample has reached a later stage that's cooler or damper, that holds the air back too. A stage has a minimum time (12 hours), which only passes while the kiln is running. A sample that turns out too wet for a stage sends the load back.
 - **Moisture tests.** A test may be of any age. One that's dated more than an hour after the call is refused as a bad test, for a new load or a retest.
 - **Weights.** Every sample is asked for regularly (daily), or sooner if a stage looks done. A weight is fresh for a while (2 hours), and advances one stage at most.
 - **Doubts.** A weight is implausible if the board couldn't weigh that, or if its moisture moved too fast since any weight that was believed (half a point of noise, plus 5 points a day). However long the gap, it's also implausible if it's further from the board's estimate than the noise plus three days' change (15.5 points). Neither repeating it nor waiting gets it believed, so retest the board if it was true. **A slip inside the allowance is believed,** and can advance a stage and get the true weight doubted, so take it back.
@@ -91,7 +91,7 @@ The two phases keep evening out's stage number, and have no minimum time. In C t
 - **Fresh weights.** The load moves on by one stage exactly when the minimum time is up, and every sample has a fresh, undoubted weight that shows it's ready. It goes back just as far as a wetter sample needs. An ending has its own rules, below.
 - **Minimum time.** It starts again whenever the stage changes. Only a step with no air fault counts toward it, and for two minutes at most.
 - **Temperature limit.** The temperature target never exceeds any species' limit, and the heat is only on when the reading is under all of them.
-- **Merged schedules.** The drying stages reach the top of the final range. Each has the lowest temperature and the highest humidity that any schedule has for its moistures, within the temperature limits. Evening out is no hotter or drier than the stage before it.
+- **Merged schedules.** The drying stages reach the top of the final range. Each has the lowest temperature and the highest humidity that any schedule has for its moistures, within the temperature limits. In a new load, one ends just where that air changes, so a species that changes none of it adds no stage. Evening out is no hotter or drier than the stage before it.
 - **Gentlest limits.** The target is no hotter or drier than any schedule allows at any sample's estimate, leaving out a schedule's stages below the top of the final range. It's exactly the gentlest of the load's stage and the later drying stages that the driest sample has reached, until an ending makes it damper or cooler. The load is never in a stage that's meant for drier wood than its wettest sample, apart from an ending's gain.
 - **Relays.** They work toward the target that's reported, and each starts and stops exactly where NOTES.md says. In cooling, the heat is also off if the air is 5 degrees or more under the target.
 - **Estimates.** A moisture estimate is the exact figure for the weight and the moisture test, rounded up to a tenth of a percent. No single weighing moves it by more than the noise plus three days' change.
@@ -123,7 +123,7 @@ The two phases keep evening out's stage number, and have no minimum time. In C t
 - A restored load knows nothing of what happened after its save. Conditioning since then is done again, the cooling target goes back to what it was, and heating on a stuck thermometer is forgotten. A program that keeps restarting from one save would heat without end, which is why it has to save every few minutes.
 - A release's out/drying.h lists two `every method` claims as "not proved": that the stages and settings never change, and that only `step` moves the load on. Both are proved for each call that changes a load, and the header lists them again under those calls. A header from `stet build` lists every claim as not proved, since a build proves none.
 
-**Only tested:** which settings are usable, and their defaults; which reason a refusal gives; that the merged schedule has no more stages than it needs; that a new load begins with its floor off; that the checksum notices a flipped bit or a save that's cut short; that saves from earlier releases are still read, whatever their tests' dates, with nothing to take back, and the first release's samples judged by their last weights; the code that passes values to and from C; and the C caller.
+**Only tested:** which settings are usable, and their defaults; which reason a refusal gives; that a new load begins with its floor off; that the checksum notices a flipped bit or a save that's cut short; that saves from earlier releases are still read, whatever their tests' dates, with nothing to take back, and the first release's samples judged by their last weights; the code that passes values to and from C; and the C caller.
 
 **Checked at run time:** a `now` that's more than 18,000 years from 1970, or a setting of twice that long, aborts the program. So does running out of memory. A reading with such a time is just stale, and a moisture test is refused. `restore` checks the temperature limits and the stage of what it reads, but not that the plan is the gentlest, so don't edit a save and mend its checksum.
 

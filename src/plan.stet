@@ -32,7 +32,7 @@ pub type Plan {
 
 pub Plan is Bytes
 
-// A stage of the plan ends wherever a stage of any schedule does.
+// A drying stage of the plan ends wherever the gentlest air of the schedules changes.
 pub fn Plan.new(schedules: [Schedule], finish: Finish) -> Plan fails BadPlan {
   claim succeeds == can_plan(schedules, finish)
   claim if succeeds { result.schedules == schedules and result.finish == finish }
@@ -196,12 +196,15 @@ fn drying_stages(schedules: [Schedule], final_moisture: Percent) -> List<Stage> 
   proved require every schedule in schedules { schedule.reaches(final_moisture) }
   claim every index in 0..result.size { is_gentle(result, index, schedules) }
   claim every index in 0..result.size { is_called_for(result, index, schedules) }
+  claim every index in 0..result.size { is_gentlest_throughout(result, index, schedules) }
+  claim every index in 1..result.size { result[index].climate != result[index - 1].climate }
   claim result.size > 0 and result[result.size - 1].until == final_moisture
 
   var stages = List<Stage>()
   loop {
     // Each stage is gentle enough as it's added, whatever comes after it.
     invariant every index in 0..stages.size { is_gentle(stages, index, schedules) }
+    invariant every index in 0..stages.size { is_gentlest_throughout(stages, index, schedules) }
     invariant stages.is_empty() or stages[stages.size - 1].until > final_moisture
     decreases (
       if stages.is_empty() { 1 } else { 0 },
@@ -209,7 +212,11 @@ fn drying_stages(schedules: [Schedule], final_moisture: Percent) -> List<Stage> 
     )
 
     until = next_end(schedules, stages.last()?.until, final_moisture)
-    stages.push(Stage { climate: gentlest_climate(schedules, until), until })
+    climate = gentlest_climate(schedules, until)
+
+    // With the same air, the stage before just goes on to here.
+    if stages.last()?.climate == climate { _ = stages.pop() }
+    stages.push(Stage { climate, until })
     if until == final_moisture { return stages }
   }
 }

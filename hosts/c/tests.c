@@ -204,7 +204,9 @@ static void a_restored_load_carries_on(void) {
   drying_drop_Load(&restored.ok);
 }
 
-// No two stages end at the same moisture, so the plan is nearly as long as one can be.
+// No two stages end at the same moisture, and the gentlest air changes wherever one ends, so the
+// plan is nearly as long as one can be. Its temperature changes at 100 of each 500 stages, until
+// it's capped at 50 degrees, and its humidity at the rest.
 static void a_very_large_load_finishes(bool has_ending) {
   enum { species = 100, stages_each = 48, samples = 1000 };
   static drying_Stage stages[species][stages_each];
@@ -212,8 +214,9 @@ static void a_very_large_load_finishes(bool has_ending) {
   static drying_MoistureTest tests[samples];
   for (int s = 0; s < species; s++) {
     for (int i = 0; i < stages_each; i++) {
-      stages[s][i] = (drying_Stage){.climate = {.temperature = 400 + 5 * i, .humidity = 500},
-                                    .until = 4820 - species * i - s};
+      int rank = species * i + s;
+      drying_Climate air = {.temperature = 400 + rank % 500, .humidity = 800 - (rank + 400) % 500};
+      stages[s][i] = (drying_Stage){.climate = air, .until = 4820 - rank};
     }
 
     schedules[s] = (drying_Schedule){.temperature_limit = 599 - s,
