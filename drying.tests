@@ -317,6 +317,35 @@ test "every sample is asked for once a day" {
   expect load.wanted(48h) == [] and load.wanted(49h) == [0, 1]
 }
 
+// Two peroba boards, which were tested and weighed at the start, at 34% and 33%.
+fn weighed_pair(settings: Settings) -> Load {
+  var load = Load.new([peroba()], [tested_at(34), tested_at(33)], furniture, settings, at(0h))
+  _ = load.round([34, 33], 0h)
+  load
+}
+
+test "a board that's weighed early each day doesn't put off the other" {
+  var load = weighed_pair(Settings { weight_fresh_for: 24h }), asked_at = List<Int>()
+  for minute in 1..=73 * 60 {
+    elapsed = 1m * minute
+    load.run_until(elapsed)
+    if minute % 1440 == 23 * 60 { _ = load.weigh(0, 2680, at(elapsed)) }
+    if load.report(1, at(elapsed))?.needs_weighing == true {
+      asked_at.push(minute)
+      _ = load.weigh(1, 2660, at(elapsed))
+    }
+  }
+
+  expect asked_at == [1441, 2882, 4323]
+}
+
+test "nor does one that's weighed again just after a round" {
+  var load = weighed_pair(Settings {})
+  _ = load.weigh(0, 2680, at(1h))
+  load.run_until(1439m)
+  expect load.wanted(1439m) == [] and load.wanted(1440m) == [0, 1]
+}
+
 test "if nobody weighs, the kiln holds its stage and keeps asking" {
   var load = load_of([15])
   load.run_until(240h)
