@@ -210,6 +210,15 @@ export fn Load.weigh(edit self, index: Int, weight: Grams, now: Moment) -> Verdi
 
   claim if succeeds { @is_back_only_for(@samples[index], old self) }
 
+  // No weighing puts off a board: once its weight is older than the interval, it's asked for.
+  claim if succeeds and @last_round != old @last_round {
+    every sample in @samples {
+      every later: Moment {
+        if later - sample.weighed_at > @settings.weigh_every { @wants(sample, later) }
+      }
+    }
+  }
+
   // Only a weighing that leaves every sample fresh puts off the next round.
   claim if succeeds {
     @last_round == if @has_fresh_weights(now) { now } else { old @last_round }

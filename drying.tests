@@ -346,6 +346,31 @@ test "nor does one that's weighed again just after a round" {
   expect load.wanted(1439m) == [] and load.wanted(1440m) == [0, 1]
 }
 
+type FreshHours = Int where 1 <= it <= 24
+type Board = Int where 0 <= it <= 1
+
+test "whichever boards are weighed unasked, none goes over a day without being asked for" (
+  fresh_hours: FreshHours,
+  weighings: List<(Hours, Board)>,
+) {
+  var load = weighed_pair(Settings { weight_fresh_for: 1h * fresh_hours })
+  var elapsed = 0h, weighed_at = [0h, 0h]
+  for (wait, board) in weighings {
+    for _ in 0..wait {
+      elapsed += 1h
+      _ = load.step(air_at(elapsed, 40), at(elapsed))
+      for index, last in weighed_at {
+        if elapsed - last > 24h {
+          expect load.report(index, at(elapsed))?.needs_weighing == true
+        }
+      }
+    }
+
+    expect load.weigh(board, [2680, 2660][board], at(elapsed)) is :accepted(_)
+    weighed_at[board] = elapsed
+  }
+}
+
 test "if nobody weighs, the kiln holds its stage and keeps asking" {
   var load = load_of([15])
   load.run_until(240h)
