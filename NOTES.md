@@ -28,6 +28,7 @@
 - Evening out keeps the last drying stage's temperature, and is never drier than that stage. It has no time limit, so a humidity that can't bring the wood into range never finishes.
 - A moisture test doesn't count as a fresh weight. It's accepted however old it is.
 - A repeated implausible weight stays doubted. The allowance stops growing at a sudden change, so a slip that's left overnight may need a retest. After several since the last believed weight, it stops at the earliest by the clock.
+- A round that an earlier release completed is still dated by its last weight, until the next one is complete.
 - If nobody weighs, the kiln holds its stage and keeps asking.
 - Moisture is possible from 0% to 500%, air from -20 to 150 degrees, and humidity from 0% to 100%. If a hygrometer reads over 100% in saturated air, the program has to cap it, or it counts as failed.
 - The heat starts 1 degree under the target, the humidifier 3 points under and the vent 3 points over. Each runs until the target is reached.

@@ -45,7 +45,7 @@ The numbers in brackets are the default settings.
 
 - **Stages.** The schedules are merged into one, which takes the lowest temperature and the highest humidity at each moisture. Neighboring drying stages with the same air are one stage, even in a single schedule, but a load that an earlier release saved keeps its stages. The wettest sample sets the pace, so cut samples from the wettest and thickest wood of each species. A species needn't have a sample, but **wood that's wetter than every sample will be rushed.** If the driest sample has reached a later stage that's cooler or damper, that holds the air back too. A stage has a minimum time (12 hours), which only passes while the kiln is running. A sample that turns out too wet for a stage sends the load back.
 - **Moisture tests.** A test may be of any age. One that's dated more than an hour after the call is refused as a bad test, for a new load or a retest.
-- **Weights.** Every sample is asked for regularly (daily), or sooner if a stage looks done. A weight is fresh for a while (2 hours), and advances one stage at most.
+- **Weights.** Every sample is asked for regularly (daily), or sooner if a stage looks done. A weighing that leaves every board fresh completes a round, and the next is due one interval after the oldest of those weights. A weight is fresh for a while (2 hours), and advances one stage at most.
 - **Doubts.** A weight is implausible if the board couldn't weigh that, or if its moisture moved too fast since any weight that was believed (half a point of noise, plus 5 points a day). However long the gap, it's also implausible if it's further from the board's estimate than the noise plus three days' change (15.5 points). Neither repeating it nor waiting gets it believed, so retest the board if it was true. **A slip inside the allowance is believed,** and can advance a stage and get the true weight doubted, so take it back.
 - **Sensors.** Everything is off while the air reading is missing, impossible or old (2 minutes), or if heating (30 minutes of it) hasn't moved the thermometer. It has moved when it reads half a degree above or below where it last moved to. But a fall has to be 2 degrees if the heat has been on since the step before, or if it's already stuck. Heating adds up until a move, and only a move clears that fault. So a working kiln that dips by less than 2 degrees under heat, and is slow to climb back, is called stuck too.
 - **Humidifier.** It's taken to be a water mist, and may run while the kiln is too hot. Steam would add heat.

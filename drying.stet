@@ -61,7 +61,7 @@ pub type Load {
   stage: Size = 0,
   // How long the kiln has run in this stage.
   time_in_stage: Duration = 0s,
-  // When a weighing last left every sample fresh, or else when the load began.
+  // The time of the oldest weight in the last round, or else when the load began.
   last_round: Moment,
   is_finished: Bool = false,
   sensors: SensorWatch,
@@ -219,16 +219,21 @@ export fn Load.weigh(edit self, index: Int, weight: Grams, now: Moment) -> Verdi
     }
   }
 
-  // Only a weighing that leaves every sample fresh puts off the next round.
+  // Only a weighing that leaves every sample fresh completes a round, which dates from the oldest.
   claim if succeeds {
-    @last_round == if @has_fresh_weights(now) { now } else { old @last_round }
+    if @has_fresh_weights(now) {
+      (every sample in @samples { @last_round <= sample.weighed_at })
+        and any sample in @samples { @last_round == sample.weighed_at }
+    } else {
+      @last_round == old @last_round
+    }
   }
 
   if @is_finished { fail :already_finished }
   var sample = @samples.get(index) else fail :unknown_sample
   sample.weigh(weight, now, @settings)
   @put_sample(index, sample)
-  if @is_freshly_weighed(now) { @last_round = now }
+  if @is_freshly_weighed(now) { @last_round = @oldest_weighing() }
   if sample.doubt is some(doubt) { :weigh_again(doubt) } else { :accepted(sample.moisture) }
 }
 
@@ -303,6 +308,7 @@ export fn Load.take_back(edit self, index: Int) -> Percent fails Refusal {
 fn Load.put_sample(edit self, index: Int, take sample: Sample) {
   proved require 0 <= index < @samples.size and not @is_finished
   claim @is_back_only_for(@samples[index], old self)
+  claim @takes_no_step_from(old self)
 
   var moisture = sample.moisture
   @samples[index] = sample
@@ -633,6 +639,14 @@ fn Load.driest(self) -> Percent {
 
   driest = @samples.min_by(sample => sample.moisture) else never
   driest.moisture
+}
+
+fn Load.oldest_weighing(self) -> Moment {
+  claim every sample in @samples { result <= sample.weighed_at }
+  claim any sample in @samples { result == sample.weighed_at }
+
+  oldest = @samples.min_by(sample => sample.weighed_at) else never
+  oldest.weighed_at
 }
 
 fn Load.weighings_wanted(self, now: Moment) -> Size {

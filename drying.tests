@@ -314,7 +314,7 @@ test "every sample is asked for once a day" {
   _ = load.weigh(0, grams_at(39), at(24h))
   expect load.wanted(24h) == [1]
   _ = load.weigh(1, grams_at(34), at(25h))
-  expect load.wanted(48h) == [] and load.wanted(49h) == [0, 1]
+  expect load.wanted(48h - 1s) == [] and load.wanted(48h) == [0, 1]
 }
 
 // Two peroba boards, which were tested and weighed at the start, at 34% and 33%.

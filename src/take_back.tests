@@ -186,7 +186,7 @@ test "a load judges weights as if those that were taken back had never been ente
   // No stage ever ends, or looks done.
   settings = Settings { min_stage_time: 1_000_000h }
   var pages = [Page { calibration: tested_at(34) }, Page { calibration: tested_at(33) }]
-  var load = new_load(settings: settings), clock = 0h, last_round = 0h
+  var load = new_load(settings: settings), clock = 0h, last_round = at(0h)
   for event in events {
     now = at(clock)
     match event {
@@ -201,7 +201,10 @@ test "a load judges weights as if those that were taken back had never been ente
         pages[board].entries.push(Entry { weight, time: now, is_believed })
         pages[board].is_fresh = is_believed
         if is_believed { pages[board].is_taken_back = false }
-        if pages.all(page => page.is_fresh) { last_round = clock }
+        if pages.all(page => page.is_fresh) {
+          times = pages.map(page => page.entries[page.entries.size - 1].time)
+          last_round = min(times[0], times[1])
+        }
       }
       :take_back(board) => {
         edit page = pages[board]
@@ -230,7 +233,7 @@ test "a load judges weights as if those that were taken back had never been ente
       :power_cut => load = Load.restore(load.save())
     }
 
-    is_round_due = not 0s <= clock - last_round < 24h
+    is_round_due = not 0s <= at(clock) - last_round < 24h
     for board, page in pages {
       expected = page.replay(settings).report(0, at(clock)) else panic("it has one board")
       needs_weighing =
