@@ -39,7 +39,7 @@
 - The heat counts as having been off at the first step after a restore, so a fall of half a degree is then a move, unless the thermometer is stuck.
 - A stage's minimum time stands still while an air sensor has failed. If it's already up, weights can still advance the stage.
 - A gap between steps counts toward that time for two minutes at most, so neither a power cut nor a jump of the clock uses it up.
-- A load that the first release saved starts its stage's minimum time again when it's restored. No earlier release can read today's saves.
+- A load that the first release saved starts its stage's minimum time again when it's restored. The first four releases can't read today's saves.
 - An earlier release's save may hold a test that's dated further ahead than an hour. That board is allowed only the noise until that date, or until a retest.
 - If the clock is set back, weights from its future are stale, and a board is allowed no further change until the clock catches up with its test and every weight believed since, or the board is retested. A weight that's doubted meanwhile doesn't stop the allowance, so waiting can get it believed. A jump forward ages them as if the time had passed.
 - An earlier release saved only the time of a board's first sudden change. If the clock was behind then, the allowance grows until the next one after the upgrade.

@@ -46,7 +46,8 @@ The numbers in brackets are the default settings.
 - **Stages.** The schedules are merged into one, which takes the lowest temperature and the highest humidity at each moisture. Neighboring drying stages with the same air are one stage, even in a single schedule, but a load that an earlier release saved keeps its stages. The wettest sample sets the pace, so cut samples from the wettest and thickest wood of each species. A species needn't have a sample, but **wood that's wetter than every sample will be rushed.** If the driest sample has reached a later stage that's cooler or damper, that holds the air back too. A stage has a minimum time (12 hours), which only passes while the kiln is running. A sample that turns out too wet for a stage sends the load back.
 - **Moisture tests.** A test may be of any age. One that's dated more than an hour after the call is refused as a bad test, for a new load or a retest.
 - **Weights.** Every sample is asked for regularly (daily), or sooner if a stage looks done. A weighing that leaves every board fresh completes a round, and the next is due one interval after the oldest of those weights. A weight is fresh for a while (2 hours), and advances one stage at most.
-- **Doubts.** A weight is implausible if the board couldn't weigh that, or if its moisture moved too fast since any weight that was believed (half a point of noise, plus 5 points a day). However long the gap, it's also implausible if it's further from the board's estimate than the noise plus three days' change (15.5 points). Neither repeating it nor waiting gets it believed, so retest the board if it was true. **A slip inside the allowance is believed,** and can advance a stage and get the true weight doubted, so take it back.
+- **Doubts.** A weight is implausible if the board couldn't weigh that, or if its moisture moved too fast since any weight that was believed (half a point of noise, plus 5 points a day). However long the gap, it's also implausible if it's further from the board's estimate than the noise plus three days' change (15.5 points). The allowance stops growing at the earliest such change, so neither repeating it nor waiting gets it believed. Retest the board if it was true. **A slip inside the allowance is believed,** and can advance a stage and get the true weight doubted, so take it back.
+- **Wrong clocks.** A weight has to be plausible at the time of its own weighing. While the clock is earlier than a board's test, or than any weight believed since, the board is allowed no further change. A weight that's doubted then doesn't stop the allowance, so it's the one kind that waiting can get believed. **A clock that's behind by less can still leave true weights doubted,** even after it's put right.
 - **Sensors.** Everything is off while the air reading is missing, impossible or old (2 minutes), or if heating (30 minutes of it) hasn't moved the thermometer. It has moved when it reads half a degree above or below where it last moved to. But a fall has to be 2 degrees if the heat has been on since the step before, or if it's already stuck. Heating adds up until a move, and only a move clears that fault. So a working kiln that dips by less than 2 degrees under heat, and is slow to climb back, is called stuck too.
 - **Humidifier.** It's taken to be a water mist, and may run while the kiln is too hot. Steam would add heat.
 - **Evening out.** The last stage holds the humidity that you chose until every sample is in the final range. A load with no ending is then finished: everything is off, and the kiln cools closed.
@@ -59,7 +60,7 @@ The numbers in brackets are the default settings.
 - Weights that were doubted after it go too, and later ones are judged as if none of these had been entered. So a doubt from before it comes back.
 - The board is asked for until it has a new believed weight or a retest. Meanwhile no stage ends, and the load doesn't finish.
 - If the earlier estimate doesn't suit the stage or the ending, the load goes back. Taking back never moves it forward.
-- It goes back by one weight only. If the board has had no believed weight since the load began, its last retest or its last taking back, the call is refused with `drying_Refusal_nothing_to_take_back`. A board in an earlier release's save has nothing to take back until its next believed weight.
+- It goes back by one weight only. If the board has had no believed weight since the load began, its last retest or its last taking back, the call is refused with `drying_Refusal_nothing_to_take_back`. A board that was saved by a release without this call has nothing to take back until its next believed weight.
 
 **Retest when the board has changed, or taking back can't reach the mistake:** it lost a piece or a nail or was swapped, its moisture test was wrong, the wrong weight isn't its last believed one, or a true weight is still doubted.
 
@@ -95,11 +96,13 @@ The two phases keep evening out's stage number, and have no minimum time. In C t
 - **Gentlest limits.** The target is no hotter or drier than any schedule allows at any sample's estimate, leaving out a schedule's stages below the top of the final range. It's exactly the gentlest of the load's stage and the later drying stages that the driest sample has reached, until an ending makes it damper or cooler. The load is never in a stage that's meant for drier wood than its wettest sample, apart from an ending's gain.
 - **Relays.** They work toward the target that's reported, and each starts and stops exactly where NOTES.md says. In cooling, the heat is also off if the air is 5 degrees or more under the target.
 - **Estimates.** A moisture estimate is the exact figure for the weight and the moisture test, rounded up to a tenth of a percent. No single weighing moves it by more than the noise plus three days' change.
-- **Implausible weights.** Such a weight leaves the estimate as it was, and that board is asked for again. Meanwhile no stage ends, and the load doesn't finish. Waiting, repeating it or entering other bad weights never gets it believed, though it may be believed after a good weight, a retest or a taking back. A plausible weight is always believed, until the load is finished.
+- **Implausible weights.** Such a weight leaves the estimate as it was, and that board is asked for again. Meanwhile no stage ends, and the load doesn't finish. Unless the clock was behind, as below, waiting, repeating it or entering other bad weights never gets it believed, though it may be believed after a good weight, a retest or a taking back. A plausible weight is always believed, until the load is finished.
+- **Wrong clocks.** Whatever was doubted before, no weight is believed that came too fast by the time of its own weighing. A doubt while the clock is earlier than the board's test, or than any weight believed since, changes no later verdict.
 - **Weighings.** A sample is asked for in just these cases:
   - Its latest weight was doubted.
   - A weight was taken back, and it has had no believed weight or retest since.
   - It has no fresh weight, the load isn't finished, and the regular weighing is due, the stage looks done or the load has cooled.
+- **Rounds.** Only a weighing that leaves every sample fresh completes a round. The next is due one interval after the oldest of those weights, or if the clock goes back to before it.
 - **Taking back.** A board's last believed weight can be taken back once, however old it is, unless the board has been retested since or the load is finished. The board then has the estimate, weighing time and doubt that it had just before that weight, and later weights are judged as if it had never been entered. The other samples are untouched, and no stage ends until that board is weighed again.
 - **Failed sensor.** Everything is off when the air reading is missing, impossible or old, or when the thermometer is called stuck by [the rule above](#how-it-dries). A fault is reported in just those cases. A stuck thermometer gets no more heat until it rises by half a degree or falls by 2.
 - **Evened out.** A finished load has been through every stage for its minimum time, and each sample's estimate is in the final range, plus the gain if it has an ending.
@@ -117,13 +120,13 @@ The two phases keep evening out's stage number, and have no minimum time. In C t
 ### Where the proofs stop
 
 - They're about the Stet source, and each is about one call, or a save and its restore. They take your times, weights and moisture tests as given, and don't say that the wood will ever dry.
-- **After a sudden loss or gain, "plausible" goes by the clock's time at that doubt,** and not by the time now, until the doubt is cleared. That holds even if the clock was wrong and has been put right. If it was ahead, a slip of up to 15.5 points can be believed at once. If it was behind, true weights stay doubted. [REVIEWS.md](REVIEWS.md) has both cases.
+- **A wrong clock is only noticed if it's earlier than the board's test or a believed weight.** One that's behind by less stops the allowance too soon at a doubt. While one is ahead, a slip of up to 15.5 points can be believed.
 - **Taking back restores the board, and not the whole load.** A load that the slip sent back stays back, and repeats its ending. A floor that the slip switched off stays off until a sample is down to it again.
 - A stage's time counts whether or not the air has reached its target.
 - A restored load knows nothing of what happened after its save. Conditioning since then is done again, the cooling target goes back to what it was, and heating on a stuck thermometer is forgotten. A program that keeps restarting from one save would heat without end, which is why it has to save every few minutes.
 - A release's out/drying.h lists two `every method` claims as "not proved": that the stages and settings never change, and that only `step` moves the load on. Both are proved for each call that changes a load, and the header lists them again under those calls. A header from `stet build` lists every claim as not proved, since a build proves none.
 
-**Only tested:** which settings are usable, and their defaults; which reason a refusal gives; that a new load begins with its floor off; that the checksum notices a flipped bit or a save that's cut short; that saves from earlier releases are still read, whatever their tests' dates, with nothing to take back, and the first release's samples judged by their last weights; the code that passes values to and from C; and the C caller.
+**Only tested:** which settings are usable, and their defaults; which reason a refusal gives; that a new load begins with its floor off; that the checksum notices a flipped bit or a save that's cut short; that saves from earlier releases are still read, whatever their tests' dates, with the stages that they had and, for the first four releases, nothing to take back; that the first release's samples are judged by their last weights; the code that passes values to and from C; and the C caller.
 
 **Checked at run time:** a `now` that's more than 18,000 years from 1970, or a setting of twice that long, aborts the program. So does running out of memory. A reading with such a time is just stale, and a moisture test is refused. `restore` checks the temperature limits and the stage of what it reads, but not that the plan is the gentlest, so don't edit a save and mend its checksum.
 

@@ -40,7 +40,7 @@ data Snapshot {
 
 // Whether a sample's last believed weight can be taken back.
 type Undo =
-  // No weight has been believed since its moisture test, or since an earlier release saved it.
+  // No weight has been believed since its moisture test, or since a save that had no `undo`.
   | unavailable
   | available(Snapshot)
   // A weight was taken back, and none has been believed since.
