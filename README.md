@@ -102,7 +102,7 @@ The two phases keep evening out's stage number, and have no minimum time. In C t
   - Its latest weight was doubted.
   - A weight was taken back, and it has had no believed weight or retest since.
   - It has no fresh weight, the load isn't finished, and the regular weighing is due, the stage looks done or the load has cooled.
-- **Rounds.** Only a weighing that leaves every sample fresh completes a round. The next is due one interval after the oldest of those weights, or if the clock goes back to before it.
+- **Rounds.** Only a weighing that leaves every sample fresh completes a round. The next is due one interval after the oldest of those weights, or if the clock goes back to before that weight.
 - **Taking back.** A board's last believed weight can be taken back once, however old it is, unless the board has been retested since or the load is finished. The board then has the estimate, weighing time and doubt that it had just before that weight, and later weights are judged as if it had never been entered. The other samples are untouched, and no stage ends until that board is weighed again.
 - **Failed sensor.** Everything is off when the air reading is missing, impossible or old, or when the thermometer is called stuck by [the rule above](#how-it-dries). A fault is reported in just those cases. A stuck thermometer gets no more heat until it rises by half a degree or falls by 2.
 - **Evened out.** A finished load has been through every stage for its minimum time, and each sample's estimate is in the final range, plus the gain if it has an ending.

@@ -111,7 +111,7 @@ test "nor does one that the first release saved, which counts as made at the boa
   expect sample.doubt_of(grams_at(29.5), 24h) is none
 }
 
-test "a doubt stops the allowance unless it's before the latest believed weight, by however little" {
+test "a doubt stops the allowance unless it's even slightly before the latest believed weight" {
   var sample = board(35)
   expect sample.doubt_of(grams_at(33), 24h) is none
 
