@@ -1,24 +1,16 @@
 # Notes
 
-## Open questions
-- If a mistyped weight has switched the floor off at a step, should taking it back put the floor on again? For now it doesn't, since the ticket leaves the floor's rule alone. So with a floor of 8%, a board that goes back from 10% to 9% has no floor until it's down to 8% again.
-
 ## Rules that must always hold
 1. The load leaves a stage for the next, ends evening out or finishes only when fresh weights of every sample show that the wettest is ready.
 2. The temperature target never exceeds the limit of any species in the load.
-3. The target is never hotter or drier than any species' schedule allows at any sample's moisture.
-4. An implausible weight is never used, and I'm asked to weigh that board again.
-5. When an air sensor has failed, the heat is off.
-6. The load isn't called finished until it has been evened out, and every sample is in the final range, plus the allowed gain if it has an ending.
-7. A stuck thermometer gets no heat until it rises by half a degree or falls by 2.
-8. No single weighing moves a board's estimate by more than the noise plus three days' change.
-9. A load with an ending finishes only after evening out, full conditioning and cooling, in that order, on fresh weights.
-10. During cooling, the temperature target never rises, and is never lower than my rate allows.
-11. A weight that I took back has no part in its board's estimate, or in which later weights are believed.
-12. A refused call changes nothing.
-13. Whatever was doubted before, no weight is believed that came too fast by the time of its own weighing.
-14. A load with an ending never finishes on a failed sensor, or on a reading over the unloading temperature.
-15. A species that changes no target adds no stage.
+3. The target is never hotter or drier than any species' schedule allows at any sample's moisture. The exception is a schedule's stages below the final moisture, which is the top of the final range. Those are left out, even for a sample that has got there.
+4. An implausible weight is never used, and the owner is asked to weigh that board again. Whatever was doubted before, no weight is believed that came too fast by the time of its own weighing, or that moves the board's estimate by more than the noise plus three days' change.
+5. When an air sensor has failed, the heat is off. A stuck thermometer counts as failed until it rises by half a degree or falls by 2.
+6. A load finishes only after evening out, with every sample in the final range. If it has an ending, full conditioning and then cooling come before the finish too, and a sample may be over the range by the allowed gain. Such a load never finishes on a failed sensor, or on a reading over the unloading temperature.
+7. During cooling, the temperature target never rises, and is never lower than the owner's rate allows.
+8. A weight that was taken back has no part in its board's estimate, or in which later weights are believed.
+9. A refused call changes nothing.
+10. A species that changes no target adds no stage.
 
 ## Other rules
 - A load always begins at the first stage, even if its wood is already drier.
