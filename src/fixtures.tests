@@ -47,6 +47,6 @@ pub fn at(elapsed: Duration) -> Moment { Moment.from_seconds(1_800_000_000) + el
 // The weight of a board that weighs 2 kg when it's oven-dry.
 pub fn grams_at(moisture: Percent) -> Grams { 2000 + 2 * moisture.units }
 
-pub fn tested_at(moisture: Percent) -> MoistureTest {
-  MoistureTest { weight: grams_at(moisture), moisture, weighed_at: at(0h).micros() }
+pub fn tested_at(moisture: Percent, time: Moment = at(0h)) -> MoistureTest {
+  MoistureTest { weight: grams_at(moisture), moisture, weighed_at: time.micros() }
 }
