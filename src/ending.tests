@@ -157,6 +157,27 @@ test "conditioning stands still while the thermometer is stuck" {
   expect kiln.last.air_fault == :stuck and kiln.last.conditioning_left == 330m
 }
 
+test "a runaway heater is no fault up to 150 degrees, and its air counts as conditioning" {
+  var kiln = Kiln(new_load([12], ending: gentle_ending))
+  kiln.tend_to(2884m, 2240)
+  expect kiln.last.phase == :conditioning and kiln.last.conditioning_left == 6h
+
+  for _ in 2885..=2894 {
+    kiln.step(air(90, 85))
+    expect kiln.last.air_fault is none and not kiln.last.equipment.heat and kiln.last.equipment.vent
+  }
+
+  expect kiln.last.conditioning_left == 350m
+  for _ in 2895..=2904 {
+    kiln.step(air(150.1, 85))
+    expect kiln.last.air_fault == :out_of_range and kiln.last.equipment == all_off
+    expect kiln.last.conditioning_left == 350m
+  }
+
+  kiln.run_to(2905m)
+  expect kiln.last.conditioning_left == 349m
+}
+
 test "a doubt doesn't prolong conditioning" {
   var kiln = evened_out(gentle_ending)
   expect kiln.weigh(0, 2500) == :weigh_again(:sudden_gain)
@@ -352,6 +373,26 @@ test "one bad reading doesn't finish a load whose weights are fresh, but two coo
   expect kiln.last.phase == phase and kiln.last.weighings_wanted == 0
 }
 
+test "a retest holds a load that has cooled until the board is weighed again, and so does warm air" {
+  var kiln = Kiln(new_load([12], ending: gentle_ending))
+  kiln.tend_to(3484m, 2240)
+  expect kiln.last.weighings_wanted == 0
+  kiln.run_to(3485m)
+  expect kiln.last.weighings_wanted == 1
+
+  kiln.believe(0, 2240)
+  kiln.load.retest(0, tested_at(12, kiln.now()), kiln.now())
+  kiln.run_to(3486m)
+  expect kiln.last.phase == :cooling and kiln.last.weighings_wanted == 1
+
+  kiln.believe(0, 2240)
+  kiln.restart()
+  kiln.step(air(35.1, 68))
+  expect kiln.last.phase == :cooling and kiln.last.weighings_wanted == 0
+  kiln.step(air(35, 68))
+  expect kiln.last.phase == :finished
+}
+
 test "a target that's under the unloading temperature stays put, and new weights are needed" {
   var kiln = evened_out(Ending { ..gentle_ending, conditioning_time: 0, unloading_temperature: 60 })
   for minute in 0..=1 {
@@ -413,6 +454,36 @@ test "the gain doesn't excuse a board that's too wet for the last drying stage" 
   kiln.believe(0, weight)
   kiln.run_to(421m)
   expect (kiln.last.phase, kiln.last.stage, kiln.last.target) == (phase, stage, target)
+}
+
+// From the second stage on, the limit makes its air 50 degrees and 60%.
+fn capped_species(first_humidity: Percent) -> Schedule {
+  first = fixtures.stage(50, first_humidity, until: 30)
+  Schedule {
+    temperature_limit: 50,
+    stages: [first, fixtures.stage(55, 60, until: 20), fixtures.stage(60, 60, until: 10)],
+  }
+}
+
+test "a load with one drying stage is allowed the whole gain, and goes back to that stage past it" {
+  var kiln = Kiln(new_load([12], species: [capped_species(60)], ending: gentle_ending))
+  expect kiln.last.stage_count == 2
+  kiln.tend_to(1442m, 2240)
+  expect kiln.last.phase == :conditioning and kiln.last.conditioning_left == 6h
+
+  kiln.tend_to(1772m, 2240)
+  if each(true, false) {
+    kiln.round([13.5])
+    expect kiln.last.phase == :conditioning and kiln.last.conditioning_left == 29m
+  } else {
+    kiln.round([13.6])
+    expect kiln.last.phase == :drying and kiln.last.stage == 0 and kiln.last.target == air(50, 60)
+  }
+}
+
+test "a first stage that differs only in its humidity is a stage of its own" {
+  kiln = Kiln(new_load([12], species: [capped_species(80)], ending: gentle_ending))
+  expect kiln.last.stage_count == 3
 }
 
 test "a hardier species neither delays conditioning nor narrows the gain" {

@@ -2,6 +2,7 @@
 
 import ../drying { Instructions, Load, SampleReport }
 import ./fixtures { at, furniture, grams_at, peroba, tested_at }
+import ./kiln { Kiln }
 import ./sample { Grams, MoistureTest }
 import ./sensors { AirReading }
 import ./settings { Settings }
@@ -115,6 +116,24 @@ test "a doubt that the weight had cleared comes back, and still stops the allowa
   expect load.take_back(0) == 34
   expect load.report(0, at(1h))?.doubt == :sudden_loss
   expect load.weigh(0, 2500, at(72h)) == :weigh_again(:sudden_loss)
+}
+
+test "the earliest of two doubts still stops the allowance after a save and a taking back" {
+  var kiln = Kiln(new_load([34]))
+  kiln.run_to(24h)
+  expect kiln.weigh(0, 2640) == :accepted(32)
+  kiln.run_to(48h)
+  expect kiln.weigh(0, 2400) == :weigh_again(:sudden_loss)
+  expect kiln.load.weigh(0, 2064, at(48h + 24h * 30)) == :weigh_again(:sudden_loss)
+  kiln.restart()
+
+  kiln.run_to(72h)
+  expect kiln.weigh(0, 2528) == :weigh_again(:sudden_loss)
+  expect kiln.weigh(0, 2530) == :accepted(26.5)
+  expect kiln.load.take_back(0) == 32
+  expect kiln.load.report(0, kiln.now())?.doubt == :sudden_loss
+  expect kiln.weigh(0, 2528) == :weigh_again(:sudden_loss)
+  expect kiln.weigh(0, 2530) == :accepted(26.5)
 }
 
 test "a stage that the mistyped weight began is left again" {
