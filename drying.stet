@@ -515,12 +515,14 @@ export fn Load.step(edit self, air: AirReading?, now: Moment) -> Instructions {
   elapsed = (now - @sensors.checked_at).clamp(0s, longest_step)
   air_fault = @sensors.find_fault(air, @running.heat, now, @settings)
   trusted_air = if air_fault is none { air?.climate } else { none }
-  if trusted_air is some(climate) { @count_time(elapsed, climate) }
-  @review_weights(trusted_air, now)
+  if trusted_air is not none { @time_in_stage += elapsed }
+  if @is_ready_to_move_on(trusted_air, now) {
+    @move_on(trusted_air)
+  } else {
+    @expire_stale_weights(now)
+    if trusted_air is some(climate) { @continue_ending(elapsed, climate) }
+  }
 
-  // This comes after the weights are reviewed, so that one reading can't both cool a load and
-  // finish it.
-  if trusted_air is some(climate) { @notice_cooled(climate) }
   @switch_floor()
   target = @target()
 
@@ -600,6 +602,64 @@ export fn Load.restore(saved: [u8]) -> Load fails BadSave {
   Load { ..load, running: all_off }
 }
 
+// Says whether this step ends the stage, or finishes the ending. `air` is none if it has a fault.
+fn Load.is_ready_to_move_on(self, air: Climate?, now: Moment) -> Bool {
+  may_finish = not @is_finished and @ending is some(ending) and ending.may_finish(air)
+  (may_finish or @is_stage_done()) and @is_freshly_weighed(now)
+}
+
+// Says whether a stage is done, going by the latest estimates, however old they are.
+fn Load.is_stage_done(self) -> Bool {
+  is_time_up = @time_in_stage >= @settings.min_stage_time
+  match @phase() {
+    :drying => is_time_up and @samples.all(sample => sample.moisture <= @plan.stages[@stage].until)
+    :evening_out => is_time_up and @samples.all(sample => @plan.finish.accepts(sample.moisture))
+    :conditioning | :cooling | :finished => false
+  }
+}
+
+fn Load.is_freshly_weighed(self, now: Moment) -> Bool {
+  @samples.all(sample => sample.is_fresh(now, @settings))
+}
+
+// Goes to the next stage, the ending or the finish. That uses up the weights.
+fn Load.move_on(edit self, air: Climate?) {
+  proved require @is_stage_done() or (not @is_finished and @progress() is :cooled)
+
+  match @phase() {
+    :drying => @stage += 1
+    :evening_out => if edit @ending is some(ending) {
+      ending.begin(air, @plan.evening_climate())
+    } else {
+      @is_finished = true
+    }
+    :cooling => @is_finished = true
+    :conditioning | :finished => never
+  }
+
+  @time_in_stage = 0s
+  for edit sample in @samples { sample.expire() }
+}
+
+// Otherwise a clock that was set back could make them fresh again.
+fn Load.expire_stale_weights(edit self, now: Moment) {
+  for edit sample in @samples {
+    if not sample.is_fresh(now, @settings) { sample.expire() }
+  }
+}
+
+fn Load.continue_ending(edit self, elapsed: Duration, air: Climate) {
+  proved require elapsed >= 0s and air.is_possible()
+
+  if edit @ending is some(ending) { ending.count_step(elapsed, air, @plan.evening_climate()) }
+}
+
+fn Load.switch_floor(edit self) {
+  var ending = @ending else return
+  ending.switch_floor(@driest(), @plan.finish)
+  @ending = ending
+}
+
 fn Load.target(self) -> Climate {
   claim if @plan.is_merged() {
     every sample in @samples { @plan.suits(result, sample.moisture) }
@@ -614,23 +674,6 @@ fn Load.target(self) -> Climate {
   }
 
   if @ending is some(ending) { ending.target(planned) } else { planned }
-}
-
-fn Load.count_time(edit self, elapsed: Duration, air: Climate) {
-  proved require elapsed >= 0s and air.is_possible()
-
-  @time_in_stage += elapsed
-  if edit @ending is some(ending) { ending.count_time(elapsed, air, @plan.evening_climate()) }
-}
-
-fn Load.notice_cooled(edit self, air: Climate) {
-  if edit @ending is some(ending) { ending.notice_cooled(air, @plan.evening_climate()) }
-}
-
-fn Load.switch_floor(edit self) {
-  var ending = @ending else return
-  ending.switch_floor(@driest(), @plan.finish)
-  @ending = ending
 }
 
 fn Load.driest(self) -> Percent {
@@ -654,10 +697,28 @@ fn Load.weighings_wanted(self, now: Moment) -> Size {
   @samples.count(sample => sample.needs_weighing(is_round_due, now, @settings))
 }
 
-// A round comes early if fresh weights are all that the stage is waiting for.
+// A round comes early if the stage is done or the load has cooled, since it takes fresh weights to
+// move on.
 fn Load.is_round_due(self, now: Moment) -> Bool {
   if @is_finished { return false }
-  @looks_ready() or not 0s <= now - @last_round < @settings.weigh_every
+  @is_stage_done() or @progress() is :cooled or not 0s <= now - @last_round < @settings.weigh_every
+}
+
+fn Load.phase(self) -> Phase {
+  if @is_finished { return :finished }
+
+  match @progress() {
+    :not_begun => if @stage == @plan.stages.size - 1 { :evening_out } else { :drying }
+    :conditioning(_) => :conditioning
+    :cooling(_) | :cooled => :cooling
+  }
+}
+
+fn Load.progress(self) -> Progress {
+  // The claims on `step` go by this function, so a slip here would change them too.
+  claim if @ending is some(ending) { result == ending.progress } else { result is :not_begun }
+
+  @ending?.progress else :not_begun
 }
 
 spec fn can_begin(
@@ -774,59 +835,4 @@ spec fn Load.is_back_only_for(self, sample: Sample, before: Load) -> Bool {
   } else {
     @stage < before.stage and sample.moisture > @plan.stages[@stage].until and @time_in_stage == 0s
   }
-}
-
-fn Load.phase(self) -> Phase {
-  if @is_finished { return :finished }
-
-  match @progress() {
-    :not_begun => if @stage == @plan.stages.size - 1 { :evening_out } else { :drying }
-    :conditioning(_) => :conditioning
-    :cooling(_) | :cooled => :cooling
-  }
-}
-
-fn Load.progress(self) -> Progress {
-  // The claims on `step` go by this function, so a slip here would change them too.
-  claim if @ending is some(ending) { result == ending.progress } else { result is :not_begun }
-
-  @ending?.progress else :not_begun
-}
-
-// Moves the load on if it may, and retires the weights that were used or have gone stale.
-fn Load.review_weights(edit self, air: Climate?, now: Moment) {
-  is_held = @ending is some(ending) and ending.waits_for_cool_air(air)
-  moves_on = not is_held and @looks_ready() and @is_freshly_weighed(now)
-  if moves_on { @advance() }
-  for edit sample in @samples {
-    if moves_on or not sample.is_fresh(now, @settings) { sample.expire() }
-  }
-}
-
-// Says whether the stage is done, going by the latest estimates, however old they are.
-fn Load.looks_ready(self) -> Bool {
-  is_time_up = @time_in_stage >= @settings.min_stage_time
-  match @phase() {
-    :drying => is_time_up and @samples.all(sample => sample.moisture <= @plan.stages[@stage].until)
-    :evening_out => is_time_up and @samples.all(sample => @plan.finish.accepts(sample.moisture))
-    :cooling => @progress() is :cooled
-    :conditioning | :finished => false
-  }
-}
-
-fn Load.is_freshly_weighed(self, now: Moment) -> Bool {
-  @samples.all(sample => sample.is_fresh(now, @settings))
-}
-
-fn Load.advance(edit self) {
-  proved require @looks_ready()
-
-  match @phase() {
-    :drying => @stage += 1
-    :evening_out => if edit @ending is some(ending) { ending.begin() } else { @is_finished = true }
-    :cooling => @is_finished = true
-    :conditioning | :finished => never
-  }
-
-  @time_in_stage = 0s
 }

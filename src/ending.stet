@@ -65,18 +65,16 @@ pub fn EndingState.switch_floor(edit self, driest: Percent, finish: Finish) {
   if driest <= @terms.floor_moisture { @is_floor_on = true }
 }
 
-// The load has been evened out, so no sample needs the floor.
-pub fn EndingState.begin(edit self) {
+// The load has been evened out, so no sample needs the floor. This step counts no time, but a load
+// with no conditioning may have cooled already. `air` is none if the step has a fault.
+pub fn EndingState.begin(edit self, air: Climate?, evening: Climate) {
   @is_floor_on = false
   @progress = conditioning_for(@terms.conditioning_time * 1us)
+  if air is some(reading) { @notice_cooled(reading, evening) }
 }
 
-pub fn EndingState.has_begun(self) -> Bool { @progress is not :not_begun }
-
-pub fn EndingState.start_over(edit self) { @progress = :not_begun }
-
-// Counts a step that had no air fault.
-pub fn EndingState.count_time(edit self, elapsed: Duration, air: Climate, evening: Climate) {
+// Counts a later step that had no air fault.
+pub fn EndingState.count_step(edit self, elapsed: Duration, air: Climate, evening: Climate) {
   proved require elapsed >= 0s and air.is_possible()
 
   match @progress {
@@ -86,20 +84,22 @@ pub fn EndingState.count_time(edit self, elapsed: Duration, air: Climate, evenin
     :cooling(time) => @progress = :cooling(time + elapsed)
     :not_begun | :cooled => {}
   }
+
+  @notice_cooled(air, evening)
 }
 
-pub fn EndingState.notice_cooled(edit self, air: Climate, evening: Climate) {
-  if @progress is not :cooling(_) { return }
-  hottest = max(air.temperature, @target(evening).temperature)
-  if hottest <= @terms.unloading_temperature { @progress = :cooled }
+// Says whether the ending lets the load finish at this step, in place of counting it. A load may
+// have cooled by a bad reading, or warmed again since, so it takes another cool reading to finish
+// it. `air` is none if the step has a fault.
+pub fn EndingState.may_finish(self, air: Climate?) -> Bool {
+  @progress is :cooled
+    and air is some(reading)
+    and reading.temperature <= @terms.unloading_temperature
 }
 
-// A load may have cooled by a bad reading, or warmed again since, so it takes another to finish it.
-// `air` is none if the step has a fault.
-pub fn EndingState.waits_for_cool_air(self, air: Climate?) -> Bool {
-  is_cool = air is some(reading) and reading.temperature <= @terms.unloading_temperature
-  @progress is :cooled and not is_cool
-}
+pub fn EndingState.has_begun(self) -> Bool { @progress is not :not_begun }
+
+pub fn EndingState.start_over(edit self) { @progress = :not_begun }
 
 // Returns the air for a load whose stage calls for `planned`.
 pub fn EndingState.target(self, planned: Climate) -> Climate {
@@ -125,6 +125,12 @@ pub fn EndingState.allows_heat(self, air: Climate, target: Climate) -> Bool {
 
   is_cooling = @progress is :cooling(_) | :cooled
   not is_cooling or air.temperature + too_cold_to_reheat > target.temperature
+}
+
+fn EndingState.notice_cooled(edit self, air: Climate, evening: Climate) {
+  if @progress is not :cooling(_) { return }
+  hottest = max(air.temperature, @target(evening).temperature)
+  if hottest <= @terms.unloading_temperature { @progress = :cooled }
 }
 
 // Too much conditioning does harm, so cooling follows it without waiting for weights.
