@@ -232,7 +232,7 @@ export fn Load.weigh(edit self, index: Int, weight: Grams, now: Moment) -> Verdi
   if @is_finished { fail :already_finished }
   var sample = @samples.get(index) else fail :unknown_sample
   sample.weigh(weight, now, @settings)
-  @put_sample(index, sample)
+  @put_sample_and_maybe_go_back(index, sample)
   if @is_freshly_weighed(now) { @last_round = @oldest_weighing() }
   if sample.doubt is some(doubt) { :weigh_again(doubt) } else { :accepted(sample.moisture) }
 }
@@ -263,7 +263,7 @@ export fn Load.retest(edit self, index: Int, calibration: MoistureTest, now: Mom
   if @is_finished { fail :already_finished }
   if not 0 <= index < @samples.size { fail :unknown_sample }
   sample = Sample.from_test(calibration, now) else fail :bad_test
-  @put_sample(index, sample)
+  @put_sample_and_maybe_go_back(index, sample)
 }
 
 // Takes back a sample's last believed weight, and any that were doubted after it. Returns the
@@ -299,33 +299,8 @@ export fn Load.take_back(edit self, index: Int) -> Percent fails Refusal {
   if @is_finished { fail :already_finished }
   sample = @samples.get(index) else fail :unknown_sample
   earlier = sample.without_last_weight() else fail :nothing_to_take_back
-  @put_sample(index, earlier)
+  @put_sample_and_maybe_go_back(index, earlier)
   earlier.moisture
-}
-
-// A sample that turns out too wet for this stage takes the load back to one that suits it. So does
-// one that has left the range for conditioning and cooling.
-fn Load.put_sample(edit self, index: Int, take sample: Sample) {
-  proved require 0 <= index < @samples.size and not @is_finished
-  claim @is_back_only_for(@samples[index], old self)
-  claim @takes_no_step_from(old self)
-
-  var moisture = sample.moisture
-  @samples[index] = sample
-
-  if edit @ending is some(ending) and ending.has_begun() {
-    if @plan.tolerates(moisture, ending.terms.allowed_gain) { return }
-    ending.start_over()
-    @time_in_stage = 0s
-
-    // The others are no longer allowed their gain either.
-    wettest = @samples.max_by(other => other.moisture) else never
-    moisture = wettest.moisture
-  }
-
-  while @stage > 0 and moisture > @plan.stages[@stage - 1].until {
-    (@stage, @time_in_stage) = (@stage - 1, 0s)
-  }
 }
 
 // Call this at least once a minute with the latest air reading, or with none if either sensor gave
@@ -433,8 +408,8 @@ export fn Load.step(edit self, air: AirReading?, now: Moment) -> Instructions {
 
   // The target is no gentler than some stage that applies, or than the ending asks for.
   claim {
-    planned = @plan.target(@stage, @driest())
-    @plan.is_gentlest_for(planned, @stage, @driest())
+    planned = @plan.target(@stage, driest_of(@samples))
+    @plan.is_gentlest_for(planned, @stage, driest_of(@samples))
       and if @ending is some(ending) {
         ending.gives(result.target, planned)
       } else {
@@ -602,6 +577,29 @@ export fn Load.restore(saved: [u8]) -> Load fails BadSave {
   Load { ..load, running: all_off }
 }
 
+// A sample that turns out too wet for this stage takes the load back to one that suits it. So does
+// one that has left the range for conditioning and cooling. It's all one change, since the claims
+// on `Load` don't hold in between.
+fn Load.put_sample_and_maybe_go_back(edit self, index: Int, take sample: Sample) {
+  proved require 0 <= index < @samples.size and not @is_finished
+  claim @is_back_only_for(@samples[index], old self)
+  claim @takes_no_step_from(old self)
+
+  moisture = sample.moisture
+  @samples[index] = sample
+
+  if edit @ending is some(ending) and ending.has_begun() {
+    if @plan.tolerates(moisture, ending.terms.allowed_gain) { return }
+    ending.start_over()
+
+    // The others are no longer allowed their gain either, so the wettest sets the stage.
+    (@stage, @time_in_stage) = (@plan.stage_to_go_back_to(@stage, wettest_of(@samples)), 0s)
+  } else {
+    stage = @plan.stage_to_go_back_to(@stage, moisture)
+    if stage < @stage { (@stage, @time_in_stage) = (stage, 0s) }
+  }
+}
+
 // Says whether this step ends the stage, or finishes the ending. `air` is none if it has a fault.
 fn Load.is_ready_to_move_on(self, air: Climate?, now: Moment) -> Bool {
   may_finish = not @is_finished and @ending is some(ending) and ending.may_finish(air)
@@ -655,9 +653,7 @@ fn Load.continue_ending(edit self, elapsed: Duration, air: Climate) {
 }
 
 fn Load.switch_floor(edit self) {
-  var ending = @ending else return
-  ending.switch_floor(@driest(), @plan.finish)
-  @ending = ending
+  if edit @ending is some(ending) { ending.switch_floor(driest_of(@samples), @plan.finish) }
 }
 
 fn Load.target(self) -> Climate {
@@ -665,7 +661,7 @@ fn Load.target(self) -> Climate {
     every sample in @samples { @plan.suits(result, sample.moisture) }
   }
 
-  driest = @driest()
+  driest = driest_of(@samples)
   planned = @plan.target(@stage, driest)
   prove every sample in @samples {
     if @plan.is_merged() { @plan.suits(planned, sample.moisture) }
@@ -674,14 +670,6 @@ fn Load.target(self) -> Climate {
   }
 
   if @ending is some(ending) { ending.target(planned) } else { planned }
-}
-
-fn Load.driest(self) -> Percent {
-  claim every sample in @samples { result <= sample.moisture }
-  claim any sample in @samples { result == sample.moisture }
-
-  driest = @samples.min_by(sample => sample.moisture) else never
-  driest.moisture
 }
 
 fn Load.oldest_weighing(self) -> Moment {
@@ -719,6 +707,22 @@ fn Load.progress(self) -> Progress {
   claim if @ending is some(ending) { result == ending.progress } else { result is :not_begun }
 
   @ending?.progress else :not_begun
+}
+
+fn driest_of(samples: [Sample]) -> Percent {
+  proved require samples.size > 0
+  claim every sample in samples { result <= sample.moisture }
+  claim any sample in samples { result == sample.moisture }
+
+  driest = samples.min_by(sample => sample.moisture) else never
+  driest.moisture
+}
+
+fn wettest_of(samples: [Sample]) -> Percent {
+  proved require samples.size > 0
+
+  wettest = samples.max_by(sample => sample.moisture) else never
+  wettest.moisture
 }
 
 spec fn can_begin(

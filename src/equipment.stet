@@ -10,9 +10,10 @@ pub const all_off = Equipment { heat: false, vent: false, humidify: false }
 const temperature_band: Celsius = 1
 const humidity_band: Percent = 3
 
-// The vent also opens this far above the target temperature, and stays open down to the second.
-const cooling_starts: Celsius = 3
-const cooling_stops: Celsius = 1
+// In any phase, the vent also opens this far above the target temperature, and stays open until the
+// air is within the second.
+const vent_opens_above: Celsius = 3
+const vent_closes_within: Celsius = 1
 
 // Warming the air makes it drier still, so the heat waits for the humidifier if the air is this far
 // below the target humidity, and goes on waiting until it's within the second.
@@ -47,10 +48,10 @@ fn Equipment.should_vent(self, air: Climate, target: Climate) -> Bool {
   proved require air.is_possible()
 
   if @vent {
-    air.humidity > target.humidity or air.temperature - cooling_stops > target.temperature
+    air.humidity > target.humidity or air.temperature - vent_closes_within > target.temperature
   } else {
     air.humidity - humidity_band >= target.humidity
-      or air.temperature - cooling_starts >= target.temperature
+      or air.temperature - vent_opens_above >= target.temperature
   }
 }
 

@@ -72,6 +72,15 @@ pub fn Plan.target(self, stage: Size, driest: Percent) -> Climate {
   target
 }
 
+// Returns the latest stage, up to this one, that wood at this moisture is dry enough for.
+pub fn Plan.stage_to_go_back_to(self, stage: Size, moisture: Percent) -> Size {
+  proved require stage < @stages.size
+
+  var earlier = stage
+  while earlier > 0 and moisture > @stages[earlier - 1].until { earlier -= 1 }
+  earlier
+}
+
 pub fn Plan.evening_climate(self) -> Climate { @stages[@stages.size - 1].climate }
 
 // Says whether wood that has been evened out may be at this moisture, if it's allowed that gain.
