@@ -5,6 +5,8 @@
 // would leave it on too, so the exports claim that they terminate.
 must not panic
 
+part src/load_spec
+
 import bytes { Bytes }
 import crc
 import ./src/ending { Ending, EndingState, Progress }
@@ -12,7 +14,7 @@ import ./src/equipment { Equipment, all_off }
 import ./src/plan { BadPlan, Finish, Plan, can_plan, suits_wood }
 import ./src/sample { Doubt, Grams, MoistureTest, Sample }
 import ./src/schedule { Schedule }
-import ./src/sensors { AirFault, AirReading, SensorWatch, is_sound }
+import ./src/sensors { AirFault, AirReading, SensorWatch, is_possible_and_recent }
 import ./src/settings { Settings }
 import ./src/units { Climate, Percent }
 
@@ -461,7 +463,8 @@ export fn Load.step(edit self, air: AirReading?, now: Moment) -> Instructions {
   }
 
   // **Failed sensor.**
-  claim (result.air_fault is none or result.air_fault == :stuck) == is_sound(air, now, @settings)
+  claim (result.air_fault is none or result.air_fault == :stuck)
+    == is_possible_and_recent(air, now, @settings)
   claim @sensors.is_after_check(old @sensors, air, old @running.heat, now, @settings)
   claim result.air_fault == @sensors.fault_in(air, now, @settings)
   claim if result.air_fault is not none or @is_finished { result.equipment == all_off }
@@ -602,12 +605,16 @@ fn Load.put_sample_and_maybe_go_back(edit self, index: Int, take sample: Sample)
 
 // Says whether this step ends the stage, or finishes the ending. `air` is none if it has a fault.
 fn Load.is_ready_to_move_on(self, air: Climate?, now: Moment) -> Bool {
+  claim result == @may_move_on(@time_in_stage, air, now)
+
   may_finish = not @is_finished and @ending is some(ending) and ending.may_finish(air)
   (may_finish or @is_stage_done()) and @is_freshly_weighed(now)
 }
 
 // Says whether a stage is done, going by the latest estimates, however old they are.
 fn Load.is_stage_done(self) -> Bool {
+  claim result == (@progress() is :not_begun and @seems_done(@time_in_stage))
+
   is_time_up = @time_in_stage >= @settings.min_stage_time
   match @phase() {
     :drying => is_time_up and @samples.all(sample => sample.moisture <= @plan.stages[@stage].until)
@@ -617,6 +624,8 @@ fn Load.is_stage_done(self) -> Bool {
 }
 
 fn Load.is_freshly_weighed(self, now: Moment) -> Bool {
+  claim result == @has_fresh_weights(now)
+
   @samples.all(sample => sample.is_fresh(now, @settings))
 }
 
@@ -723,120 +732,4 @@ fn wettest_of(samples: [Sample]) -> Percent {
 
   wettest = samples.max_by(sample => sample.moisture) else never
   wettest.moisture
-}
-
-spec fn can_begin(
-  schedules: [Schedule],
-  tests: [MoistureTest],
-  finish: Finish,
-  settings: Settings,
-  now: Moment,
-) -> Bool {
-  can_plan(schedules, finish)
-    and settings.is_usable()
-    and tests.size > 0
-    and every calibration in tests { calibration.is_possible(now) }
-}
-
-spec fn Load.has_just_begun(
-  self,
-  schedules: [Schedule],
-  tests: [MoistureTest],
-  finish: Finish,
-  settings: Settings,
-  now: Moment,
-) -> Bool {
-  @plan.schedules == schedules
-    and @plan.finish == finish
-    and @plan.is_merged()
-    and @plan.has_fewest_stages()
-    and @settings == settings
-    and @samples.size == tests.size
-    and @position() == 0
-    and @time_in_stage == 0s
-    and @last_round == now
-    and @running == all_off
-    and @sensors == SensorWatch.new(now)
-    and every index in 0..tests.size { @samples[index].is_just_tested(tests[index]) }
-}
-
-spec fn Load.keeps_setup_of(self, before: Load) -> Bool {
-  identical(@plan, before.plan)
-    and @settings == before.settings
-    and @ending?.terms == before.ending?.terms
-}
-
-// The load hasn't moved on, and nothing has switched a relay or cleared a stuck thermometer.
-spec fn Load.takes_no_step_from(self, before: Load) -> Bool {
-  @stage <= before.stage
-    and @is_finished == before.is_finished
-    and @running == before.running
-    and @sensors == before.sensors
-    and @ending?.is_floor_on == before.ending?.is_floor_on
-    and (@progress() == before.progress() or @progress() is :not_begun)
-}
-
-// How many stages are behind the load. Its ending counts as one more, since weights end that too.
-spec fn Load.position(self) -> Int {
-  @stage + (if @progress() is :not_begun { 0 } else { 1 }) + (if @is_finished { 1 } else { 0 })
-}
-
-// `air` is none if the step has a fault. Only the finish of an ending depends on it.
-spec fn Load.may_move_on(self, served: Duration, air: Climate?, now: Moment) -> Bool {
-  if not (@seems_done(served) and @has_fresh_weights(now)) { return false }
-  ending = @ending else return true
-  ending.progress is :not_begun
-    or (air is some(reading) and reading.temperature <= ending.terms.unloading_temperature)
-}
-
-// The minimum time is up, and every estimate is ready, however old it is. In an ending, the load
-// has cooled.
-spec fn Load.seems_done(self, served: Duration) -> Bool {
-  if @progress() is not :not_begun { return not @is_finished and @progress() is :cooled }
-
-  not @is_finished and served >= @settings.min_stage_time and every sample in @samples {
-    sample.moisture <= @plan.stages[@stage].until
-      and (@stage < @plan.stages.size - 1 or sample.moisture >= @plan.finish.min_moisture)
-  }
-}
-
-spec fn Load.has_fresh_weights(self, now: Moment) -> Bool {
-  every sample in @samples { @is_fresh(sample, now) }
-}
-
-spec fn Load.is_fresh(self, sample: Sample, now: Moment) -> Bool {
-  sample.counts
-    and sample.doubt is none
-    and 0s <= now - sample.weighed_at <= @settings.weight_fresh_for
-}
-
-// A sample that's doubted, or whose weight was taken back, is always asked for. So is any without a
-// fresh weight, once the stage seems done or the next round is due.
-spec fn Load.wants(self, sample: Sample, now: Moment) -> Bool {
-  is_overdue = now < @last_round or now - @last_round >= @settings.weigh_every
-  sample.doubt is not none
-    or sample.awaits_new_weight()
-    or (not @is_finished
-      and not @is_fresh(sample, now)
-      and (@seems_done(@time_in_stage) or is_overdue))
-}
-
-// If the load went back, it's in a stage that this sample has yet to finish, and the whole of that
-// stage's minimum time is ahead of it. It leaves its ending exactly when this sample is out of
-// range, and any sample may then set the stage.
-spec fn Load.is_back_only_for(self, sample: Sample, before: Load) -> Bool {
-  if before.ending is some(ending)
-      and ending.progress is not :not_begun
-      and not @plan.may_end_at(sample.moisture, ending.terms.allowed_gain) {
-    @progress() is :not_begun
-      and @time_in_stage == 0s
-      and (@stage == before.stage
-        or any other in @samples { other.moisture > @plan.stages[@stage].until })
-  } else if @ending != before.ending {
-    false
-  } else if @stage == before.stage {
-    @time_in_stage == before.time_in_stage
-  } else {
-    @stage < before.stage and sample.moisture > @plan.stages[@stage].until and @time_in_stage == 0s
-  }
 }

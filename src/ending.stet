@@ -165,6 +165,7 @@ fn Ending.is_possible(self) -> Bool {
     and is_air_temperature(@unloading_temperature)
 }
 
+// Checks `EndingState.new` and `Ending.is_possible`.
 pub spec fn Ending.is_within_limits(self, finish: Finish) -> Bool {
   0 <= @floor_moisture < finish.min_moisture
     and 0 <= @floor_humidity <= 100
@@ -175,7 +176,7 @@ pub spec fn Ending.is_within_limits(self, finish: Finish) -> Bool {
     and -20 <= @unloading_temperature <= 150
 }
 
-// The target is exactly what this ending makes of the planned air.
+// Checks `EndingState.target`. The target is exactly what this ending makes of the planned air.
 pub spec fn EndingState.gives(self, target: Climate, planned: Climate) -> Bool {
   for_floor = if @is_floor_on { @terms.floor_humidity } else { planned.humidity }
   for_phase = if @progress is :conditioning(_) {
@@ -191,7 +192,8 @@ pub spec fn EndingState.gives(self, target: Climate, planned: Climate) -> Bool {
   }
 }
 
-// The target is the lowest that the rate allows, down to the unloading temperature.
+// Checks `Ending.cooling_target`. The target is the lowest that the rate allows, down to the
+// unloading temperature.
 spec fn Ending.is_cooling_target(self, target: Celsius, start: Celsius, time: Duration) -> Bool {
   lowest = min(start, @unloading_temperature)
   fall = start.units - target.units
@@ -205,7 +207,8 @@ pub spec fn Ending.rate_allows(self, fall: Int, time: Duration) -> Bool {
   fall * 3600 * 1_000_000 <= @cooling_rate.units * time.micros()
 }
 
-// How far the ending has got after a step. `air` is none if that step had a fault.
+// Checks `EndingState.begin` and `EndingState.count_step`. This is how far the ending has got after
+// a step. `air` is none if that step had a fault.
 pub spec fn EndingState.progress_after(
   self,
   ends_evening: Bool,
@@ -235,7 +238,8 @@ pub spec fn EndingState.progress_after(
   if has_cooled { :cooled } else { next }
 }
 
-// The air is no more than 5 degrees and 5 points under the target for conditioning.
+// Checks `can_condition`. The air is no more than 5 degrees and 5 points under the target for
+// conditioning.
 spec fn Ending.is_near_target(self, air: Climate, evening: Climate) -> Bool {
   evening.temperature.units - air.temperature.units <= 50
     and max(evening.humidity, @conditioning_humidity).units - air.humidity.units <= 50

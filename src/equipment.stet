@@ -65,8 +65,8 @@ fn Equipment.should_humidify(self, air: Climate, target: Climate) -> Bool {
   }
 }
 
-// Each relay starts and stops where NOTES.md says. The numbers are written out, so that a slip in
-// a constant above can't change the claim too.
+// Checks `Equipment.next`. Each relay starts and stops where NOTES.md says. The numbers are written
+// out, so that a slip in a constant above can't change the claim too.
 pub spec fn Equipment.follows(
   self,
   before: Equipment,

@@ -88,6 +88,7 @@ pub fn Plan.evening_climate(self) -> Climate { @stages[@stages.size - 1].climate
 // stage.
 pub fn Plan.tolerates(self, moisture: Percent, gain: Percent) -> Bool {
   proved require is_moisture(moisture) and is_moisture(gain)
+  claim result == @may_end_at(moisture, gain)
 
   last_drying = @stages.size - 2
   moisture >= @finish.min_moisture
@@ -145,7 +146,8 @@ pub spec fn Plan.suits(self, climate: Climate, moisture: Percent) -> Bool {
   }
 }
 
-// It's in the final range plus the gain, and dry enough for the last drying stage.
+// Checks `Plan.tolerates`. It's in the final range plus the gain, and dry enough for the last
+// drying stage.
 pub spec fn Plan.may_end_at(self, moisture: Percent, gain: Percent) -> Bool {
   @finish.min_moisture <= moisture
     and moisture - gain <= @finish.max_moisture

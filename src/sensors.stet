@@ -45,7 +45,7 @@ pub fn SensorWatch.find_fault(
   now: Moment,
   settings: Settings,
 ) -> AirFault? {
-  claim (result is none or result == :stuck) == is_sound(air, now, settings)
+  claim (result is none or result == :stuck) == is_possible_and_recent(air, now, settings)
   claim @is_after_check(old self, air, was_heating, now, settings)
   claim result == @fault_in(air, now, settings)
 
@@ -68,8 +68,10 @@ pub fn SensorWatch.find_fault(
   if @heated_for >= settings.stuck_after { :stuck } else { none }
 }
 
-// There's a reading, and nothing is wrong with it on its face.
-pub spec fn is_sound(air: AirReading?, now: Moment, settings: Settings) -> Bool {
+// The spec functions from here on check `SensorWatch.find_fault`.
+
+// There's a reading, and it's neither impossible nor old. It may still be from a stuck thermometer.
+pub spec fn is_possible_and_recent(air: AirReading?, now: Moment, settings: Settings) -> Bool {
   air is some(reading)
     and -20 <= reading.climate.temperature <= 150
     and 0 <= reading.climate.humidity <= 100
@@ -77,7 +79,7 @@ pub spec fn is_sound(air: AirReading?, now: Moment, settings: Settings) -> Bool 
     and -settings.air_fresh_for <= now - taken_at <= settings.air_fresh_for
 }
 
-// All heating adds up, until a sound reading is half a degree from where the thermometer last was.
+// All heating adds up, until such a reading is half a degree from where the thermometer last was.
 // A fall has to be two degrees if the heat has been on, or if the thermometer is already stuck.
 pub spec fn SensorWatch.is_after_check(
   self,
@@ -90,7 +92,7 @@ pub spec fn SensorWatch.is_after_check(
   if @checked_at != now { return false }
   least_fall: Celsius = if was_heating or before.is_stuck(settings) { 2 } else { 0.5 }
   if air is some(reading)
-      and is_sound(air, now, settings)
+      and is_possible_and_recent(air, now, settings)
       and before.sees_move(reading.climate, least_fall) {
     @moved_to == reading.climate.temperature and @heated_for == 0s
   } else {
@@ -117,7 +119,7 @@ pub spec fn SensorWatch.fault_in(
   settings: Settings,
 ) -> AirFault? {
   reading = air else return :no_reading
-  if is_sound(air, now, settings) {
+  if is_possible_and_recent(air, now, settings) {
     return if @is_stuck(settings) { :stuck } else { none }
   }
 
