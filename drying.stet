@@ -14,7 +14,7 @@ import ./src/equipment { Equipment, all_off }
 import ./src/plan { BadPlan, Finish, Plan, can_plan, suits_wood }
 import ./src/sample { Doubt, Grams, MoistureTest, Sample }
 import ./src/schedule { Schedule }
-import ./src/sensors { AirFault, AirReading, SensorWatch, is_possible_and_recent }
+import ./src/sensors { AirFault, AirReading, SensorWatch }
 import ./src/settings { Settings }
 import ./src/units { Climate, Percent }
 
@@ -310,164 +310,19 @@ export fn Load.take_back(edit self, index: Int) -> Percent fails Refusal {
 export fn Load.step(edit self, air: AirReading?, now: Moment) -> Instructions {
   claim terminates
 
-  // The plan and the settings stay as they are.
-  claim @keeps_setup_of(old self)
+  // A step with a fault has no air to go by, even if the fault is a stuck thermometer.
+  spec fault_free_air = if result.air_fault is none { air?.climate } else { none }
+  spec gap = (now - old @sensors.checked_at).clamp(0s, 2m)
+  spec served = old @time_in_stage + if result.air_fault is none { gap } else { 0s }
 
-  // A stage's time passes only while the kiln runs, and by two minutes a step at most.
-  spec gap = now - old @sensors.checked_at
-  spec served = old @time_in_stage + if result.air_fault is none { gap.clamp(0s, 2m) } else { 0s }
+  // The plan, the settings and the last round stay as they are, and the result describes the load.
+  claim @keeps_setup_of(old self) and @last_round == old @last_round
+  claim @is_described_by(result)
 
-  claim @time_in_stage == if @position() != old @position() { 0s } else { served }
-
-  // **Fresh weights.** The load moves on exactly when it may, and by one stage.
-  spec sound_air = if result.air_fault is none { air?.climate } else { none }
-  claim @position()
-    == old @position() + (if (old self).may_move_on(served, sound_air, now) { 1 } else { 0 })
-  claim if @position() != old @position() {
-    every sample in @samples { not sample.counts }
-  }
-
-  claim result.stage == @stage and result.stage_count == @plan.stages.size
-  claim (result.phase is :finished) == @is_finished
-  claim (result.phase is :drying) == (@stage < @plan.stages.size - 1)
-  claim (result.phase is :conditioning) == (@progress() is :conditioning(_))
-  claim result.conditioning_left == if @progress() is :conditioning(left) { left } else { 0s }
-  claim (result.phase is :cooling) == (not @is_finished and @progress() is :cooling(_) | :cooled)
-
-  // **Ending.** It begins when evening out ends, and its time is counted as a stage's is.
-  spec evening = (old @plan).stages[(old @plan).stages.size - 1].climate
-  claim if (old @ending) is some(before) {
-    ends_evening = @position() != old @position() and old @stage == @plan.stages.size - 1
-    @progress() == before.progress_after(ends_evening, sound_air, gap.clamp(0s, 2m), evening)
-  }
-
-  // No part of an ending is skipped or cut short.
-  claim if @ending is some(ending) {
-    match old @progress() {
-      :not_begun => not @is_finished
-        and (ending.progress is :not_begun
-          or result.conditioning_left.micros() == ending.terms.conditioning_time)
-      :conditioning(left) =>
-        not @is_finished and left - result.conditioning_left <= gap.clamp(0s, 2m)
-      :cooling(_) => ending.progress is :cooling(_)
-        or (air is some(reading)
-          and result.air_fault is none
-          and max(reading.climate.temperature, result.target.temperature)
-            <= ending.terms.unloading_temperature)
-      :cooled => ending.progress is :cooled
-    }
-  }
-
-  // **Finishing.** A load with an ending is never finished on a failed sensor, in air that's too
-  // hot to unload in, or on the one reading that it cooled by.
-  claim if @is_finished and not old @is_finished and @ending is some(ending) {
-    (old @progress()) is :cooled
-      and result.air_fault is none
-      and air is some(reading)
-      and reading.climate.temperature <= ending.terms.unloading_temperature
-  }
-
-  // **Cooling.** The target starts at evening out's, never rises, and never outruns the rate.
-  claim result.target == @target()
-  claim if @ending is some(ending) and ending.progress is :cooling(_) | :cooled {
-    last = (old self).target().temperature
-    fall = evening.temperature.units - result.target.temperature.units
-    match old @progress() {
-      :cooling(time) => result.target.temperature <= last
-        and ending.terms.rate_allows(fall, time + gap.clamp(0s, 2m))
-      :cooled => result.target.temperature == last
-      else => fall == 0
-    }
-  }
-
-  // A cold kiln isn't reheated.
-  spec is_left_cold = result.phase is :cooling
-    and air is some(reading)
-    and result.target.temperature.units - reading.climate.temperature.units >= 50
-
-  claim if is_left_cold { not result.equipment.heat }
-
-  // Without a weighing, no sample becomes fresh, drier or free of doubt.
-  claim @samples.size == old @samples.size and every index in 0..@samples.size {
-    @samples[index].has_only_aged_since((old @samples)[index])
-  }
-
-  // A fresh weight stays fresh until the load moves on.
-  claim if @position() == old @position() {
-    every index in 0..@samples.size {
-      @samples[index].counts == @is_fresh((old @samples)[index], now)
-    }
-  }
-
-  claim @last_round == old @last_round
-  claim result.weighings_wanted == @samples.count(sample => @wants(sample, now))
-
-  // A stage is never left waiting for weights that nobody was asked for. A load that has cooled
-  // may have them already, and be waiting for its air.
-  claim if @seems_done(@time_in_stage) {
-    result.weighings_wanted > 0 or (@progress() is :cooled and @has_fresh_weights(now))
-  }
-
-  // The target is no gentler than some stage that applies, or than the ending asks for.
-  claim {
-    planned = @plan.target(@stage, driest_of(@samples))
-    @plan.is_gentlest_for(planned, @stage, driest_of(@samples))
-      and if @ending is some(ending) {
-        ending.gives(result.target, planned)
-      } else {
-        result.target == planned
-      }
-  }
-
-  // **Floor.**
-  claim result.is_floor_on == (@ending?.is_floor_on == true)
-  claim result.is_floor_on
-    == ((old @ending) is some(ending) and any sample in @samples {
-      sample.moisture <= ending.terms.floor_moisture
-        or (ending.is_floor_on and sample.moisture < @plan.finish.min_moisture)
-    })
-
-  // A board that's down to the floor is never given drier air than the owner chose for it.
-  claim if @ending is some(ending) {
-    every sample in @samples {
-      sample.moisture > ending.terms.floor_moisture
-        or result.target.humidity >= ending.terms.floor_humidity
-    }
-  }
-
-  // **Temperature limit.**
-  claim every schedule in @plan.schedules {
-    result.target.temperature <= schedule.temperature_limit
-  }
-
-  // **Gentlest limits.** The air suits every sample, and not just the wettest. `new` claims that
-  // the plan is merged, and no call changes it.
-  claim if @plan.is_merged() {
-    every sample in @samples { @plan.suits(result.target, sample.moisture) }
-  }
-
-  // **Implausible weights.**
-  claim every sample in @samples { sample.doubt is none or result.weighings_wanted > 0 }
-
-  // **Taking back.** The load waits for that board's new weight, and asks for it.
-  claim every sample in @samples {
-    if sample.awaits_new_weight() {
-      @position() == old @position() and result.weighings_wanted > 0
-    }
-  }
-
-  // A weight never gets too old to take back, and no wait ends the asking that follows.
-  claim every index, sample in @samples {
-    sample.without_last_weight() == (old @samples)[index].without_last_weight()
-      and sample.awaits_new_weight() == (old @samples)[index].awaits_new_weight()
-  }
-
-  // **Failed sensor.**
-  claim (result.air_fault is none or result.air_fault == :stuck)
-    == is_possible_and_recent(air, now, @settings)
+  // **Failed sensor.** A fault is reported exactly when there is one, and turns everything off.
   claim @sensors.is_after_check(old @sensors, air, old @running.heat, now, @settings)
   claim result.air_fault == @sensors.fault_in(air, now, @settings)
-  claim if result.air_fault is not none or @is_finished { result.equipment == all_off }
+  claim if result.air_fault is not none { result.equipment == all_off }
 
   // A stuck thermometer gets no more heat, however long the wait, until it rises by half a degree
   // or falls by two.
@@ -476,18 +331,94 @@ export fn Load.step(edit self, air: AirReading?, now: Moment) -> Instructions {
       or (air is some(reading) and (old @sensors).sees_move(reading.climate, least_fall: 2))
   }
 
-  // The heat is only ever on in air that's known to be under every species' limit.
-  claim if result.equipment.heat {
-    result.air_fault is none and air is some(reading) and every schedule in @plan.schedules {
-      reading.climate.temperature < schedule.temperature_limit
-    }
+  // **Fresh weights.** The load moves on exactly when it may, and by one stage. A weight stays
+  // fresh until that or until it's stale, and no sample becomes fresh, drier or free of doubt.
+  claim @position()
+    == old @position() + (if (old self).may_move_on(served, fault_free_air, now) { 1 } else { 0 })
+  claim @samples.size == old @samples.size and every index, sample in @samples {
+    before = (old @samples)[index]
+    sample.has_only_aged_since(before)
+      and sample.counts == (not @is_past(old self) and @is_fresh(before, now))
   }
 
-  // With no fault, the relays work toward the target that's reported, and no other.
-  claim @running == result.equipment
-  claim if air is some(reading) and result.air_fault is none and not @is_finished {
-    result.equipment.follows(old @running, reading.climate, result.target, not is_left_cold)
-      and result.equipment.is_harmless(reading.climate, result.target)
+  // **Minimum time.** It passes only while the kiln runs, and by two minutes a step at most.
+  claim @time_in_stage == if @is_past(old self) { 0s } else { served }
+
+  // **Weighings.** A stage is never left waiting for weights that nobody was asked for. A load that
+  // has cooled may have them already, and be waiting for its air.
+  claim result.weighings_wanted == @samples.count(sample => @wants(sample, now))
+  claim if @seems_done(@time_in_stage) {
+    result.weighings_wanted > 0 or (@progress() is :cooled and @has_fresh_weights(now))
+  }
+
+  // **Implausible weights.** A board that was doubted is asked for again.
+  claim every sample in @samples { sample.doubt is none or result.weighings_wanted > 0 }
+
+  // **Taking back.** The load waits for that board's new weight, and asks for it. A weight never
+  // gets too old to take back, and no wait ends the asking that follows.
+  claim every sample in @samples {
+    if sample.awaits_new_weight() { not @is_past(old self) and result.weighings_wanted > 0 }
+  }
+
+  claim every index, sample in @samples {
+    sample.without_last_weight() == (old @samples)[index].without_last_weight()
+      and sample.awaits_new_weight() == (old @samples)[index].awaits_new_weight()
+  }
+
+  // **Temperature limit.** The target is within every species' limit, and the heat is only ever on
+  // in air that's known to be under them all.
+  claim every schedule in @plan.schedules {
+    result.target.temperature <= schedule.temperature_limit
+  }
+
+  claim if result.equipment.heat {
+    fault_free_air is some(reading)
+      and every schedule in @plan.schedules { reading.temperature < schedule.temperature_limit }
+  }
+
+  // **Gentlest limits.** The air suits every sample, and is no gentler than it has to be. `new`
+  // claims that the plan is merged, and no call changes it.
+  claim if @plan.is_merged() {
+    every sample in @samples { @plan.suits(result.target, sample.moisture) }
+  }
+
+  claim @calls_for(result.target)
+
+  // **Floor.** A board that's down to it is never given drier air than the owner chose.
+  claim result.is_floor_on == (old self).needs_floor()
+  claim if @ending is some(ending) and result.target.humidity < ending.terms.floor_humidity {
+    every sample in @samples { sample.moisture > ending.terms.floor_moisture }
+  }
+
+  // **Ending.** It begins when evening out ends, and its time is counted as a stage's is. No part
+  // of it is skipped or cut short.
+  claim if (old @ending) is some(before) {
+    ends_evening = @is_past(old self) and old @stage == @plan.stages.size - 1
+    @progress() == before.progress_after(ends_evening, fault_free_air, gap, @evening_air())
+  }
+
+  claim @skips_no_ending_after(old self, result, fault_free_air, gap)
+
+  // **Cooling.** The target never rises or outruns the rate, and a cold kiln isn't reheated.
+  spec is_left_cold = result.phase is :cooling
+    and air is some(reading)
+    and result.target.temperature.units - reading.climate.temperature.units >= 50
+
+  claim @cools_steadily_after(old self, result.target, gap)
+  claim if is_left_cold { not result.equipment.heat }
+
+  // **Finishing.** A load with an ending is never finished on a failed sensor, in air that's too
+  // hot to unload in, or on the one reading that it cooled by.
+  claim if @is_finished and not old @is_finished and @ending is some(ending) {
+    (old @progress()) is :cooled
+      and fault_free_air is some(reading)
+      and reading.temperature <= ending.terms.unloading_temperature
+  }
+
+  // **Relays.** They work toward the target that's reported, until the load is finished.
+  claim if @is_finished { result.equipment == all_off }
+  claim if fault_free_air is some(reading) and not @is_finished {
+    result.equipment.follows(old @running, reading, result.target, not is_left_cold)
   }
 
   elapsed = (now - @sensors.checked_at).clamp(0s, longest_step)

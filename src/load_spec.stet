@@ -58,11 +58,29 @@ spec fn Load.takes_no_step_from(self, before: Load) -> Bool {
     and (@progress() == before.progress() or @progress() is :not_begun)
 }
 
+// Checks what `Load.step` returns, and `Load.phase`. They agree with the load as the step left it.
+spec fn Load.is_described_by(self, instructions: Instructions) -> Bool {
+  phase = instructions.phase
+  instructions.equipment == @running
+    and instructions.target == @target()
+    and instructions.stage == @stage
+    and instructions.stage_count == @plan.stages.size
+    and instructions.is_floor_on == (@ending?.is_floor_on == true)
+    and instructions.conditioning_left
+      == (if @progress() is :conditioning(left) { left } else { 0s })
+    and (phase is :drying) == (@stage < @plan.stages.size - 1)
+    and (phase is :conditioning) == (@progress() is :conditioning(_))
+    and (phase is :cooling) == (not @is_finished and @progress() is :cooling(_) | :cooled)
+    and (phase is :finished) == @is_finished
+}
+
 // Checks `Load.move_on`, which adds one to it. This is how many stages are behind the load. Its
 // ending counts as one more, since weights end that too.
 spec fn Load.position(self) -> Int {
   @stage + (if @progress() is :not_begun { 0 } else { 1 }) + (if @is_finished { 1 } else { 0 })
 }
+
+spec fn Load.is_past(self, before: Load) -> Bool { @position() > before.position() }
 
 // Checks `Load.is_ready_to_move_on` and `EndingState.may_finish`. `air` is none if the step has a
 // fault. Only the finish of an ending depends on it.
@@ -106,6 +124,64 @@ spec fn Load.wants(self, sample: Sample, now: Moment) -> Bool {
     or (not @is_finished
       and not @is_fresh(sample, now)
       and (@seems_done(@time_in_stage) or is_overdue))
+}
+
+// Checks `Load.target`. It's no gentler than some stage that applies, or than the ending asks for.
+spec fn Load.calls_for(self, target: Climate) -> Bool {
+  driest = driest_of(@samples)
+  planned = @plan.target(@stage, driest)
+  @plan.is_gentlest_for(planned, @stage, driest)
+    and if @ending is some(ending) { ending.gives(target, planned) } else { target == planned }
+}
+
+// Checks `Load.switch_floor`. A board is down to the floor, or the floor is on and a board is still
+// under the final range.
+spec fn Load.needs_floor(self) -> Bool {
+  @ending is some(ending) and any sample in @samples {
+    sample.moisture <= ending.terms.floor_moisture
+      or (ending.is_floor_on and sample.moisture < @plan.finish.min_moisture)
+  }
+}
+
+// Checks `Plan.evening_climate`.
+spec fn Load.evening_air(self) -> Climate { @plan.stages[@plan.stages.size - 1].climate }
+
+// Checks the order of an ending, without going by `EndingState.progress_after`. Conditioning starts
+// with its whole time, which runs no faster than the clock, and only cool air ends the cooling.
+spec fn Load.skips_no_ending_after(
+  self,
+  before: Load,
+  instructions: Instructions,
+  air: Climate?,
+  gap: Duration,
+) -> Bool {
+  ending = @ending else return true
+  match before.progress() {
+    :not_begun => not @is_finished
+      and (ending.progress is :not_begun
+        or instructions.conditioning_left.micros() == ending.terms.conditioning_time)
+    :conditioning(left) => not @is_finished and left - instructions.conditioning_left <= gap
+    :cooling(_) => ending.progress is :cooling(_)
+      or (air is some(reading)
+        and max(reading.temperature, instructions.target.temperature)
+          <= ending.terms.unloading_temperature)
+    :cooled => ending.progress is :cooled
+  }
+}
+
+// Checks `Load.target` from one step of cooling to the next. It starts at evening out's, never
+// rises, and never outruns the rate.
+spec fn Load.cools_steadily_after(self, before: Load, target: Climate, gap: Duration) -> Bool {
+  ending = @ending else return true
+  if ending.progress is :not_begun | :conditioning(_) { return true }
+
+  last = before.target().temperature
+  fall = @evening_air().temperature.units - target.temperature.units
+  match before.progress() {
+    :cooling(time) => target.temperature <= last and ending.terms.rate_allows(fall, time + gap)
+    :cooled => target.temperature == last
+    :not_begun | :conditioning(_) => fall == 0
+  }
 }
 
 // Checks `Load.put_sample_and_maybe_go_back`. If the load went back, it's in a stage that this
