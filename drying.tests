@@ -45,100 +45,6 @@ fn evening_load() -> Load {
   load
 }
 
-test "the wettest sample decides" {
-  var load = load_of([20, 33])
-  expect load.round([18, 30.1], 24h).stage == 0
-
-  instructions = load.round([18, 30], 25h)
-  expect instructions.stage == 1
-  expect instructions.target == Climate { temperature: 45, humidity: 85 }
-}
-
-// Its schedule is cooler from 30% down, and damper from 20% down. The last stage is never reached.
-fn easing_load(moistures: [Percent]) -> Load {
-  easing = Schedule {
-    temperature_limit: 60,
-    stages: [
-      fixtures.stage(60, 40, until: 30),
-      fixtures.stage(40, 40, until: 20),
-      fixtures.stage(50, 55, until: 12),
-      fixtures.stage(30, 90, until: 8),
-    ],
-  }
-
-  Load.new([easing], moistures.map(tested_at), furniture, Settings {}, at(0h))
-}
-
-test "wood that's past a harsh early stage is spared its air, even beside wetter wood" {
-  targets: List<(Percent, Celsius, Percent)> = [
-    (30.1, 60, 40),
-    (30, 40, 40),
-    (20.1, 40, 40),
-    (20, 40, 55),
-    (9, 40, 55),
-  ]
-  for (driest, temperature, humidity) in targets {
-    var mixed = easing_load([35, driest]), alone = easing_load([driest])
-    expect mixed.step_at(0h).target == Climate { temperature, humidity }
-    expect alone.step_at(0h).target == Climate { temperature, humidity }
-  }
-}
-
-test "the heat stops as soon as one sample dries into a cooler stage" {
-  var load = easing_load([35, 30.1])
-  expect load.step(air_at(0m, 45), at(0m)).equipment.heat
-  expect load.weigh(1, grams_at(30), at(1m)) == :accepted(30)
-  expect not load.step(air_at(1m, 45), at(1m)).equipment.heat
-}
-
-test "the moisture tests alone advance nothing" {
-  var load = load_of([15, 15], Settings { min_stage_time: 0s })
-  expect load.step_at(0h).stage == 0 and load.step_at(1000h).stage == 0
-}
-
-test "every sample's weight has to be fresh, even the driest's" {
-  var load = load_of([20, 33])
-  (delay, stage) = each((2h, 1), (2h + 1s, 0))
-  load.run_until(24h)
-  _ = load.weigh(0, grams_at(18), at(24h))
-  _ = load.weigh(1, grams_at(30), at(24h + delay))
-  expect load.step_at(24h + delay).stage == stage
-}
-
-test "a round of weights advances only one stage" {
-  var load = load_of([15, 15], Settings { min_stage_time: 0s })
-  expect load.round([15, 15], 1h).stage == 1
-  expect load.step_at(1h).stage == 1
-}
-
-test "a stage lasts its minimum time" {
-  var load = load_of([15, 15])
-  expect load.round([15, 15], 11h).stage == 0
-  load.run_until(12h - 1s)
-  expect load.stage == 0 and load.step_at(12h).stage == 1
-  expect load.round([15, 15], 23h).stage == 1
-}
-
-test "a clock that reads 1970 for one step doesn't cut the stage short" {
-  var load = load_of([15])
-  _ = load.step_at(Moment.epoch() - at(0h))
-  _ = load.step_at(1m)
-  expect load.round([15], 1m).stage == 0
-}
-
-test "a load isn't evened out by sitting in a kiln that's off" {
-  var load = evening_load()
-  if each(true, false) {
-    load = Load.restore(load.save())
-  } else {
-    for minute in 0..24 * 60 { _ = load.step(none, at(48h + 1m * minute)) }
-  }
-
-  _ = load.step_at(72h)
-  expect load.round([11, 10], 72h).phase == :evening_out
-  expect load.round([11, 10], 84h).phase == :finished
-}
-
 test "an implausible weight holds the load until the board is weighed again" {
   var load = load_of([31])
   load.run_until(24h)
@@ -240,45 +146,6 @@ test "nor does it undo the stop at an earlier sudden change" {
   load.run_until(72h)
   expect load.weigh(0, 2500, at(72h)) == :weigh_again(:sudden_loss)
   expect load.weigh(0, 2640, at(72h)) == :accepted(32)
-}
-
-test "a sample that takes up water sends the load back" {
-  var load = load_of([31, 20])
-  expect load.round([29, 20], 24h).stage == 1
-  _ = load.weigh(0, grams_at(30.1), at(48h))
-  expect load.step_at(48h).stage == 0
-}
-
-test "a stage that the load goes back to lasts its minimum time again" {
-  var load = load_of([31])
-  expect load.round([30], 24h).stage == 1
-  load.run_until(48h)
-  if each(true, false) {
-    _ = load.weigh(0, grams_at(30.1), at(48h))
-  } else {
-    load.retest(0, tested_at(30.1), at(48h))
-  }
-
-  expect load.round([30], 60h - 1s).stage == 0
-  expect load.step_at(60h).stage == 1
-}
-
-test "evening out lasts until the driest sample has come up" {
-  var load = evening_load()
-  expect load.step_at(48h).target == Climate { temperature: 55, humidity: 68 }
-  expect load.round([11.5, 9.9], 72h).phase == :evening_out
-  expect load.round([11.5, 10], 96h).phase == :finished
-  expect load.weigh(0, grams_at(13), at(120h)) fails :already_finished
-  expect load.retest(0, tested_at(13), at(120h)) fails :already_finished
-  expect load.step_at(120h).phase == :finished
-}
-
-test "weights don't become fresh again when a clock that was set back catches up" {
-  var load = load_of([15])
-  expect load.round([15], 12h - 1m).stage == 0
-  expect load.step(air_at(-100h, 40), at(-100h)).stage == 0
-  expect load.step_at(12h).stage == 0
-  expect load.round([15], 12h).stage == 1
 }
 
 test "a load that can't be dried is refused" {
@@ -433,12 +300,6 @@ test "a board that lost a tenth of its wood is believed again after a new test" 
   expect load.step_at(48h).stage == 1
 }
 
-test "a test that finds much wetter wood sends the load back as far as it needs" {
-  var load = evening_load()
-  load.retest(1, tested_at(27), at(50h))
-  expect load.step_at(50h).stage == 1
-}
-
 test "a bad test is refused" {
   var load = load_of([30])
   expect load.retest(0, tested_at(-1), at(1h)) fails :bad_test
@@ -458,19 +319,6 @@ test "a retest dated next year is refused, and the next day's weight is believed
 }
 
 const warming = Equipment { heat: true, vent: false, humidify: true }
-
-test "the relays aim at the current stage's target, from the step that enters it" {
-  var load = load_of([12, 8])
-  targets: List<(Celsius, Percent)> = [(45, 85), (50, 60), (55, 40), (55, 68)]
-  for index, (temperature, humidity) in targets {
-    now = 12h * (index + 1)
-    load.run_until(now)
-    _ = load.weigh(0, grams_at(12), at(now))
-    _ = load.weigh(1, grams_at(8), at(now))
-    expect load.step(air_at(now, temperature - 1, humidity - 3), at(now)).equipment == warming
-    expect load.step(air_at(now, temperature, humidity), at(now)).equipment == all_off
-  }
-}
 
 test "a failed sensor turns everything off, until the next good reading" {
   failures: List<(AirReading?, AirFault)> = [
@@ -612,15 +460,6 @@ test "a steady temperature with the heat off is no fault" {
   for hour in 0..5 {
     expect load.step(air_at(1h * hour, 40), at(1h * hour)).air_fault is none
   }
-}
-
-test "nothing runs once the load is finished" {
-  var load = evening_load()
-  expect load.step(air_at(49h, 30, 65), at(49h)).equipment == warming
-  expect load.round([11, 10], 72h).phase == :finished
-
-  instructions = load.step(air_at(73h, 35, 65), at(73h))
-  expect instructions.equipment == all_off and instructions.air_fault is none
 }
 
 test "a restored load keeps its stage, its estimates and its doubts" {
@@ -822,42 +661,6 @@ test "a save that's cut short or damaged anywhere is refused" {
 
   // This is the right checksum for no bytes.
   expect Load.restore([0, 0, 0, 0]) fails :unreadable
-}
-
-type Minutes = Int where 1 <= it <= 40
-type Spell = running(Minutes) | no_sensor(Minutes) | power_cut(Minutes) | clock_jump(i16)
-
-test "a stage gets its minimum time in a running kiln, whatever interrupts it" (
-  spells: List<Spell>,
-) {
-  // This wood is ready for every stage and is weighed all the time, so only the minimum holds it.
-  var load = load_of([11], Settings { min_stage_time: 1h })
-  var clock = 0m, stage = 0, ran_for = 0m, gaps = 0
-  for spell in spells {
-    (steps, interval) = match spell {
-      :running(minutes) | :no_sensor(minutes) => (minutes, 1m)
-      :power_cut(minutes) => (1, 1m * minutes)
-      :clock_jump(hours) => (1, 1h * hours)
-    }
-
-    if spell is :power_cut(_) { load = Load.restore(load.save()) }
-    if spell is :power_cut(_) | :clock_jump(_) { gaps += 1 }
-    for _ in 0..steps {
-      clock += interval
-      if spell is :running(_) { ran_for += interval }
-      _ = load.weigh(0, grams_at(11), at(clock))
-      next = load.step(if spell is :no_sensor(_) { none } else { air_at(clock, 60) }, at(clock))
-      if next.stage == stage and next.phase is not :finished {
-        expect ran_for < 1h
-        continue
-      }
-
-      // The start of a gap can't be told from a step that came a little late.
-      expect ran_for + 2m * gaps >= 1h
-      if next.phase is :finished { return }
-      (stage, ran_for, gaps) = (next.stage, 0m, 0)
-    }
-  }
 }
 
 type Hours = Int where 0 <= it <= 30

@@ -21,6 +21,9 @@ pub fn imbuia() -> Schedule {
   Schedule { temperature_limit: 65, stages: [stage(45, 85, until: 25), stage(58, 35, until: 8)] }
 }
 
+// Together, their drying stages end at 30%, 25%, 20% and 12%, and stage 4 evens the load out.
+pub fn two_species() -> List<Schedule> { [peroba(), imbuia()] }
+
 // Peroba is at least as gentle at every moisture.
 pub fn hardy() -> Schedule {
   Schedule {

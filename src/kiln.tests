@@ -2,7 +2,8 @@
 
 import ../drying { Instructions, Load, Verdict }
 import ./ending { Ending }
-import ./fixtures { at, furniture, grams_at, peroba, tested_at }
+import ./equipment { Equipment }
+import ./fixtures { at, furniture, grams_at, peroba, tested_at, two_species }
 import ./sample { Grams }
 import ./schedule { Schedule }
 import ./sensors { AirReading }
@@ -30,6 +31,11 @@ pub fn new_load(
 }
 
 pub fn air(temperature: Celsius, humidity: Percent) -> Climate { Climate { temperature, humidity } }
+
+// Every stage in these tests calls for heat in this air.
+pub const cold_air = air(25, 80)
+
+pub const warming = Equipment { heat: true, vent: false, humidify: true }
 
 // `last` is what the last step returned. `clock` counts as `at` does, and is the time of that step
 // unless a test has set it since. A reading of none always means that the sensors gave no answer.
@@ -84,4 +90,21 @@ pub fn Kiln.round(edit self, moistures: [Percent], wait: Duration = 1m) {
   @step_at(@clock + wait, @last.target)
 }
 
+// Runs to that time, and then has a round whose step comes at once.
+pub fn Kiln.round_at(edit self, clock: Duration, moistures: [Percent]) {
+  @run_to(clock)
+  @round(moistures, wait: 0s)
+}
+
 pub fn Kiln.restart(edit self) { @load = Load.restore(@load.save()) }
+
+// Two species, with boards at 12% and 8%. It has just begun to even out, at 48 hours.
+pub fn evening_kiln() -> Kiln {
+  var kiln = Kiln(new_load([12, 8], species: two_species()))
+  for stage in 1..=4 {
+    kiln.round_at(12h * stage, [12, 8])
+    expect kiln.last.stage == stage
+  }
+
+  kiln
+}
