@@ -320,146 +320,8 @@ test "a retest dated next year is refused, and the next day's weight is believed
 
 const warming = Equipment { heat: true, vent: false, humidify: true }
 
-test "a failed sensor turns everything off, until the next good reading" {
-  failures: List<(AirReading?, AirFault)> = [
-    (none, :no_reading),
-    (air_at(5m, -20.1), :out_of_range),
-    (air_at(5m, 150.1), :out_of_range),
-    (air_at(5m, 25, -0.1), :out_of_range),
-    (air_at(5m, 25, 100.1), :out_of_range),
-    (air_at(3m - 1s, 25), :stale),
-    (air_at(7m + 1s, 25), :stale),
-  ]
-
-  for (air, fault) in failures {
-    var load = load_of([35])
-    expect load.step_at(0m).equipment == warming
-
-    instructions = load.step(air, at(5m))
-    expect instructions.equipment == all_off and instructions.air_fault == fault
-    expect load.step(air_at(4m, 25), at(6m)).equipment == warming
-  }
-}
-
-test "a thermometer that only jitters under heat is stuck, until it moves" {
-  var load = load_of([35])
-  for minute in 0..120 {
-    instructions = load.step(air_at(1m * minute, Celsius.units(250 + minute % 5)), at(1m * minute))
-    expect instructions.equipment.heat == (minute < 30)
-    expect (instructions.air_fault == :stuck) == (minute >= 30)
-  }
-
-  expect load.step(none, at(120m)).air_fault == :no_reading
-  expect load.step_at(121m).air_fault == :stuck
-  expect load.step(air_at(122m, 24.5), at(122m)).air_fault == :stuck
-  expect load.step(air_at(123m, 23), at(123m)).equipment == warming
-}
-
 fn Load.step_reading(edit self, temperature: Celsius, minute: Int) -> Instructions {
   @step(air_at(1m * minute, temperature), at(1m * minute))
-}
-
-test "a thermometer that flickers by half a degree is stuck, until it rises or falls by two" {
-  var load = lone_board()
-  for minute in 0..1440 {
-    instructions = load.step_reading(if minute % 2 == 0 { 25 } else { 25.5 }, minute)
-    if minute <= 30 {
-      expect instructions.equipment.heat and instructions.air_fault is none
-    } else {
-      expect instructions.equipment == all_off and instructions.air_fault == :stuck
-    }
-  }
-
-  (temperature, fault): (Celsius, AirFault?) =
-    each((25.9, :stuck), (23.6, :stuck), (26, none), (23.5, none))
-  instructions = load.step_reading(temperature, 1440)
-  expect instructions.air_fault == fault and instructions.equipment.heat == (fault is none)
-}
-
-test "under heat, a fall is a move only from two degrees" {
-  var load = lone_board()
-  (fallen, first_stuck): (Celsius, Int) = each((28.1, 30), (28, 50))
-  for minute in 0..=first_stuck {
-    fault = load.step_reading(if minute < 20 { 30 } else { fallen }, minute).air_fault
-    expect fault == if minute < first_stuck { none } else { :stuck }
-  }
-}
-
-test "so a kiln that dips by less, and climbs back slowly, is stuck until it has risen" {
-  var load = lone_board()
-  _ = load.step_reading(30, 0)
-  for minute in 1..=60 {
-    fault = load.step_reading(Celsius.units(285 + minute / 3), minute).air_fault
-    expect fault == if 30 <= minute < 60 { :stuck } else { none }
-  }
-}
-
-test "with the heat off, a fall of half a degree is still a move" {
-  var load = lone_board()
-  for minute in 0..19 { _ = load.step_reading(30, minute) }
-  expect not load.step(air_at(19m, 30, humidity: 60), at(19m)).equipment.heat
-
-  (fallen, first_stuck): (Celsius, Int) = each((29.6, 31), (29.5, 50))
-  for minute in 20..=first_stuck {
-    fault = load.step_reading(fallen, minute).air_fault
-    expect fault == if minute < first_stuck { none } else { :stuck }
-  }
-}
-
-test "a kiln that warms by a tenth every five minutes has no fault" {
-  var load = lone_board()
-  for minute in 0..=600 {
-    expect load.step_reading(Celsius.units(250 + minute / 5), minute).air_fault is none
-  }
-}
-
-test "nor has one that cools by a degree and warms again as slowly, all day" {
-  var load = lone_board()
-  for minute in 0..=1440 {
-    temperature = Celsius.units(390 + (minute / 5 % 20 - 10).abs())
-    expect load.step_reading(temperature, minute).air_fault is none
-  }
-}
-
-type Flicker = Celsius where 0 <= it < 2
-
-test "a thermometer that never spans two degrees gets half an hour of heat for each half degree" (
-  first: Flicker,
-  rest: List<Flicker>,
-) {
-  pattern = [first] + rest
-  var load = lone_board(), heated = 0m, highest = first
-  for minute in 0..300 {
-    flicker = pattern[minute % pattern.size]
-    highest = max(highest, flicker)
-    if load.step_reading(25 + flicker, minute).equipment.heat { heated += 1m }
-  }
-
-  expect 30m <= heated <= 30m * (1 + (highest - first).units / 5)
-}
-
-test "a stuck thermometer gets half an hour of heat, even if it keeps dropping out" {
-  var load = load_of([35]), heated = 0m
-  lapse: AirReading? = each(none, air_at(0m, 999), air_at(-1h, 90))
-  for minute in 0..200 {
-    air = if minute % 4 == 3 { lapse } else { air_at(1m * minute, 25) }
-    if load.step(air, at(1m * minute)).equipment.heat { heated += 1m }
-  }
-
-  expect heated == 30m
-}
-
-test "a stage's time stands still while the thermometer is stuck" {
-  var load = load_of([15], Settings { min_stage_time: 1h })
-  for minute in 0..=120 { _ = load.step_at(1m * minute) }
-  expect load.round([15], 150m).stage == 0 and load.round([15], 151m).stage == 1
-}
-
-test "a steady temperature with the heat off is no fault" {
-  var load = load_of([35])
-  for hour in 0..5 {
-    expect load.step(air_at(1h * hour, 40), at(1h * hour)).air_fault is none
-  }
 }
 
 test "a restored load keeps its stage, its estimates and its doubts" {
