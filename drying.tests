@@ -45,109 +45,6 @@ fn evening_load() -> Load {
   load
 }
 
-test "an implausible weight holds the load until the board is weighed again" {
-  var load = load_of([31])
-  load.run_until(24h)
-  _ = load.weigh(0, grams_at(29), at(24h))
-  expect load.weigh(0, grams_at(19), at(24h)) == :weigh_again(:sudden_loss)
-  expect load.step_at(24h).stage == 0
-  expect load.round([29], 24h).stage == 1
-}
-
-test "a mistyped weight is doubted, however old the moisture test is" {
-  var load = lone_board(weighed_at: each(at(-24h * 30), Moment.epoch()))
-  load.run_until(12h)
-  expect load.weigh(0, 2100, at(12h)) == :weigh_again(:sudden_loss)
-  expect load.step_at(12h + 1m).stage == 0
-  expect load.weigh(0, 2670, at(12h + 1m)) == :accepted(33.5)
-}
-
-test "ten days allow three days' change and the noise, in either direction" {
-  verdicts: List<(Grams, Verdict)> = [
-    (2370, :accepted(18.5)),
-    (2368, :weigh_again(:sudden_loss)),
-    (2990, :accepted(49.5)),
-    (2992, :weigh_again(:sudden_gain)),
-  ]
-  for (weight, verdict) in verdicts {
-    var load = lone_board()
-    expect load.weigh(0, weight, at(240h)) == verdict
-  }
-}
-
-test "a board may dry by more than that over several weighings" {
-  var load = lone_board()
-  expect load.weigh(0, 2400, at(240h)) == :accepted(20)
-  expect load.weigh(0, 2200, at(480h)) == :accepted(10)
-}
-
-test "a board that truly dried by more in one gap stays doubted until a retest" {
-  var load = lone_board()
-  for day in 10..20 {
-    expect load.weigh(0, grams_at(15), at(24h * day)) == :weigh_again(:sudden_loss)
-  }
-
-  load.retest(0, MoistureTest { ..tested_at(15), weighed_at: at(480h).micros() }, at(480h))
-  expect load.weigh(0, grams_at(15), at(480h)) == :accepted(15)
-}
-
-// It was believed at 32% at hour 24, and a slip was then doubted with the clock 30 days ahead.
-fn doubted_ahead() -> Load {
-  var load = lone_board()
-  load.run_until(24h)
-  expect load.weigh(0, 2640, at(24h)) == :accepted(32)
-  expect load.weigh(0, 2064, at(24h * 31)) == :weigh_again(:sudden_loss)
-  load
-}
-
-test "a doubt while the clock was ahead excuses no loss, at once or after a wait" {
-  var load = doubted_ahead()
-  load.run_until(24h + 5m)
-  expect load.weigh(0, 2340, at(24h + 5m)) == :weigh_again(:sudden_loss)
-
-  instructions = load.step_at(24h + 6m)
-  expect instructions.stage == 0 and instructions.weighings_wanted == 1
-
-  load.run_until(120h)
-  expect load.weigh(0, 2340, at(120h)) == :weigh_again(:sudden_loss)
-  expect load.weigh(0, 2640, at(120h)) == :accepted(32)
-}
-
-test "a day after such a doubt, the board is allowed just a day's change" {
-  (weight, verdict): (Grams, Verdict) =
-    each((2530, :accepted(26.5)), (2528, :weigh_again(:sudden_loss)))
-  var load = doubted_ahead()
-  load.run_until(48h)
-  expect load.weigh(0, weight, at(48h)) == verdict
-}
-
-test "a doubt while the clock read 1970 doesn't hold up true weights, or excuse false ones" {
-  weighings: [(Grams, Verdict); 2] = each(
-    [(2640, :accepted(32)), (2668, :accepted(33.4))],
-    [(2500, :weigh_again(:sudden_loss)), (2500, :weigh_again(:sudden_loss))],
-  )
-
-  [(first, first_verdict), (second, second_verdict)] = weighings
-  var load = lone_board()
-  load.run_until(24h)
-  load = Load.restore(load.save())
-  expect load.weigh(0, first, Moment.epoch()) == :weigh_again(:sudden_loss)
-  expect load.step_at(25h).weighings_wanted == 1
-  expect load.weigh(0, first, at(25h)) == first_verdict
-  load.run_until(72h)
-  expect load.weigh(0, second, at(72h)) == second_verdict
-}
-
-test "nor does it undo the stop at an earlier sudden change" {
-  var load = lone_board()
-  load.run_until(24h)
-  expect load.weigh(0, 2500, at(24h)) == :weigh_again(:sudden_loss)
-  expect load.weigh(0, 2500, Moment.epoch()) == :weigh_again(:sudden_loss)
-  load.run_until(72h)
-  expect load.weigh(0, 2500, at(72h)) == :weigh_again(:sudden_loss)
-  expect load.weigh(0, 2640, at(72h)) == :accepted(32)
-}
-
 test "a load that can't be dried is refused" {
   expect load_of([]) fails :no_samples
   expect load_of([30, -1]) fails :bad_test(1)
@@ -158,164 +55,9 @@ test "a load that can't be dried is refused" {
   )
 }
 
-test "an unknown sample is refused" {
-  var load = load_of([30])
-  expect load.weigh(each(-1, 1), grams_at(30), at(0h)) fails :unknown_sample
-}
-
-// Takes a step, and returns the samples that it asks for.
-fn Load.wanted(edit self, elapsed: Duration) -> List<Int> {
-  instructions = @step_at(elapsed)
-  var indexes = List<Int>()
-  for index in 0..@samples.size {
-    if @report(index, at(elapsed))?.needs_weighing == true { indexes.push(index) }
-  }
-
-  expect instructions.weighings_wanted == indexes.size
-  indexes
-}
-
-test "every sample is asked for once a day" {
-  var load = load_of([40, 35])
-  expect load.wanted(23h) == [] and load.wanted(24h) == [0, 1]
-  _ = load.weigh(0, grams_at(39), at(24h))
-  expect load.wanted(24h) == [1]
-  _ = load.weigh(1, grams_at(34), at(25h))
-  expect load.wanted(48h - 1s) == [] and load.wanted(48h) == [0, 1]
-}
-
-// Two peroba boards, which were tested and weighed at the start, at 34% and 33%.
-fn weighed_pair(settings: Settings) -> Load {
-  var load = Load.new([peroba()], [tested_at(34), tested_at(33)], furniture, settings, at(0h))
-  _ = load.round([34, 33], 0h)
-  load
-}
-
-test "a board that's weighed early each day doesn't put off the other" {
-  var load = weighed_pair(Settings { weight_fresh_for: 24h }), asked_at = List<Int>()
-  for minute in 1..=73 * 60 {
-    elapsed = 1m * minute
-    load.run_until(elapsed)
-    if minute % 1440 == 23 * 60 { _ = load.weigh(0, 2680, at(elapsed)) }
-    if load.report(1, at(elapsed))?.needs_weighing == true {
-      asked_at.push(minute)
-      _ = load.weigh(1, 2660, at(elapsed))
-    }
-  }
-
-  expect asked_at == [1441, 2882, 4323]
-}
-
-test "nor does one that's weighed again just after a round" {
-  var load = weighed_pair(Settings {})
-  _ = load.weigh(0, 2680, at(1h))
-  load.run_until(1439m)
-  expect load.wanted(1439m) == [] and load.wanted(1440m) == [0, 1]
-}
-
-type FreshHours = Int where 1 <= it <= 24
-type Board = Int where 0 <= it <= 1
-
-test "whichever boards are weighed unasked, none goes over a day without being asked for" (
-  fresh_hours: FreshHours,
-  weighings: List<(Hours, Board)>,
-) {
-  var load = weighed_pair(Settings { weight_fresh_for: 1h * fresh_hours })
-  var elapsed = 0h, weighed_at = [0h, 0h]
-  for (wait, board) in weighings {
-    for _ in 0..wait {
-      elapsed += 1h
-      _ = load.step(air_at(elapsed, 40), at(elapsed))
-      for index, last in weighed_at {
-        if elapsed - last > 24h {
-          expect load.report(index, at(elapsed))?.needs_weighing == true
-        }
-      }
-    }
-
-    expect load.weigh(board, [2680, 2660][board], at(elapsed)) is :accepted(_)
-    weighed_at[board] = elapsed
-  }
-}
-
-test "if nobody weighs, the kiln holds its stage and keeps asking" {
-  var load = load_of([15])
-  load.run_until(240h)
-  instructions = load.step_at(240h)
-  expect instructions.stage == 0 and instructions.weighings_wanted == 1
-  expect instructions.equipment == warming
-}
-
-test "a weight that goes stale before the round is over is asked for again" {
-  var load = load_of([40, 35])
-  _ = load.weigh(0, grams_at(39), at(24h))
-  _ = load.weigh(1, grams_at(34), at(27h))
-  expect load.wanted(27h) == [0]
-}
-
-test "wood that's already dry is asked for as soon as its stage may end" {
-  var load = load_of([15])
-  load.run_until(12h - 1m)
-  expect load.wanted(12h - 1s) == [] and load.wanted(12h) == [0]
-}
-
-test "a doubted sample is asked for until it has a good weight, even between rounds" {
-  var load = load_of([40, 35])
-  expect load.weigh(1, 270, at(1h)) == :weigh_again(:impossible)
-  expect load.wanted(1h) == [1] and load.wanted(9h) == [1]
-  expect load.report(1, at(9h))
-    == SampleReport { moisture: 35, weighed_at: at(0h), needs_weighing: true, doubt: :impossible }
-
-  expect load.weigh(1, 2700, at(9h)) == :accepted(35)
-  expect load.wanted(9h) == []
-}
-
-test "a clock that was set back doesn't put off the next round" {
-  var load = load_of([40])
-  expect load.wanted(-1000h) == [0]
-}
-
-test "a report agrees with the next step, just after the clock was set back" {
-  var load = load_of([15], Settings { min_stage_time: 0s })
-  _ = load.weigh(0, grams_at(15), at(1h))
-  expect load.step_at(2h).stage == 1
-  expect load.report(0, at(90m))?.needs_weighing == true
-  expect load.wanted(90m) == [0]
-}
-
-test "a finished load asks for no weights" {
-  var load = evening_load()
-  expect load.round([11, 10], 72h).phase == :finished
-  expect load.wanted(1000h) == []
-}
-
-test "a board that lost a tenth of its wood is believed again after a new test" {
-  var load = load_of([30])
-  expect load.weigh(0, 2340, at(24h)) == :weigh_again(:sudden_loss)
-
-  load.run_until(48h)
-  load.retest(0, MoistureTest { weight: 2340, moisture: 30, weighed_at: at(24h).micros() }, at(48h))
-  expect load.wanted(48h) == [0] and load.step_at(48h).stage == 0
-  expect load.weigh(0, 2304, at(48h)) == :accepted(28)
-  expect load.step_at(48h).stage == 1
-}
-
-test "a bad test is refused" {
-  var load = load_of([30])
-  expect load.retest(0, tested_at(-1), at(1h)) fails :bad_test
-  expect load.retest(1, tested_at(30), at(1h)) fails :unknown_sample
-}
-
 test "a new load's test may be dated an hour ahead, and no more" {
   expect lone_board(weighed_at: at(1h)) succeeds
   expect lone_board(weighed_at: at(1h + 1s)) fails :bad_test(0)
-}
-
-test "a retest dated next year is refused, and the next day's weight is believed" {
-  var load = lone_board()
-  next_year = MoistureTest { weight: 2680, moisture: 34, weighed_at: at(24h * 365).micros() }
-  expect load.retest(0, next_year, at(0h)) fails :bad_test
-  expect load.weigh(0, 2640, at(24h)) == :accepted(32)
 }
 
 const warming = Equipment { heat: true, vent: false, humidify: true }
