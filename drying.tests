@@ -45,21 +45,6 @@ fn evening_load() -> Load {
   load
 }
 
-test "a load that can't be dried is refused" {
-  expect load_of([]) fails :no_samples
-  expect load_of([30, -1]) fails :bad_test(1)
-  expect load_of([30], Settings { weight_fresh_for: each(0s, 25h) }) fails :bad_settings
-  expect load_of([30], Settings { max_daily_change: 0 }) fails :bad_settings
-  expect Load.new([], [tested_at(30)], furniture, Settings {}, at(0h)) fails :bad_plan(
-    :no_schedules
-  )
-}
-
-test "a new load's test may be dated an hour ahead, and no more" {
-  expect lone_board(weighed_at: at(1h)) succeeds
-  expect lone_board(weighed_at: at(1h + 1s)) fails :bad_test(0)
-}
-
 const warming = Equipment { heat: true, vent: false, humidify: true }
 
 fn Load.step_reading(edit self, temperature: Celsius, minute: Int) -> Instructions {
@@ -267,79 +252,6 @@ test "a save that's cut short or damaged anywhere is refused" {
   expect Load.restore([0, 0, 0, 0]) fails :unreadable
 }
 
-type Hours = Int where 0 <= it <= 30
-type Change = Percent where -7 <= it <= 2
-
-// Two samples' moistures change by these amounts. With none, a sample isn't weighed.
-data Visit { after: Hours, changes: [Change?; 2], restarts: Bool }
-
-// What the owner would write down about a sample.
-data Logged { moisture: Percent, good_weight_at: Duration? = none }
-
-// Takes a step, and checks it against the logbook.
-fn Load.checked_step(edit self, logbook: [Logged], elapsed: Duration) {
-  stage = @stage
-  instructions = @step(air_at(elapsed, 60), at(elapsed))
-  if instructions.stage > stage or instructions.phase is :finished {
-    for entry in logbook {
-      expect entry.good_weight_at is some(time) and elapsed - time <= 2h
-    }
-  }
-
-  wettest = max(logbook[0].moisture, logbook[1].moisture)
-  for schedule in [peroba(), imbuia()] {
-    expect instructions.target.temperature <= schedule.temperature_limit
-    own = schedule.stages.first_where(each => each.until < wettest) else continue
-    expect instructions.target.temperature <= own.climate.temperature
-    expect instructions.target.humidity >= own.climate.humidity
-  }
-
-  if instructions.phase is :finished { expect logbook.all(entry => 10 <= entry.moisture <= 12) }
-}
-
-// The visits begin at 48 hours, and the kiln runs between them.
-fn Load.pay_visits(edit self, visits: [Visit]) {
-  var logbook = @samples.map(sample => Logged { moisture: sample.moisture })
-  var elapsed = 48h
-  @run_until(elapsed)
-  for visit in visits {
-    for _ in 0..60 * visit.after {
-      elapsed += 1m
-      @checked_step(logbook, elapsed)
-      if @is_finished { return }
-    }
-
-    if visit.restarts { self = Load.restore(@save()) }
-    for index, change in visit.changes {
-      moisture = logbook[index].moisture + (change else continue)
-      if @weigh(index, grams_at(moisture), at(elapsed)) is :accepted(_) {
-        logbook[index] = Logged { moisture, good_weight_at: elapsed }
-      } else {
-        logbook[index].good_weight_at = none
-      }
-    }
-
-    @checked_step(logbook, elapsed)
-    if @is_finished { return }
-  }
-}
-
-test "the load never gets ahead of the owner's logbook" (
-  is_nearly_done: Bool,
-  visits: List<Visit>,
-) {
-  // Random visits seldom take a wet load all the way, so some runs start near the end.
-  var load = if is_nearly_done { evening_load() } else { load_of([31, 26]) }
-  load.pay_visits(visits)
-}
-
-test "a stage may end between two visits, while the first one's weights are fresh" {
-  var load = evening_load()
-  load.pay_visits([
-    Visit { after: 1, changes: [0.1, none], restarts: false },
-    Visit { after: 10, changes: [-0.1, 0], restarts: false },
-    Visit { after: 3, changes: [none, none], restarts: false },
-  ])
-
-  expect load.stage == 4 and load.time_in_stage == 1h
-}
+// The logbook's tests need these between steps, where no call gives them.
+pub fn stage_of(load: Load) -> Size { load.stage }
+pub fn time_in_stage(load: Load) -> Duration { load.time_in_stage }

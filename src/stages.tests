@@ -7,6 +7,19 @@ import ./schedule { Schedule }
 import ./settings { Settings }
 import ./units { Celsius, Percent }
 
+test "a load that can't be dried is refused" {
+  expect new_load([]) fails :no_samples
+  expect new_load([30, -1]) fails :bad_test(1)
+  expect new_load([30], Settings { weight_fresh_for: each(0s, 25h) }) fails :bad_settings
+  expect new_load([30], Settings { max_daily_change: 0 }) fails :bad_settings
+  expect new_load([30], species: []) fails :bad_plan(:no_schedules)
+}
+
+test "a new load's test may be dated an hour ahead, and no more" {
+  expect new_load([34], tested: at(1h)) succeeds
+  expect new_load([34], tested: at(1h + 1s)) fails :bad_test(0)
+}
+
 test "the wettest sample decides when a stage ends" {
   var kiln = Kiln(new_load([20, 33], species: two_species()))
   kiln.round_at(24h, [18, 30.1])
