@@ -1,73 +1,58 @@
-import ./src/fixtures { at, furniture, grams_at, imbuia, peroba, tested_at }
-import ./src/units { Celsius }
+// These test saves, both today's and every earlier release's. They're here because they look at a
+// load's private fields. The other tests of a whole load are in src/, by subject.
 
-// Its drying stages end at 30%, 25%, 20% and 12%, and stage 4 evens it out to between 10% and 12%.
-fn load_of(moistures: [Percent], settings: Settings = Settings {}) -> Load {
-  Load.new([peroba(), imbuia()], moistures.map(tested_at), furniture, settings, at(0h))
-}
+import ./src/fixtures { at, grams_at, tested_at, two_species }
+import ./src/kiln { Kiln, air, cold_air, evening_kiln, new_load, warming }
 
-// One peroba board, which was tested at 2680 g and 34% at that time.
-fn lone_board(weighed_at: Moment = at(0h)) -> Load {
-  calibration = MoistureTest { weight: 2680, moisture: 34, weighed_at: weighed_at.micros() }
-  Load.new([peroba()], [calibration], furniture, Settings {}, at(0h))
-}
-
-fn Load.step_at(edit self, elapsed: Duration) -> Instructions {
-  @step(air_at(elapsed, 25), at(elapsed))
-}
-
-fn air_at(elapsed: Duration, temperature: Celsius, humidity: Percent = 80) -> AirReading {
-  AirReading { climate: Climate { temperature, humidity }, taken_at: at(elapsed).micros() }
-}
-
-// Takes a step each minute up to that time, with the air on target.
-fn Load.run_until(edit self, elapsed: Duration) {
-  while @sensors.checked_at < at(elapsed) {
-    now = min(@sensors.checked_at + 1m, at(elapsed))
-    _ = @step(AirReading { climate: @target(), taken_at: now.micros() }, now)
-  }
-}
-
-// Runs the kiln until that time, weighs every sample, and then takes a step.
-fn Load.round(edit self, moistures: [Percent], elapsed: Duration) -> Instructions {
-  @run_until(elapsed)
-  for index, moisture in moistures {
-    expect @weigh(index, grams_at(moisture), at(elapsed)) == :accepted(moisture)
-  }
-
-  @step_at(elapsed)
-}
-
-// It has just begun to even out, at 48 hours.
-fn evening_load() -> Load {
-  var load = load_of([12, 8])
-  for stage in 1..=4 { expect load.round([12, 8], 12h * stage).stage == stage }
-  load
-}
-
-const warming = Equipment { heat: true, vent: false, humidify: true }
-
-fn Load.step_reading(edit self, temperature: Celsius, minute: Int) -> Instructions {
-  @step(air_at(1m * minute, temperature), at(1m * minute))
-}
+// The logbook's tests need these between steps, where no call gives them.
+pub fn stage_of(load: Load) -> Size { load.stage }
+pub fn time_in_stage(load: Load) -> Duration { load.time_in_stage }
 
 test "a restored load keeps its stage, its estimates and its doubts" {
-  var load = evening_load()
-  load.run_until(49h)
-  expect load.weigh(0, grams_at(5), at(49h)) == :weigh_again(:sudden_loss)
+  var kiln = evening_kiln()
+  kiln.run_to(49h)
+  expect kiln.weigh(0, grams_at(5)) == :weigh_again(:sudden_loss)
 
-  var restored = Load.restore(load.save())
+  var restored = copy kiln
+  restored.restart()
   for index in 0..2 {
-    expect restored.report(index, at(50h)) == load.report(index, at(50h))
+    expect restored.load.report(index, at(50h)) == kiln.load.report(index, at(50h))
   }
 
-  expect restored.step_at(50h) == load.step_at(50h)
-  expect restored.weigh(0, grams_at(5), at(500h)) == :weigh_again(:sudden_loss)
+  kiln.step_at(50h, cold_air)
+  restored.step_at(50h, cold_air)
+  expect restored.last == kiln.last
+  expect restored.load.weigh(0, grams_at(5), at(500h)) == :weigh_again(:sudden_loss)
+}
+
+test "a power cut neither counts as heating nor keeps weights fresh" {
+  var kiln = Kiln(new_load([15], species: two_species()))
+  kiln.round_at(12h - 1m, [15])
+  kiln.step_at(12h - 1m, cold_air)
+  expect kiln.last.equipment == warming
+
+  kiln.restart()
+  kiln.step_at(24h, cold_air)
+  expect kiln.last.equipment == warming
+  expect kiln.last.stage == 0 and kiln.last.weighings_wanted == 1
+}
+
+test "a save that's cut short or damaged anywhere is refused" {
+  saved = evening_kiln().load.save()
+  for position in 0..saved.size {
+    var damaged = copy saved
+    damaged[position] ^= 1
+    expect Load.restore(damaged) fails :damaged
+    expect Load.restore(saved[..position]) fails :damaged
+  }
+
+  // This is the right checksum for no bytes.
+  expect Load.restore([0, 0, 0, 0]) fails :unreadable
 }
 
 // No setting has its default, and nor does anything else that a save holds.
 fn busy_load() -> Load {
-  var load = load_of([31, 20], Settings {
+  settings = Settings {
     weigh_every: 20h,
     weight_fresh_for: 3h,
     min_stage_time: 6h,
@@ -75,13 +60,19 @@ fn busy_load() -> Load {
     max_daily_change: 4,
     air_fresh_for: 90s,
     stuck_after: 20m,
-  })
+  }
 
-  expect load.round([29, 19], 24h).stage == 1
-  expect load.weigh(0, grams_at(29.1), at(24h + 5m)) == :accepted(29.1)
-  expect load.weigh(1, grams_at(9), at(24h + 5m)) == :weigh_again(:sudden_loss)
-  expect load.step_at(24h + 10m).equipment == warming
-  load
+  var kiln = Kiln(new_load([31, 20], settings, two_species()))
+  kiln.round_at(24h, [29, 19])
+  expect kiln.last.stage == 1
+  kiln.step_at(24h, cold_air)
+
+  kiln.clock = 24h + 5m
+  expect kiln.weigh(0, grams_at(29.1)) == :accepted(29.1)
+  expect kiln.weigh(1, grams_at(9)) == :weigh_again(:sudden_loss)
+  kiln.step_at(24h + 10m, cold_air)
+  expect kiln.last.equipment == warming
+  kiln.load
 }
 
 test "a restored load is wholly the one that was saved, with its relays off" {
@@ -89,8 +80,11 @@ test "a restored load is wholly the one that was saved, with its relays off" {
   expect Load.restore(load.save()) == Load { ..load, running: all_off }
 }
 
-// The first release wrote this. Don't write it again, since a load may be in the kiln during an
-// upgrade, and the round trip would still hold if the format changed at both ends.
+// Earlier releases wrote the saves from here on. Don't write any of them again, since a load may be
+// in the kiln during an upgrade, and the round trip would still hold if the format changed at both
+// ends.
+
+// The first release wrote this, from `busy_load`.
 const first_release_save: [u8] = embed "golden/busy_load.bin"
 
 test "a save from the first release is still read" {
@@ -109,69 +103,75 @@ test "a save from the first release is still read" {
   }
 }
 
-test "a sample from that save is judged by its last weight" {
+test "a sample in the first release's save is judged by its last weight" {
   var load = Load.restore(first_release_save)
   expect load.weigh(0, grams_at(28.6), at(25h)) == :weigh_again(:sudden_loss)
   expect load.weigh(0, grams_at(28.7), at(25h)) == :accepted(28.7)
 }
 
-// The first and the second release wrote one each, so don't write these again either. Three boards
-// were tested at 34%, with dates of 0, a month before the start and a year after it. The
-// thermometer has just been called stuck at 25.0, at minute 30.
+// The first and the second release wrote one each. Three boards were tested at 34%, with dates of
+// 0, a month before the start and a year after it. The thermometer has just been called stuck at
+// 25.0, at minute 30.
 const first_odd_dates: [u8] = embed "golden/odd_dates_first_release.bin"
 const second_odd_dates: [u8] = embed "golden/odd_dates_second_release.bin"
 
-test "a save from either earlier release opens, whatever its tests' dates" {
-  var load = Load.restore(each(first_odd_dates, second_odd_dates))
+test "a save from the first or second release opens, whatever its tests' dates" {
+  load = Load.restore(each(first_odd_dates, second_odd_dates))
   for index, weighed_at in [Moment.epoch(), at(-24h * 30), at(24h * 365)] {
     expect load.report(index, at(31m))
       == SampleReport { moisture: 34, weighed_at, needs_weighing: false, doubt: none }
   }
 
-  expect load.step_at(31m).air_fault == :stuck
+  expect Kiln(load, 31m, cold_air).last.air_fault == :stuck
 }
 
-test "a thermometer that was stuck in such a save has to fall by two degrees" {
-  var load = Load.restore(each(first_odd_dates, second_odd_dates))
-  expect load.step_reading(23.1, 31).air_fault == :stuck
-  expect load.step_reading(23, 32).equipment.heat
+test "a thermometer that the first or second release saved as stuck has to fall by two degrees" {
+  var kiln = Kiln(Load.restore(each(first_odd_dates, second_odd_dates)), 31m, air(23.1, 80))
+  expect kiln.last.air_fault == :stuck
+  kiln.step(air(23, 80))
+  expect kiln.last.equipment.heat
 }
 
-test "an old test in such a save allows only three days' change" {
+test "an old test that the first or second release saved allows only three days' change" {
   var load = Load.restore(each(first_odd_dates, second_odd_dates))
   index = each(0, 1)
   expect load.weigh(index, 2368, at(1h)) == :weigh_again(:sudden_loss)
   expect load.weigh(index, 2370, at(1h)) == :accepted(18.5)
 }
 
-test "a future test in such a save allows only the noise, until a retest" {
+test "a future test that the first or second release saved allows only the noise, until a retest" {
   var load = Load.restore(each(first_odd_dates, second_odd_dates))
   expect load.weigh(2, 2640, at(24h)) == :weigh_again(:sudden_loss)
   load.retest(2, tested_at(34), at(24h))
   expect load.weigh(2, 2640, at(24h)) == :accepted(32)
 }
 
-// The third release, the last without endings, wrote these, so don't write them again. Two peroba
-// boards are at 12% and 10%, with no minimum stage time, a minute before the start and at it.
+// The third release, the last without endings, wrote these. Two peroba boards are at 12% and 10%,
+// with no minimum stage time, a minute before the start and at it.
 const third_evening_out: [u8] = embed "golden/evening_out_third_release.bin"
 const third_finished: [u8] = embed "golden/finished_third_release.bin"
 
 test "a load that the third release was evening out finishes straight after that" {
-  var load = Load.restore(third_evening_out)
-  expect load.step_at(0m).phase == :evening_out
-  expect load.round([12, 10], 1m).phase == :finished
+  var kiln = Kiln(Load.restore(third_evening_out))
+  expect kiln.last.phase == :evening_out
+  kiln.round_at(1m, [12, 10])
+  expect kiln.last.phase == :finished
 }
 
-test "a load that it finished stays finished, with its target" {
+test "a load that the third release finished stays finished, with its target" {
+  kiln = Kiln(Load.restore(third_finished), 1m, cold_air)
+  expect kiln.last.phase == :finished and kiln.last.equipment == all_off
+  expect kiln.last.target == air(55, 68)
+}
+
+test "a load that the third release finished refuses a taking back before anything else" {
   var load = Load.restore(third_finished)
-  instructions = load.step_at(1m)
-  expect instructions.phase == :finished and instructions.equipment == all_off
-  expect instructions.target == Climate { temperature: 55, humidity: 68 }
+  expect load.take_back(each(-1, 0, 1, 2)) fails :already_finished
 }
 
-// The fourth release, the last that couldn't take a weight back, wrote this, so don't write it
-// again. It has an ending. Two peroba boards were tested at 34% and 33%, and believed at 29% and
-// 32% a day later. A minute after that, the first was doubted at 32%.
+// The fourth release, the last that couldn't take a weight back, wrote this. It has an ending. Two
+// peroba boards were tested at 34% and 33%, and believed at 29% and 32% a day later. A minute after
+// that, the first was doubted at 32%.
 const fourth_mistyped: [u8] = embed "golden/mistyped_fourth_release.bin"
 
 test "a save from the fourth release keeps its estimates and its doubt" {
@@ -182,7 +182,7 @@ test "a save from the fourth release keeps its estimates and its doubt" {
     == SampleReport { moisture: 32, weighed_at: at(24h), needs_weighing: false, doubt: none }
 }
 
-test "an earlier release's save has nothing to take back" {
+test "a save from the first four releases has nothing to take back" {
   var load = Load.restore(
     each(first_release_save, first_odd_dates, second_odd_dates, third_evening_out, fourth_mistyped)
   )
@@ -192,20 +192,20 @@ test "an earlier release's save has nothing to take back" {
   expect load == before
 }
 
-test "its next believed weight can be taken back" {
+test "the next believed weight after a first or fourth release's save can be taken back" {
   (saved, estimate): ([u8], Percent) = each((first_release_save, 29.1), (fourth_mistyped, 29))
   var load = Load.restore(saved)
   expect load.weigh(0, grams_at(28.8), at(25h)) == :accepted(28.8)
   expect load.take_back(0) == estimate
 }
 
-// The fifth release, the last in which every sudden change stopped the allowance, wrote this, so
-// don't write it again. Three peroba boards were tested at 34%, and each was doubted at 32%. The
-// first and the last were doubted in 1970, and the last was then believed at 33.8% at hour 24. The
-// second was believed at 33% at hour 24, and then doubted with the clock at hour 12.
+// The fifth release, the last in which every sudden change stopped the allowance, wrote this. Three
+// peroba boards were tested at 34%, and each was doubted at 32%. The first and the last were
+// doubted in 1970, and the last was then believed at 33.8% at hour 24. The second was believed at
+// 33% at hour 24, and then doubted with the clock at hour 12.
 const fifth_clock_behind: [u8] = embed "golden/clock_behind_fifth_release.bin"
 
-test "a doubt that an earlier release made with the clock behind doesn't stop the allowance" {
+test "a doubt that the fifth release made with the clock behind doesn't stop the allowance" {
   var load = Load.restore(fifth_clock_behind)
   expect load.take_back(2) == 34
   for index in 0..3 {
@@ -214,7 +214,7 @@ test "a doubt that an earlier release made with the clock behind doesn't stop th
   }
 }
 
-test "the next sudden change does stop it" {
+test "a sudden change stops the allowance after the fifth release's doubt with the clock behind" {
   var load = Load.restore(fifth_clock_behind)
   index = each(0, 1)
   expect load.weigh(index, 2400, at(48h)) == :weigh_again(:sudden_loss)
@@ -222,36 +222,14 @@ test "the next sudden change does stop it" {
   expect load.weigh(index, 2640, at(480h)) == :accepted(32)
 }
 
-test "a finished load refuses a taking back before anything else" {
-  var load = evening_load()
-  expect load.round([11, 10], 72h).phase == :finished
-  if each(true, false) { load = Load.restore(third_finished) }
-  expect load.take_back(each(-1, 0, 1, 2)) fails :already_finished
+// The fifth release wrote this as the load began. It has an ending, one board at 12%, and both
+// peroba and the hardy species, which would now make four stages.
+const fifth_six_stages: [u8] = embed "golden/six_stages_fifth_release.bin"
+
+test "a load that the fifth release gave six stages keeps them" {
+  var kiln = Kiln(Load.restore(fifth_six_stages))
+  kiln.restart()
+  kiln.tend_to(721m * 6, 2240)
+  expect kiln.last.stage_count == 6
+  expect kiln.last.phase == :conditioning and kiln.last.conditioning_left == 6h
 }
-
-test "a power cut neither counts as heating nor keeps weights fresh" {
-  var load = load_of([15])
-  expect load.round([15], 12h - 1m).equipment == warming
-
-  var restored = Load.restore(load.save())
-  instructions = restored.step_at(24h)
-  expect instructions.equipment == warming
-  expect instructions.stage == 0 and instructions.weighings_wanted == 1
-}
-
-test "a save that's cut short or damaged anywhere is refused" {
-  saved = evening_load().save()
-  for position in 0..saved.size {
-    var damaged = copy saved
-    damaged[position] ^= 1
-    expect Load.restore(damaged) fails :damaged
-    expect Load.restore(saved[..position]) fails :damaged
-  }
-
-  // This is the right checksum for no bytes.
-  expect Load.restore([0, 0, 0, 0]) fails :unreadable
-}
-
-// The logbook's tests need these between steps, where no call gives them.
-pub fn stage_of(load: Load) -> Size { load.stage }
-pub fn time_in_stage(load: Load) -> Duration { load.time_in_stage }

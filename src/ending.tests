@@ -499,17 +499,6 @@ test "a hardier species neither delays conditioning nor narrows the gain" {
   expect kiln.last.phase == :conditioning and kiln.last.conditioning_left == 29m
 }
 
-// The fifth release wrote this as that load began, so don't write it again.
-const fifth_six_stages: [u8] = embed "../golden/six_stages_fifth_release.bin"
-
-test "such a load in an earlier release's save keeps its six stages" {
-  var kiln = Kiln(Load.restore(fifth_six_stages))
-  kiln.restart()
-  kiln.tend_to(721m * 6, 2240)
-  expect kiln.last.stage_count == 6
-  expect kiln.last.phase == :conditioning and kiln.last.conditioning_left == 6h
-}
-
 test "a board that's too dry sends the load to the stage that suits the wettest" {
   var kiln = cooling_kiln()
   kiln.round([13, 9.9])

@@ -2,7 +2,7 @@
 
 import ../drying { Instructions, Load, SampleReport }
 import ./fixtures { at, furniture, grams_at, peroba, tested_at }
-import ./kiln { Kiln }
+import ./kiln { Kiln, evening_kiln }
 import ./sample { Grams, MoistureTest }
 import ./sensors { AirReading }
 import ./settings { Settings }
@@ -100,6 +100,13 @@ test "neither a moisture test nor a doubted weight can be taken back" {
   load.retest(1, tested_at(33), at(1h))
   expect load.take_back(1) fails :nothing_to_take_back
   expect load.take_back(each(2, -1)) fails :unknown_sample
+}
+
+test "a finished load refuses a taking back before anything else" {
+  var kiln = evening_kiln()
+  kiln.round_at(72h, [11, 10])
+  expect kiln.last.phase == :finished
+  expect kiln.load.take_back(each(-1, 0, 1, 2)) fails :already_finished
 }
 
 test "the other boards keep their estimates and their doubts" {
