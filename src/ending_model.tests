@@ -3,10 +3,9 @@
 
 import ../drying { Load, Phase }
 import ./ending { Ending }
-import ./fixtures { at, furniture, grams_at, peroba, tested_at }
-import ./sample { MoistureTest }
+import ./fixtures { at, grams_at, peroba, tested_at }
+import ./kiln { new_load, no_minimum_time }
 import ./sensors { AirReading }
-import ./settings { Settings }
 import ./units { Celsius, Climate, Percent }
 
 // `fresh_from` is none if the board has no weight that counts, and `earlier` if it has none to
@@ -184,7 +183,7 @@ fn Pair.undergo(edit self, event: Event) {
     :round => @round()
     :weighing(index, moisture) => @weigh(index, moisture)
     :retest(index, moisture) => {
-      @load.retest(index, MoistureTest { ..tested_at(moisture), weighed_at: @now.micros() }, @now)
+      @load.retest(index, tested_at(moisture, @now), @now)
       @model.believe(index, Board { moisture })
     }
     :take_back(index) => if @model.boards[index].earlier is some(moisture) {
@@ -226,10 +225,8 @@ test "a load agrees with the model whatever happens, and can always be finished"
 
   var schedule = peroba()
   schedule.stages[1].until = 13
-  tests = [tested_at(12), tested_at(10)]
-  settings = Settings { min_stage_time: 0s }
   var pair = Pair {
-    load: Load.new_with_ending([schedule], tests, furniture, terms, settings, at(0h)),
+    load: new_load([12, 10], no_minimum_time, [schedule], terms),
     model: Model { terms, boards: [Board { moisture: 12 }, Board { moisture: 10 }] },
     now: at(0h),
   }

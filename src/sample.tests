@@ -55,7 +55,7 @@ test "neither repeating a sudden loss nor waiting makes it believable" {
   }
 }
 
-test "nor does another bad reading in between" {
+test "another bad reading in between doesn't make a sudden loss believable" {
   var sample = board(35)
   expect sample.doubt_of(grams_at(25), 24h) == :sudden_loss
 
@@ -104,7 +104,7 @@ test "a weighing while the clock read 1970 doesn't excuse the next one" {
   expect sample.doubt_of(grams_at(5), 1h) == :sudden_loss
 }
 
-test "nor does one that the first release saved, which counts as made at the board's test" {
+test "a weight that was believed before the board's test counts as made at that test" {
   var sample = Sample { ..board(35), weighed_at: Moment.epoch() }
   expect sample.doubt_of(grams_at(34.4), -24h) == :sudden_loss
   expect sample.doubt_of(grams_at(29.4), 24h) == :sudden_loss
@@ -168,7 +168,7 @@ test "a weight is believed just if it fits every weight that was believed before
 type Days = Int where -2 <= it <= 40
 type Leap = Percent where -30 <= it <= 30
 
-test "and after days or weeks, just if it's also within 15.5 points of the estimate" (
+test "after days or weeks, a weight that fits is believed just within 15.5 points of the estimate" (
   weighings: List<(Days, Leap)>,
 ) {
   check_verdicts(weighings.map(((days, leap)) => (days * 24 * 60, leap)))
@@ -177,7 +177,7 @@ test "and after days or weeks, just if it's also within 15.5 points of the estim
 type Hours = Int where -100 <= it <= 100
 type Drift = Percent where -12 <= it <= 12
 
-test "and likewise if the clock jumps by days in either direction" (
+test "a weight is believed just if it fits, even if the clock jumps by days in either direction" (
   weighings: List<(Hours, Drift)>,
 ) {
   check_verdicts(weighings.map(((hours, drift)) => (hours * 60, drift)))

@@ -23,7 +23,7 @@ test "each setting is usable up to its limit" {
   expect settings.is_usable()
 }
 
-test "and no further" {
+test "a setting that's past its limit isn't usable" {
   settings = each(
     Settings { weight_fresh_for: each(0s, 24h + 1us) },
     Settings { min_stage_time: -1us },
