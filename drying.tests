@@ -98,8 +98,8 @@ test "a save from the first release is still read" {
   for index, sample in restored.samples {
     expect restored.report(index, at(25h)) == load.report(index, at(25h))
     original = load.samples[index]
-    expect (sample.calibration, sample.counts, sample.jumped_at)
-      == (original.calibration, original.counts, original.jumped_at)
+    expect (sample.calibration, sample.counts, sample.stopped_at)
+      == (original.calibration, original.counts, original.stopped_at)
   }
 }
 

@@ -72,7 +72,8 @@ fn History.most_change(self, time: Moment, settings: Settings) -> Int {
   settings.max_daily_change.units * max(time.seconds() - @as_of.seconds(), 0)
 }
 
-// The moisture moves by no more than the noise, plus the daily change for the time in between.
+// Checks `History.allows`. The moisture moves by no more than the noise, plus the daily change for
+// the time in between.
 spec fn could_change(
   from: Percent,
   start: Moment,

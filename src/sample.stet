@@ -29,13 +29,18 @@ const furthest_test_ahead: Duration = 1h
 // One weighing is allowed at most this many days' change, or else a long gap would excuse any slip.
 const most_days_of_change = 3
 
-// The parts of a sample that come back when a weight is taken back.
+// What a new weight is judged against: those that were believed, and when the change that's allowed
+// since then stopped growing, if it has.
+data Allowance { history: History, stopped_at: Moment? }
+
+// The parts of a sample that come back when a weight is taken back. A sample can't just hold one of
+// these in their place, since that would change the saved bytes.
 data Snapshot {
   moisture: Percent,
   weighed_at: Moment,
   doubt: Doubt?,
-  jumped_at: Moment?,
-  merged: History?,
+  stopped_at: Moment?,
+  history: History?,
 }
 
 // Whether a sample's last believed weight can be taken back.
@@ -56,18 +61,28 @@ pub type Sample {
   pub readonly counts: Bool = false,
   // Why the latest weight wasn't believed, if it wasn't.
   pub readonly doubt: Doubt? = none,
-  // The earliest time, by the clock, of a sudden change since the last weight that was believed.
-  // An earlier release may have saved one from a clock that was behind, which `stopped_at` ignores.
-  pub readonly jumped_at: Moment? = none,
-  // None if that last weight is all that's known, as after a test or in the first release's saves.
-  merged: History? = none,
+  // When the allowance stopped growing, if it has. That's the earliest time, by the clock, of a
+  // sudden change since the last weight that was believed.
+  pub readonly stopped_at: Moment? = none,
+  // None if that last weight is all that's known, as after a test. Read this and `stopped_at`
+  // through `allowance`, which mends what earlier releases saved in them.
+  history: History? = none,
   undo: Undo = :unavailable,
 }
   claim @calibration.weight > 0 and is_moisture(@calibration.moisture) and is_moisture(@moisture)
   claim if @undo is :available(earlier) { is_moisture(earlier.moisture) }
   claim if @undo is :used { not @counts }
 
-pub Sample is Bytes
+// Saves keep the names that these fields first had.
+pub Sample is Bytes {
+  stopped_at as "jumped_at"
+  history as "merged"
+}
+
+Snapshot is Bytes {
+  stopped_at as "jumped_at"
+  history as "merged"
+}
 
 // Returns none if the test's numbers are impossible, or it's dated too far ahead.
 pub fn Sample.from_test(calibration: MoistureTest, now: Moment) -> Sample? {
@@ -107,7 +122,7 @@ pub fn Sample.weigh(edit self, weight: Grams, now: Moment, settings: Settings) {
   claim @is_after_weighing(old self, weight, now, settings)
   claim if @doubt is not none { @holds_out_against(weight, old self, now, settings) }
   claim if @doubt is none {
-    @history() == (old self).history().plus(@moisture, now, settings)
+    @allowance().history == (old self).allowance().history.plus(@moisture, now, settings)
   }
 
   // **Taking back.**
@@ -127,27 +142,51 @@ pub fn Sample.weigh(edit self, weight: Grams, now: Moment, settings: Settings) {
 
   // The allowance stops growing at a sudden change. Otherwise a board that lost a corner would be
   // believed after a few days, and taken for drier than it is from then on.
-  history = @history()
-  until = min(now, @stopped_at() else now)
-  if @is_leap(moisture, settings) or not history.allows(moisture, until, settings) {
+  allowance = @allowance()
+  stopped_at = min(now, allowance.stopped_at else now)
+  if @is_leap(moisture, settings) or not allowance.history.allows(moisture, stopped_at, settings) {
     @doubt = if moisture < @moisture { :sudden_loss } else { :sudden_gain }
-
-    // A clock that's behind allows no change, so it gets true weights doubted too.
-    if now >= history.as_of { @jumped_at = until }
+    if allowance.can_stop_at(now) { @stopped_at = stopped_at }
     return
   }
 
-  merged = history.plus(moisture, now, settings)
+  history = allowance.history.plus(moisture, now, settings)
   undo = Undo.available(@snapshot())
-  self = Sample { calibration: @calibration, moisture, weighed_at: now, counts: true, merged, undo }
+  self = Sample {
+    calibration: @calibration,
+    moisture,
+    weighed_at: now,
+    counts: true,
+    history,
+    undo,
+  }
 }
 
 // Returns the sample as it was just before its last believed weight, or none if that can't be taken
 // back. The weight before it isn't fresh again, since it may have advanced a stage already.
 pub fn Sample.without_last_weight(self) -> Sample? {
   :available(earlier) = @undo else return none
-  Snapshot { moisture, weighed_at, doubt, jumped_at, merged } = earlier
-  Sample { calibration: @calibration, moisture, weighed_at, doubt, jumped_at, merged, undo: :used }
+  Sample {
+    calibration: @calibration,
+    moisture: earlier.moisture,
+    weighed_at: earlier.weighed_at,
+    doubt: earlier.doubt,
+    stopped_at: earlier.stopped_at,
+    history: earlier.history,
+    undo: :used,
+  }
+}
+
+// This and `without_last_weight` are the only code that lists a snapshot's fields. If either left
+// one out, `keeps_way_back` wouldn't be proved.
+fn Sample.snapshot(self) -> Snapshot {
+  Snapshot {
+    moisture: @moisture,
+    weighed_at: @weighed_at,
+    doubt: @doubt,
+    stopped_at: @stopped_at,
+    history: @history,
+  }
 }
 
 // Says whether a weight was taken back, with no believed weight or new test since.
@@ -164,55 +203,61 @@ pub fn Sample.needs_weighing(self, is_round_due: Bool, now: Moment, settings: Se
 // The moisture estimate stays, but it takes a new weight for the sample to be fresh again.
 pub fn Sample.expire(edit self) { @counts = false }
 
-fn Sample.snapshot(self) -> Snapshot {
-  Sample { moisture, weighed_at, doubt, jumped_at, merged, .. } = self
-  Snapshot { moisture, weighed_at, doubt, jumped_at, merged }
+fn Sample.allowance(self) -> Allowance {
+  // The claims on `weigh` go by this function, so a slip here would change them too.
+  claim result.history.as_of == max(@calibration.weighed_at, @history?.as_of else @weighed_at)
+  claim result.stopped_at
+    == if @stopped_at is some(time) and time < result.history.as_of { none } else { @stopped_at }
+
+  history = @history else History.new(@moisture, @weighed_at)
+  Allowance { history, stopped_at: @stopped_at }.repaired(tested_at: @calibration.weighed_at)
 }
 
-// The first release may have saved a weight from before the board's test, which counts as made
-// then.
-fn Sample.history(self) -> History {
-  (@merged else History.new(@moisture, @weighed_at)).no_earlier_than(@calibration.weighed_at)
-}
+// A clock that's behind the history allows no change, so it gets true weights doubted too. Such a
+// doubt mustn't stop the allowance.
+fn Allowance.can_stop_at(self, time: Moment) -> Bool { time >= @history.as_of }
 
-// Returns the time at which the allowance stopped growing, if it has.
-fn Sample.stopped_at(self) -> Moment? {
-  claim result
-    == if @jumped_at is some(time) and @is_clock_behind(time) { none } else { @jumped_at }
+// Mends what only an earlier release can have saved. It changes nothing that this one works out.
+fn Allowance.repaired(self, tested_at: Moment) -> Allowance {
+  // The first release could believe a weight from before the board's test. It counts as made then.
+  var repaired = Allowance { ..self, history: @history.no_earlier_than(tested_at) }
 
-  time = try @jumped_at
-  if time < @history().as_of { none } else { time }
+  // The first five stopped the allowance even when the clock was behind.
+  if @stopped_at is some(time) and not repaired.can_stop_at(time) { repaired.stopped_at = none }
+  repaired
 }
 
 // Says whether this moisture is too far from the estimate for one weighing, however long the gap.
 fn Sample.is_leap(self, moisture: Percent, settings: Settings) -> Bool {
   proved require is_moisture(moisture) and settings.is_usable()
 
-  allowance = settings.weighing_noise + settings.max_daily_change * most_days_of_change
-  not -allowance <= moisture - @moisture <= allowance
+  limit = settings.weighing_noise + settings.max_daily_change * most_days_of_change
+  not -limit <= moisture - @moisture <= limit
 }
 
+// Checks which weights `Sample.weigh` believes, and `Sample.is_leap`.
 pub spec fn Sample.is_plausible(self, weight: Grams, now: Moment, settings: Settings) -> Bool {
   moisture = @estimate(weight) else return false
   change = (moisture.units - @moisture.units).abs()
   change <= settings.weighing_noise.units + 3 * settings.max_daily_change.units
     and @could_weigh(weight, now, settings)
-    and @could_weigh(weight, @stopped_at() else now, settings)
+    and @could_weigh(weight, @allowance().stopped_at else now, settings)
 }
 
-// This time is earlier than the board's test, or than some weight that was believed since.
+// Checks `Allowance.can_stop_at`. This time is earlier than the board's test, or than some weight
+// that was believed since.
 pub spec fn Sample.is_clock_behind(self, time: Moment) -> Bool {
-  time < @calibration.weighed_at or time < @history().as_of
+  time < @calibration.weighed_at or time < @allowance().history.as_of
 }
 
 // By then, the board has had time to reach this weight from each one that was believed.
 pub spec fn Sample.could_weigh(self, weight: Grams, time: Moment, settings: Settings) -> Bool {
   moisture = @estimate(weight) else return false
-  settings.is_usable() and @history().allows(moisture, time, settings)
+  settings.is_usable() and @allowance().history.allows(moisture, time, settings)
 }
 
-// A plausible weight is taken. Any other only records why it wasn't, and the earliest jump
-// while the clock wasn't behind.
+// Checks `Sample.weigh`. A plausible weight is taken. Any other only records why it wasn't, and the
+// earliest sudden change while the clock wasn't behind.
 pub spec fn Sample.is_after_weighing(
   self,
   before: Sample,
@@ -228,15 +273,15 @@ pub spec fn Sample.is_after_weighing(
       weighed_at: now,
       counts: true,
       doubt: none,
-      jumped_at: none,
-      merged: before.history().plus(moisture, now, settings),
+      stopped_at: none,
+      history: before.allowance().history.plus(moisture, now, settings),
       undo: :available(before.snapshot()),
     }
   } else {
     doubt: Doubt = if moisture < before.moisture { :sudden_loss } else { :sudden_gain }
-    earliest = min(now, before.stopped_at() else now)
-    jumped_at = if before.is_clock_behind(now) { before.jumped_at } else { earliest }
-    self == Sample { ..before, doubt, jumped_at }
+    earliest = min(now, before.allowance().stopped_at else now)
+    stopped_at = if before.is_clock_behind(now) { before.stopped_at } else { earliest }
+    self == Sample { ..before, doubt, stopped_at }
   }
 }
 
@@ -258,6 +303,7 @@ spec fn Sample.rules_out(self, weight: Grams, settings: Settings) -> Bool {
   every time: Moment { not @is_plausible(weight, time, settings) }
 }
 
+// Checks what `Sample.from_test` returns.
 pub spec fn Sample.is_just_tested(self, calibration: MoistureTest) -> Bool {
   @calibration
       == Calibration { weight: calibration.weight, moisture: @moisture, weighed_at: @weighed_at }
@@ -265,12 +311,13 @@ pub spec fn Sample.is_just_tested(self, calibration: MoistureTest) -> Bool {
     and @weighed_at.micros() == calibration.weighed_at
     and not @counts
     and @doubt is none
-    and @jumped_at is none
+    and @stopped_at is none
     and @without_last_weight() is none
     and not @awaits_new_weight()
-    and @history() == History.new(@moisture, @weighed_at)
+    and @allowance().history == History.new(@moisture, @weighed_at)
 }
 
+// Checks which tests `Sample.from_test` refuses.
 pub spec fn MoistureTest.is_possible(self, now: Moment) -> Bool {
   @weight > 0
     and 0 <= @moisture <= 500
@@ -278,12 +325,14 @@ pub spec fn MoistureTest.is_possible(self, now: Moment) -> Bool {
     and time - now <= 1h
 }
 
+// Checks `Sample.expire`.
 pub spec fn Sample.has_only_aged_since(self, before: Sample) -> Bool {
   self == before or self == Sample { ..before, counts: false }
 }
 
-// After a weighing, a believed weight can be taken back without a trace. A doubted one changes
-// neither what a taking back would give, nor whether the board is waiting after one.
+// Checks `Sample.snapshot` and `Sample.without_last_weight`. After a weighing, a believed weight
+// can be taken back without a trace. A doubted one changes neither what a taking back would give,
+// nor whether the board is waiting after one.
 pub spec fn Sample.keeps_way_back(self, before: Sample) -> Bool {
   if @doubt is none {
     not @awaits_new_weight()
