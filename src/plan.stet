@@ -55,6 +55,93 @@ pub fn Plan.new(schedules: [Schedule], finish: Finish) -> Plan fails BadPlan {
   Plan { schedules, finish, stages }
 }
 
+fn drying_stages(schedules: [Schedule], final_moisture: Percent) -> List<Stage> {
+  proved require schedules.size > 0
+  proved require every schedule in schedules { schedule.reaches(final_moisture) }
+  claim every index in 0..result.size { is_gentle(result, index, schedules) }
+  claim every index in 0..result.size { is_called_for(result, index, schedules) }
+  claim every index in 0..result.size { is_gentlest_throughout(result, index, schedules) }
+  claim every index in 1..result.size { result[index].climate != result[index - 1].climate }
+  claim result.size > 0 and result[result.size - 1].until == final_moisture
+
+  var stages = List<Stage>()
+  loop {
+    // Each stage is gentle enough as it's added, whatever comes after it.
+    invariant every index in 0..stages.size { is_gentle(stages, index, schedules) }
+    invariant every index in 0..stages.size { is_gentlest_throughout(stages, index, schedules) }
+    invariant stages.is_empty() or stages[stages.size - 1].until > final_moisture
+    decreases (
+      if stages.is_empty() { 1 } else { 0 },
+      (stages.last()?.until else final_moisture).units - final_moisture.units,
+    )
+
+    until = next_end(schedules, stages.last()?.until, final_moisture)
+    climate = gentlest_climate(schedules, until)
+
+    // With the same air, the stage before just goes on to here.
+    if stages.last()?.climate == climate { _ = stages.pop() }
+    stages.push(Stage { climate, until })
+    if until == final_moisture { return stages }
+  }
+}
+
+// Returns the next moisture below `previous` at which a schedule's stage, or the drying, ends.
+fn next_end(schedules: [Schedule], previous: Percent?, final_moisture: Percent) -> Percent {
+  claim result >= final_moisture
+  claim result == final_moisture or previous is none or (previous is some(start) and result < start)
+  claim every schedule in schedules {
+    every stage in schedule.stages {
+      stage.until <= result or (previous is some(start) and stage.until >= start)
+    }
+  }
+
+  var end = final_moisture
+  for schedule in schedules {
+    for stage in schedule.stages {
+      if previous is some(start) and stage.until >= start { continue }
+      end = max(end, stage.until)
+    }
+  }
+
+  end
+}
+
+// Returns the lowest temperature and the highest humidity that any schedule gives to wood that's
+// just wetter than `until`.
+fn gentlest_climate(schedules: [Schedule], until: Percent) -> Climate {
+  proved require schedules.size > 0 and every schedule in schedules { schedule.reaches(until) }
+  claim every schedule in schedules {
+    result.temperature <= schedule.temperature_limit
+      and schedule.stage_down_to(until) is some(own)
+      and result.is_as_gentle_as(own.climate)
+  }
+
+  claim is_gentlest(result, until, schedules)
+
+  var temperature = schedules[0].temperature_limit, humidity: Percent = 0
+  for index, schedule in schedules {
+    invariant (index == 0 and temperature == schedules[0].temperature_limit)
+      or any earlier in 0..index {
+        temperature == schedules[earlier].asks_for(until).temperature
+      }
+
+    invariant humidity == 0
+      or any earlier in 0..index { humidity == schedules[earlier].asks_for(until).humidity }
+
+    own = schedule.stage_down_to(until) else never
+    temperature = min(temperature, min(own.climate.temperature, schedule.temperature_limit))
+    humidity = max(humidity, own.climate.humidity)
+  }
+
+  Climate { temperature, humidity }
+}
+
+// Damper air stops the load from drying further, and lets the driest boards take water back.
+fn evening_stage(last: Climate, finish: Finish) -> Stage {
+  climate = Climate { ..last, humidity: max(last.humidity, finish.humidity) }
+  Stage { climate, until: finish.max_moisture }
+}
+
 // Returns the air for a load in this stage. A schedule may get cooler or damper as the wood dries,
 // so every later drying stage that the driest wood has reached applies too.
 pub fn Plan.target(self, stage: Size, driest: Percent) -> Climate {
@@ -200,93 +287,6 @@ spec fn is_gentle(stages: [Stage], index: Int, schedules: [Schedule]) -> Bool {
       every schedule in schedules { schedule.allows(stages[index].climate, moisture) }
     }
   }
-}
-
-fn drying_stages(schedules: [Schedule], final_moisture: Percent) -> List<Stage> {
-  proved require schedules.size > 0
-  proved require every schedule in schedules { schedule.reaches(final_moisture) }
-  claim every index in 0..result.size { is_gentle(result, index, schedules) }
-  claim every index in 0..result.size { is_called_for(result, index, schedules) }
-  claim every index in 0..result.size { is_gentlest_throughout(result, index, schedules) }
-  claim every index in 1..result.size { result[index].climate != result[index - 1].climate }
-  claim result.size > 0 and result[result.size - 1].until == final_moisture
-
-  var stages = List<Stage>()
-  loop {
-    // Each stage is gentle enough as it's added, whatever comes after it.
-    invariant every index in 0..stages.size { is_gentle(stages, index, schedules) }
-    invariant every index in 0..stages.size { is_gentlest_throughout(stages, index, schedules) }
-    invariant stages.is_empty() or stages[stages.size - 1].until > final_moisture
-    decreases (
-      if stages.is_empty() { 1 } else { 0 },
-      (stages.last()?.until else final_moisture).units - final_moisture.units,
-    )
-
-    until = next_end(schedules, stages.last()?.until, final_moisture)
-    climate = gentlest_climate(schedules, until)
-
-    // With the same air, the stage before just goes on to here.
-    if stages.last()?.climate == climate { _ = stages.pop() }
-    stages.push(Stage { climate, until })
-    if until == final_moisture { return stages }
-  }
-}
-
-// Returns the next moisture below `previous` at which a schedule's stage, or the drying, ends.
-fn next_end(schedules: [Schedule], previous: Percent?, final_moisture: Percent) -> Percent {
-  claim result >= final_moisture
-  claim result == final_moisture or previous is none or (previous is some(start) and result < start)
-  claim every schedule in schedules {
-    every stage in schedule.stages {
-      stage.until <= result or (previous is some(start) and stage.until >= start)
-    }
-  }
-
-  var end = final_moisture
-  for schedule in schedules {
-    for stage in schedule.stages {
-      if previous is some(start) and stage.until >= start { continue }
-      end = max(end, stage.until)
-    }
-  }
-
-  end
-}
-
-// Returns the lowest temperature and the highest humidity that any schedule gives to wood that's
-// just wetter than `until`.
-fn gentlest_climate(schedules: [Schedule], until: Percent) -> Climate {
-  proved require schedules.size > 0 and every schedule in schedules { schedule.reaches(until) }
-  claim every schedule in schedules {
-    result.temperature <= schedule.temperature_limit
-      and schedule.stage_down_to(until) is some(own)
-      and result.is_as_gentle_as(own.climate)
-  }
-
-  claim is_gentlest(result, until, schedules)
-
-  var temperature = schedules[0].temperature_limit, humidity: Percent = 0
-  for index, schedule in schedules {
-    invariant (index == 0 and temperature == schedules[0].temperature_limit)
-      or any earlier in 0..index {
-        temperature == schedules[earlier].asks_for(until).temperature
-      }
-
-    invariant humidity == 0
-      or any earlier in 0..index { humidity == schedules[earlier].asks_for(until).humidity }
-
-    own = schedule.stage_down_to(until) else never
-    temperature = min(temperature, min(own.climate.temperature, schedule.temperature_limit))
-    humidity = max(humidity, own.climate.humidity)
-  }
-
-  Climate { temperature, humidity }
-}
-
-// Damper air stops the load from drying further, and lets the driest boards take water back.
-fn evening_stage(last: Climate, finish: Finish) -> Stage {
-  climate = Climate { ..last, humidity: max(last.humidity, finish.humidity) }
-  Stage { climate, until: finish.max_moisture }
 }
 
 // Each sample's moisture falls in one of the stages that apply, and that stage suits it.
