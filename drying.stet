@@ -377,8 +377,8 @@ export fn Load.step(edit self, air: AirReading?, now: Moment) -> Instructions {
   }
 
   // **Gentlest limits.** The air suits every sample, and is no gentler than it has to be. `new`
-  // claims that the plan is merged, and no call changes it.
-  claim if @plan.is_merged() {
+  // claims that the plan obeys the schedules, and no call changes it.
+  claim if @plan.obeys_schedules() {
     every sample in @samples { @plan.suits(result.target, sample.moisture) }
   }
 
@@ -597,14 +597,14 @@ fn Load.switch_floor(edit self) {
 }
 
 fn Load.target(self) -> Climate {
-  claim if @plan.is_merged() {
+  claim if @plan.obeys_schedules() {
     every sample in @samples { @plan.suits(result, sample.moisture) }
   }
 
   driest = driest_of(@samples)
   planned = @plan.target(@stage, driest)
   prove every sample in @samples {
-    if @plan.is_merged() { @plan.suits(planned, sample.moisture) }
+    if @plan.obeys_schedules() { @plan.suits(planned, sample.moisture) }
   } by {
     suits_wood(@plan, planned, @stage, driest, sample.moisture)
   }

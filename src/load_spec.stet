@@ -28,7 +28,8 @@ spec fn Load.has_just_begun(
 ) -> Bool {
   @plan.schedules == schedules
     and @plan.finish == finish
-    and @plan.is_merged()
+    and @plan.obeys_schedules()
+    and @plan.has_exact_air()
     and @plan.has_fewest_stages()
     and @settings == settings
     and @samples.size == tests.size
@@ -130,7 +131,7 @@ spec fn Load.wants(self, sample: Sample, now: Moment) -> Bool {
 spec fn Load.calls_for(self, target: Climate) -> Bool {
   driest = driest_of(@samples)
   planned = @plan.target(@stage, driest)
-  @plan.is_gentlest_for(planned, @stage, driest)
+  @plan.is_target_for(planned, @stage, driest)
     and if @ending is some(ending) { ending.gives(target, planned) } else { target == planned }
 }
 

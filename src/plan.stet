@@ -38,7 +38,8 @@ pub fn Plan.new(schedules: [Schedule], finish: Finish) -> Plan fails BadPlan {
   claim if succeeds { result.schedules == schedules and result.finish == finish }
 
   // **Gentlest limits.**
-  claim if succeeds { result.is_merged() }
+  claim if succeeds { result.obeys_schedules() }
+  claim if succeeds { result.has_exact_air() }
   claim if succeeds { result.has_fewest_stages() }
   claim terminates
 
@@ -58,17 +59,17 @@ pub fn Plan.new(schedules: [Schedule], finish: Finish) -> Plan fails BadPlan {
 fn drying_stages(schedules: [Schedule], final_moisture: Percent) -> List<Stage> {
   proved require schedules.size > 0
   proved require every schedule in schedules { schedule.reaches(final_moisture) }
-  claim every index in 0..result.size { is_gentle(result, index, schedules) }
-  claim every index in 0..result.size { is_called_for(result, index, schedules) }
-  claim every index in 0..result.size { is_gentlest_throughout(result, index, schedules) }
+  claim every index in 0..result.size { is_stage_allowed(result, index, schedules) }
+  claim every index in 0..result.size { is_stage_exact(result, index, schedules) }
+  claim every index in 1..result.size { result[index].until < result[index - 1].until }
   claim every index in 1..result.size { result[index].climate != result[index - 1].climate }
   claim result.size > 0 and result[result.size - 1].until == final_moisture
 
   var stages = List<Stage>()
   loop {
     // Each stage is gentle enough as it's added, whatever comes after it.
-    invariant every index in 0..stages.size { is_gentle(stages, index, schedules) }
-    invariant every index in 0..stages.size { is_gentlest_throughout(stages, index, schedules) }
+    invariant every index in 0..stages.size { is_stage_allowed(stages, index, schedules) }
+    invariant every index in 0..stages.size { is_stage_exact(stages, index, schedules) }
     invariant stages.is_empty() or stages[stages.size - 1].until > final_moisture
     decreases (
       if stages.is_empty() { 1 } else { 0 },
@@ -116,18 +117,12 @@ fn gentlest_climate(schedules: [Schedule], until: Percent) -> Climate {
       and result.is_as_gentle_as(own.climate)
   }
 
-  claim is_gentlest(result, until, schedules)
+  claim is_gentlest(result, until + 0.1, schedules)
 
-  var temperature = schedules[0].temperature_limit, humidity: Percent = 0
-  for index, schedule in schedules {
-    invariant (index == 0 and temperature == schedules[0].temperature_limit)
-      or any earlier in 0..index {
-        temperature == schedules[earlier].asks_for(until).temperature
-      }
-
-    invariant humidity == 0
-      or any earlier in 0..index { humidity == schedules[earlier].asks_for(until).humidity }
-
+  first = schedules[0].stage_down_to(until) else never
+  var temperature = min(first.climate.temperature, schedules[0].temperature_limit)
+  var humidity = first.climate.humidity
+  for schedule in schedules[1..] {
     own = schedule.stage_down_to(until) else never
     temperature = min(temperature, min(own.climate.temperature, schedule.temperature_limit))
     humidity = max(humidity, own.climate.humidity)
@@ -146,7 +141,7 @@ fn evening_stage(last: Climate, finish: Finish) -> Stage {
 // so every later drying stage that the driest wood has reached applies too.
 pub fn Plan.target(self, stage: Size, driest: Percent) -> Climate {
   proved require stage < @stages.size
-  claim @is_gentlest_for(result, stage, driest)
+  claim @is_target_for(result, stage, driest)
 
   var target = @stages[stage].climate
   for later in stage + 1..@stages.size - 1 {
@@ -194,6 +189,7 @@ fn Finish.is_possible(self) -> Bool {
     and is_humidity(@humidity)
 }
 
+// Checks which plans `Plan.new` refuses.
 pub spec fn can_plan(schedules: [Schedule], finish: Finish) -> Bool {
   schedules.size > 0
     and 0 <= finish.min_moisture <= finish.max_moisture <= 500
@@ -201,48 +197,67 @@ pub spec fn can_plan(schedules: [Schedule], finish: Finish) -> Bool {
     and every schedule in schedules { schedule.can_dry_to(finish.max_moisture) }
 }
 
-// The drying stages go all the way down to the final moisture. Evening out keeps the last one's
-// temperature, and takes the owner's humidity unless that's drier.
-pub spec fn Plan.is_merged(self) -> Bool {
+// Checks `Plan.new`. The drying stages go all the way down to the final moisture, and none is empty
+// or harsher than a schedule allows. Evening out keeps the last one's temperature, and takes the
+// owner's humidity unless that's drier.
+pub spec fn Plan.obeys_schedules(self) -> Bool {
   evening = @stages[@stages.size - 1]
   last = @stages[@stages.size - 2]
-  (every index in 0..@stages.size - 1 {
-    is_gentle(@stages, index, @schedules) and is_called_for(@stages, index, @schedules)
-  })
+  (every index in 0..@stages.size - 1 { is_stage_allowed(@stages, index, @schedules) })
+    and (every index in 1..@stages.size - 1 { @stages[index].until < @stages[index - 1].until })
     and can_plan(@schedules, @finish)
     and last.until == @finish.max_moisture
     and evening.climate.temperature == last.climate.temperature
     and evening.climate.humidity == max(last.climate.humidity, @finish.humidity)
 }
 
-// A drying stage ends exactly where the gentlest air changes, so a species that changes none of
-// that air adds no stage. It's not part of `is_merged`, since an earlier release's plan may have
-// more.
+// Checks `Plan.new`. No drying stage is cooler or damper than the schedules make it.
+pub spec fn Plan.has_exact_air(self) -> Bool {
+  every index in 0..@stages.size - 1 { is_stage_exact(@stages, index, @schedules) }
+}
+
+// Checks `Plan.new`. No drying stage has the air of the one before. With exact air, a stage then
+// ends just where the gentlest air changes, so a species that changes none of it adds no stage. An
+// earlier release's plan may have more.
 pub spec fn Plan.has_fewest_stages(self) -> Bool {
-  every index in 0..@stages.size - 1 {
-    is_gentlest_throughout(@stages, index, @schedules)
-      and (index == 0 or @stages[index].climate != @stages[index - 1].climate)
+  every index in 1..@stages.size - 1 { @stages[index].climate != @stages[index - 1].climate }
+}
+
+// Wood is in a stage from when it's down to the end of the one before, until it's down to this
+// one's.
+spec fn covers(stages: [Stage], index: Int, moisture: Percent) -> Bool {
+  stages[index].until < moisture and (index == 0 or moisture <= stages[index - 1].until)
+}
+
+// Checks `drying_stages`. Every schedule allows this stage's air, for all the wood that it covers.
+spec fn is_stage_allowed(stages: [Stage], index: Int, schedules: [Schedule]) -> Bool {
+  every moisture: Percent {
+    if covers(stages, index, moisture) {
+      every schedule in schedules { schedule.allows(stages[index].climate, moisture) }
+    }
   }
 }
 
-// The climate is no harsher than any schedule has for wood at this moisture. Wood that's down to
-// the final moisture counts as just above it, since a schedule's stages below that are left out.
-pub spec fn Plan.suits(self, climate: Climate, moisture: Percent) -> Bool {
-  every schedule in @schedules {
-    schedule.allows(climate, max(moisture, @finish.max_moisture + 0.1))
+// Checks `drying_stages`. This stage's air is exactly the gentlest, for all the wood that it
+// covers.
+spec fn is_stage_exact(stages: [Stage], index: Int, schedules: [Schedule]) -> Bool {
+  every moisture: Percent {
+    if covers(stages, index, moisture) { is_gentlest(stages[index].climate, moisture, schedules) }
   }
 }
 
-// Checks `Plan.tolerates`. It's in the final range plus the gain, and dry enough for the last
-// drying stage.
-pub spec fn Plan.may_end_at(self, moisture: Percent, gain: Percent) -> Bool {
-  @finish.min_moisture <= moisture
-    and moisture - gain <= @finish.max_moisture
-    and (@stages.size < 3 or moisture <= @stages[@stages.size - 3].until)
+// Checks `gentlest_climate`. It has the lowest temperature and the highest humidity that the
+// schedules ask for at this moisture.
+spec fn is_gentlest(climate: Climate, moisture: Percent, schedules: [Schedule]) -> Bool {
+  (every schedule in schedules { climate.is_as_gentle_as(schedule.asks_for(moisture)) })
+    and (any schedule in schedules {
+      climate.temperature == schedule.asks_for(moisture).temperature
+    })
+    and any schedule in schedules { climate.humidity == schedule.asks_for(moisture).humidity }
 }
 
-// The climate is exactly the coolest and dampest of the stages that apply.
-pub spec fn Plan.is_gentlest_for(self, climate: Climate, stage: Int, driest: Percent) -> Bool {
+// Checks `Plan.target`. The climate is exactly the coolest and dampest of the stages that apply.
+pub spec fn Plan.is_target_for(self, climate: Climate, stage: Int, driest: Percent) -> Bool {
   (every index, other in @stages {
     if @applies(index, stage, driest) { climate.is_as_gentle_as(other.climate) }
   })
@@ -258,35 +273,21 @@ spec fn Plan.applies(self, index: Int, stage: Int, driest: Percent) -> Bool {
   index == stage or (0 <= stage < index < @stages.size - 1 and driest <= @stages[index - 1].until)
 }
 
-// This stage isn't empty, and some schedule asks for air that cool, and some for air that damp.
-spec fn is_called_for(stages: [Stage], index: Int, schedules: [Schedule]) -> Bool {
-  (index == 0 or stages[index].until < stages[index - 1].until)
-    and is_gentlest(stages[index].climate, stages[index].until, schedules)
-}
-
-// The climate is exactly the coolest and dampest for wood that's just wetter than `until`.
-spec fn is_gentlest(climate: Climate, until: Percent, schedules: [Schedule]) -> Bool {
-  (every schedule in schedules { climate.is_as_gentle_as(schedule.asks_for(until)) })
-    and (any schedule in schedules { climate.temperature == schedule.asks_for(until).temperature })
-    and (climate.humidity == 0
-      or any schedule in schedules { climate.humidity == schedule.asks_for(until).humidity })
-}
-
-spec fn is_gentlest_throughout(stages: [Stage], index: Int, schedules: [Schedule]) -> Bool {
-  every moisture: Percent {
-    if stages[index].until <= moisture and (index == 0 or moisture < stages[index - 1].until) {
-      is_gentlest(stages[index].climate, moisture, schedules)
-    }
+// Checks `Load.target`. The climate is no harsher than any schedule has for wood at this moisture.
+// Wood that's down to the final moisture counts as just above it, since a schedule's stages below
+// that are left out.
+pub spec fn Plan.suits(self, climate: Climate, moisture: Percent) -> Bool {
+  every schedule in @schedules {
+    schedule.allows(climate, max(moisture, @finish.max_moisture + 0.1))
   }
 }
 
-// At every moisture that this stage covers, it's as gentle as each schedule is at that moisture.
-spec fn is_gentle(stages: [Stage], index: Int, schedules: [Schedule]) -> Bool {
-  every moisture: Percent {
-    if stages[index].until < moisture and (index == 0 or moisture <= stages[index - 1].until) {
-      every schedule in schedules { schedule.allows(stages[index].climate, moisture) }
-    }
-  }
+// Checks `Plan.tolerates`. It's in the final range plus the gain, and dry enough for the last
+// drying stage.
+pub spec fn Plan.may_end_at(self, moisture: Percent, gain: Percent) -> Bool {
+  @finish.min_moisture <= moisture
+    and moisture - gain <= @finish.max_moisture
+    and (@stages.size < 3 or moisture <= @stages[@stages.size - 3].until)
 }
 
 // Each sample's moisture falls in one of the stages that apply, and that stage suits it.
@@ -297,8 +298,8 @@ pub proof fn suits_wood(
   driest: Percent,
   moisture: Percent,
 ) {
-  require plan.is_merged(), 0 <= stage < plan.stages.size
-  require plan.is_gentlest_for(climate, stage, driest)
+  require plan.obeys_schedules(), 0 <= stage < plan.stages.size
+  require plan.is_target_for(climate, stage, driest)
   require driest <= moisture
 
   // Evening out is no harsher than the last drying stage, so it suits whatever that does.
@@ -308,7 +309,6 @@ pub proof fn suits_wood(
 
   own = plan.stages.find_where(other => other.until < moisture) else (plan.stages.size - 2)
   prove own < plan.stages.size - 1
-  prove is_gentle(plan.stages, own, plan.schedules)
-    and is_called_for(plan.stages, own, plan.schedules)
+  prove is_stage_allowed(plan.stages, own, plan.schedules)
   prove climate.is_as_gentle_as(plan.stages[own].climate)
 }

@@ -54,13 +54,14 @@ pub spec fn Schedule.allows(self, climate: Climate, moisture: Percent) -> Bool {
     and climate.is_as_gentle_as(own.climate)
 }
 
-// The air for wood that's just wetter than `moisture`, capped at the species' limit.
+// The air for wood at that moisture, capped at the species' limit.
 pub spec fn Schedule.asks_for(self, moisture: Percent) -> Climate {
-  own = @stages.first_where(stage => stage.until <= moisture)
+  own = @stages.first_where(stage => stage.until < moisture)
     else return Climate { temperature: @temperature_limit, humidity: 0 }
   Climate { ..own.climate, temperature: min(own.climate.temperature, @temperature_limit) }
 }
 
+// Checks `Schedule.flaw`.
 pub spec fn Schedule.can_dry_to(self, final_moisture: Percent) -> Bool {
   -20 <= @temperature_limit <= 150
     and (every stage in @stages {
