@@ -430,6 +430,15 @@ test "a weight or a retest outside the range and the gain sends a conditioning l
   expect kiln.last.conditioning_left == if phase is :conditioning { 29m } else { 0s }
 }
 
+test "a true gain that the ending allows can still be doubted, which holds the load" {
+  var kiln = evened_out(Ending { ..gentle_ending, allowed_gain: 3 })
+  kiln.run_to(601m)
+  kiln.believe(1, 2200)
+  expect kiln.weigh(0, grams_at(14.8)) == :weigh_again(:sudden_gain)
+  kiln.run_to(602m)
+  expect kiln.last.phase == :cooling and kiln.last.weighings_wanted == 1
+}
+
 test "a load that went back is conditioned again in full, even if no step saw it go" {
   var kiln = evened_out(gentle_ending)
   kiln.run_to(each(330m, 420m, 601m))
@@ -536,6 +545,19 @@ test "taking back the weight that ended evening out sends the load back, if the 
   _ = kiln.load.take_back(1)
   kiln.run_to(1m)
   expect kiln.last.phase == phase and kiln.last.weighings_wanted == 1
+}
+
+test "a slip that ended evening out still counts once it's taken back, if the gain covers the truth" {
+  var kiln = Kiln(new_load([12], ending: gentle_ending))
+  kiln.tend_to(2883m, 2240)
+
+  // The board is really at 13% by now.
+  kiln.round([12])
+  expect kiln.last.phase == :conditioning
+
+  expect kiln.load.take_back(0) == 12
+  kiln.round([13])
+  expect kiln.last.phase == :conditioning
 }
 
 test "a weight that's taken back doesn't prolong conditioning, but holds a load that has cooled" {

@@ -111,6 +111,17 @@ test "a kiln that cools by a degree and warms again, a tenth every five minutes,
   }
 }
 
+test "a sound kiln that warms slowly can be called stuck, with no dip under heat" {
+  // It gains a tenth for each five minutes of heat, and loses a tenth for each five without.
+  var kiln = Kiln(new_load([34]), reading: air(25.4, 80)), net_minutes = 0
+  while kiln.last.air_fault is none and kiln.clock < 24h {
+    net_minutes += if kiln.last.equipment.heat { 1 } else { -1 }
+    kiln.step(air(Celsius.units(254 + net_minutes / 5), 80))
+  }
+
+  expect kiln.last.air_fault == :stuck
+}
+
 test "a clock that jumps ahead under heat gets a sound thermometer called stuck, until it rises" {
   var kiln = Kiln(new_load([34]))
   kiln.step(cold_air)

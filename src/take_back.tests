@@ -102,6 +102,28 @@ test "a finished load refuses a taking back before anything else" {
   expect kiln.load.take_back(each(-1, 0, 1, 2)) fails :already_finished
 }
 
+test "a slip can finish a load, and can't be taken back then" {
+  var kiln = evening_kiln()
+  kiln.round_at(72h, [12, 10.8])
+  expect kiln.last.phase == :finished
+  expect kiln.load.take_back(1) fails :already_finished
+}
+
+test "a slip that's entered twice is out of taking back's reach" {
+  var load = new_load([34])
+  for _ in 0..2 { expect load.weigh(0, 2580, at(24h)) == :accepted(29) }
+  expect load.take_back(0) == 29
+  expect load.weigh(0, 2640, at(24h)) == :weigh_again(:sudden_gain)
+}
+
+test "taking back a good weight can get one that was doubted after it believed" {
+  var load = new_load([34])
+  expect load.weigh(0, 2640, at(24h)) == :accepted(32)
+  expect load.weigh(0, 2480, at(48h)) == :weigh_again(:sudden_loss)
+  expect load.take_back(0) == 34
+  expect load.weigh(0, 2480, at(48h)) == :accepted(24)
+}
+
 test "taking back leaves the other boards their estimates and their doubts" {
   var load = mistyped_load()
   expect load.take_back(1) == 33
