@@ -1,140 +1,186 @@
 # Reclaimed Timber Drying Guide
 
-A library for a kiln program in C. It steps a mixed load of salvaged boards through drying by their measured moisture, and says when to heat, vent, humidify or weigh. Your program keeps the sensors, relays and clock.
+This library helps a kiln program in C to dry a mixed load of salvaged boards without cracking them. Your program keeps the sensors, the relays and the clock, and reports air readings and the weights of a few boards. The library tells it when to heat, vent, humidify or weigh again. Read its [limits](#limits) before you trust wood to it.
 
-## Build it and try it
+## How a load is dried
 
-    stet release drying.stet --lib c -o out
-    cc -O2 -iquote out hosts/c/kiln.c out/libdrying.a -pthread -lm -o out/kiln
-    out/kiln
+Wood's **moisture** is the weight of its water, as a percentage of its oven-dry weight. You choose a few **sample boards**, and give each a **moisture test**, which is its weight at a time when its moisture was measured, as by oven-drying an offcut. From then on, the library **estimates** a sample's moisture from its weight.
 
-[hosts/c/kiln.c](hosts/c/kiln.c) is a small caller to start from. Its kiln is simulated, and its schedules and ending are made up, so don't dry wood by them.
+Each species has a temperature limit and a **schedule**, which is a list of **stages** such as "40 C and 80% humidity, down to 30% moisture". The library merges the schedules by taking the lowest temperature and the highest humidity at each moisture. The air that it's aiming for is the **target**.
 
-    day  0.0  drying        samples 34.0% 19.0% 27.0%  target 40 C, 85%
-    day  2.0  drying        samples 29.5% 16.4% 22.7%  target 45 C, 85%
-    day  3.0  4461 g isn't plausible: weigh the peroba beam again
-    ...
-    day  6.0  5099 g is taken back: the peroba beam is at 24.6% again
-    ...
-    day 13.0  the floor is on, and the humidity target is 50%
-    day 17.0  evening out   samples 11.6%  8.0%  8.9%  target 55 C, 68%
-    day 21.0  conditioning  samples 11.4% 10.2% 10.0%  target 55 C, 85% for 6 h
-    day 21.0  the floor is off, and the humidity target is 85%
-    day 21.3  cooling       samples 11.4% 10.2% 10.0%  target 55 C, 68%
-    day 21.5  finished      samples 11.5% 10.6% 10.3%  target 35 C, 68%
+The library asks for a **round** of weights every day, or sooner if a stage looks done. A weight is **fresh** for two hours. A stage ends when it has had its **minimum time** of 12 hours, and fresh weights show that even the wettest sample is ready. If a sample turns out too wet for its stage, the load goes back.
 
-## Calling it
+The last stage is **evening out**. It holds a humidity that you choose until every sample is in your **final range** of moisture. The load is then finished, and everything is off. But you can give a load an **ending**, which adds three things:
 
-| Call | When |
+- A **floor** protects thin boards. Once any sample is down to the floor's moisture, the humidity target is at least the floor's, until every sample is back up to the final range.
+- **Conditioning** follows evening out, and relieves the wood's stress with damp air for a set time. From then on, a sample may be over the final range by an **allowed gain**.
+- **Cooling** then lowers the target at your rate to an **unloading temperature**. Once the air is there too, the load has **cooled**, and it finishes on fresh weights and a second cool reading.
+
+Everything is off during a **fault**, which lasts while the air reading is missing, impossible or over two minutes old, or the thermometer is **stuck**. It's called stuck when 30 minutes of heating haven't moved it, and stays so until it rises by half a degree or falls by 2.
+
+The times and rates on this page are the default settings. [NOTES.md](NOTES.md) has the rules that must always hold, and the finer points.
+
+## An example
+
+This program dries one board, in a pretend kiln whose air is always on target. Its schedule is made up, so don't dry wood by it. Temperatures are in tenths of a degree Celsius, humidity and moisture in tenths of a percent, weights in grams, and times in microseconds, as in `time(NULL) * drying_second`.
+
+```c
+#include "drying.h"
+#include <stdio.h>
+
+int main(void) {
+  // 40 C and 80% humidity down to 30% moisture, and then 50 C and 60% down to 10%.
+  drying_Stage stages[] = {{{400, 800}, 300}, {{500, 600}, 100}};
+  drying_Schedule species = {.temperature_limit = 550, .stages = {.data = stages, .size = 2}};
+  drying_MoistureTest board = {.weight = 2680, .moisture = 340, .weighed_at = 0};
+  drying_Finish finish = {.min_moisture = 100, .max_moisture = 120, .humidity = 680};
+  drying_Settings settings = drying_Settings_defaults();
+  drying_LoadOrBadLoad begun = drying_Load_new((drying_ScheduleSlice){&species, 1},
+      (drying_MoistureTestSlice){&board, 1}, &finish, &settings, 0);
+  if (begun.kind != drying_LoadOrBadLoad_ok) return 1;
+
+  drying_Load *load = &begun.ok;
+  drying_Instructions next = {.stage = -1, .target = {400, 800}};
+  for (drying_Moment now = 0; next.phase != drying_Phase_finished; now += drying_minute) {
+    int hour = now / drying_hour, stage = next.stage;
+    drying_AirReadingOrNone air = {true, {.climate = next.target, .taken_at = now}};
+    next = drying_Load_step(load, air, now);  // A real kiln now sets its relays to next.equipment.
+    if (next.stage != stage || next.phase == drying_Phase_finished) {
+      printf("hour %3d: %.1f%% moisture, %s at %.0f C and %.0f%%\n", hour,
+             drying_Load_report(load, 0, now).value.moisture / 10.0,
+             next.phase == drying_Phase_finished ? "finished" : "new stage",
+             next.target.temperature / 10.0, next.target.humidity / 10.0);
+    }
+
+    // The board loses 2 g an hour, until it's down to 2220 g.
+    int grams = hour < 230 ? 2680 - 2 * hour : 2220;
+    if (next.weighings_wanted > 0) drying_Load_weigh(load, 0, grams, now);
+  }
+
+  drying_drop_Load(load);
+}
+```
+
+Save it as example.c in this folder, and then build and run it:
+
+```sh
+stet release drying.stet --lib c -o out
+cc -O2 -iquote out example.c out/libdrying.a -pthread -lm -o out/example
+out/example
+```
+
+It prints this:
+
+```text
+hour   0: 34.0% moisture, new stage at 40 C and 80%
+hour  48: 29.2% moisture, new stage at 50 C and 60%
+hour 240: 11.0% moisture, new stage at 50 C and 68%
+hour 252: 11.0% moisture, finished at 50 C and 68%
+```
+
+[hosts/c/kiln.c](hosts/c/kiln.c) is a fuller caller to start from, with two species, an ending and mistyped weights. It's built in the same way.
+
+## The calls
+
+| Call | When to make it |
 |-|-|
-| `drying_Load_new` | Once, with a schedule for each species, a moisture test for each sample board, the final moisture range, and settings from `drying_Settings_defaults` |
-| `drying_Load_new_with_ending` | In its place, for a load that has an [ending](#the-ending) |
-| `drying_Load_step` | At least once a minute, with the air reading. Set the relays to what it returns. It also gives the phase, the target, whether the floor is on and the conditioning time left |
-| `drying_Load_report` | To get a sample's moisture, and whether to weigh it now |
-| `drying_Load_weigh` | When a sample has been weighed |
-| `drying_Load_take_back` | When a sample's last believed weight [was wrong](#take-back-or-retest). It returns the estimate from before that weight |
-| `drying_Load_retest` | When a sample was damaged or swapped, or a true weight keeps being doubted |
-| `drying_Load_save`, `drying_Load_restore` | To outlast a power cut. Save every few minutes, after each weighing, retest and taking back, and when the stage, the phase or the fault changes. Free the bytes with `drying_drop_U8List` |
-| `drying_drop_Load` | At the end |
+| `drying_Load_new` or `drying_Load_new_with_ending` | Call one to begin a load. |
+| `drying_Load_step` | Call it at least once a minute with the air reading, and set the relays to what it returns. |
+| `drying_Load_report` | Call it to get a sample's estimate, and to learn whether to weigh it now. |
+| `drying_Load_weigh` | Call it when a sample has been weighed. |
+| `drying_Load_take_back` | Call it when a wrong weight was believed. |
+| `drying_Load_retest` | Call it to give a sample a new moisture test. |
+| `drying_Load_save` | Call it every few minutes, after each of the three calls above, and when the stage, phase or fault changes. Free the bytes with `drying_drop_U8List`. |
+| `drying_Load_restore` | Call it to carry on from a save after a power cut. |
+| `drying_drop_Load` | Call it to free a load. |
 
-Temperatures are in tenths of a degree Celsius, humidity and moisture in tenths of a percent, and weights in grams. Times are in microseconds, as in `time(NULL) * drying_second`. Use a load from one thread at a time. out/drying.h describes each type.
+The header out/drying.h describes each type. Use a load from one thread at a time. Phases aren't numbered in the order that they happen, so compare them only for equality.
 
-## How it dries
+## When a weight is wrong
 
-The numbers in brackets are the default settings.
+A board's moisture may change by half a point of **noise**, plus 5 points a day, and by at most three days' worth at one weighing. That's its **allowance**. A weight outside it is a **sudden change**. Such a weight is **doubted**, and so is one that the board couldn't have. The estimate then stays as it was, and the board is asked for again.
 
-- **Stages.** The schedules are merged into one, which takes the lowest temperature and the highest humidity at each moisture. Neighboring drying stages with the same air are one stage, even in a single schedule, but a load that an earlier release saved keeps its stages. The wettest sample sets the pace, so cut samples from the wettest and thickest wood of each species. A species needn't have a sample, but **wood that's wetter than every sample will be rushed.** If the driest sample has reached a later stage that's cooler or damper, that holds the air back too. A stage has a minimum time (12 hours), which only passes while the kiln is running. A sample that turns out too wet for a stage sends the load back.
-- **Moisture tests.** A test may be of any age. One that's dated more than an hour after the call is refused as a bad test, for a new load or a retest.
-- **Weights.** Every sample is asked for regularly (daily), or sooner if a stage looks done. A weighing that leaves every board fresh completes a round, and the next is due one interval after the oldest of those weights. A weight is fresh for a while (2 hours), and advances one stage at most.
-- **Doubts.** A weight is implausible if the board couldn't weigh that, or if its moisture moved too fast since any weight that was believed (half a point of noise, plus 5 points a day). However long the gap, it's also implausible if it's further from the board's estimate than the noise plus three days' change (15.5 points). The allowance stops growing at the earliest such change, so neither repeating it nor waiting gets it believed. Retest the board if it was true. **A slip inside the allowance is believed,** and can advance a stage and get the true weight doubted, so take it back.
-- **Wrong clocks.** A weight has to be plausible at the time of its own weighing. While the clock is earlier than a board's test, or than any weight believed since, the board is allowed no further change. A weight that's doubted then doesn't stop the allowance, so it's the one kind that waiting can get believed. **A clock that's behind by less can still leave true weights doubted,** even after it's put right.
-- **Sensors.** Everything is off while the air reading is missing, impossible or old (2 minutes), or if heating (30 minutes of it) hasn't moved the thermometer. It has moved when it reads half a degree above or below where it last moved to. But a fall has to be 2 degrees if the heat has been on since the step before, or if it's already stuck. Heating adds up until a move, and only a move clears that fault. So a working kiln that dips by less than 2 degrees under heat, and is slow to climb back, is called stuck too.
-- **Humidifier.** It's taken to be a water mist, and may run while the kiln is too hot. Steam would add heat.
-- **Evening out.** The last stage holds the humidity that you chose until every sample is in the final range. A load with no ending is then finished: everything is off, and the kiln cools closed.
+**Take a weight back** if it was believed, but was a **slip** such as a typing mistake. The board goes back to its estimate from before that weight. Do it before you enter the right weight, since only the last believed one can be taken back. Don't do it for a slip that was doubted, or you'll take back the good weight before it.
 
-## Take back or retest?
+**Retest a board** if it has lost a piece or been swapped, its test was wrong, taking back can't reach the slip, or a true weight keeps being doubted.
 
-**Take a weight back when the number was wrong, and the board is as it was:** it was mistyped or misread, or was another board's, and it was believed. That costs no wood. Do it before you enter the right weight, since if that's believed too, the wrong one is out of reach. Don't do it for a slip that was doubted, or you'll take back the good weight before it. Just weigh again.
+## What's proved and what's only tested
 
-- The board's estimate and weighing time go back to what they were just before its last believed weight, however old that is.
-- Weights that were doubted after it go too, and later ones are judged as if none of these had been entered. So a doubt from before it comes back.
-- The board is asked for until it has a new believed weight or a retest. Meanwhile no stage ends, and the load doesn't finish.
-- If the earlier estimate doesn't suit the stage or the ending, the load goes back. Taking back never moves it forward.
-- It goes back by one weight only. If the board has had no believed weight since the load began, its last retest or its last taking back, the call is refused with `drying_Refusal_nothing_to_take_back`. A board that was saved by a release without this call has nothing to take back until its next believed weight.
+The compiler proves these of the Stet source, for every input. Each is about one call, or a save and its restore. They take your times, weights and tests as given, and don't say that the wood will ever dry.
 
-**Retest when the board has changed, or taking back can't reach the mistake:** it lost a piece or a nail or was swapped, its moisture test was wrong, the wrong weight isn't its last believed one, or a true weight is still doubted.
+- **Temperature limit.** The target never exceeds any species' limit, and the heat is only on when the reading is under all of them.
+- **Gentlest limits.** The target is no hotter or drier than any schedule allows at any sample's estimate, leaving out stages below the top of the final range. It's no gentler than the stages and the ending ask for. In a new load, a stage ends just where the merged air changes.
+- **Fresh weights.** A stage ends exactly when it has had its minimum time, and every sample has a fresh, undoubted weight that shows it's ready. The load goes back just as far as a sample needs.
+- **Estimates.** Each is the exact figure, rounded up to a tenth of a percent.
+- **Implausible weights.** A weight is believed just if it's possible and inside the allowance. No wait or other bad weight gets a doubted one believed, unless it was doubted with the clock earlier than the board's test or a believed weight.
+- **Weighings.** Samples are asked for, and rounds are completed, exactly when NOTES.md says.
+- **Taking back.** The board has the estimate and the doubt that it had before, and later weights are judged as if that one had never been entered. No stage ends until the board is weighed again.
+- **Failed sensor.** A fault is reported exactly when there is one, and everything is then off.
+- **Relays.** Each starts and stops exactly where NOTES.md says.
+- **Floor.** It's switched exactly as above, and holds the humidity target up while it's on.
+- **Ending.** Evening out, the whole of conditioning and cooling come in that order. The cooling target falls at your rate, and never rises unless the load goes back.
+- **Finishing.** A finished load has been evened out, and each estimate is in the final range, plus any allowed gain. A load with an ending never finishes on a fault, on a reading over the unloading temperature, or at the step where it cooled.
+- **Saves.** A save is always restored to the same load, with its relays off. One with a wrong checksum is refused.
+- **Refusals.** A call is refused exactly when NOTES.md says, and then changes nothing. No call changes a load's schedules, stages, settings or ending values. Every call returns, apart from the aborts under "Limits".
 
-## The ending
+These are only tested:
 
-A `drying_Ending` holds these. A value outside its limits is refused as a bad ending.
+- The tests check which settings are usable, their defaults, which reason a refusal gives, and that a new load begins with its floor off.
+- They check that the checksum notices a flipped bit or a save that's cut short, and that earlier releases' saves open and behave as the last section says.
+- They run the code that passes values to and from C, the C caller and the example above.
 
-| Field | Limits |
-|-|-|
-| `floor_moisture` | From 0% to just under the final range's minimum |
-| `floor_humidity`, `conditioning_humidity` | 0 to 100% |
-| `conditioning_time` | None to seven days |
-| `allowed_gain` | 0 to 3 points |
-| `cooling_rate` | 0.1 to 60 degrees an hour |
-| `unloading_temperature` | -20 to 150 degrees |
+`stet prove --thorough` runs the proofs, and `stet test --thorough --scripts` runs the tests. A release's header lists two `every method` claims as "not proved", but lists them again as proved under each call that they apply to. A header from `stet build` lists every claim as not proved, since a build proves none.
 
-- **Floor.** From the step where any sample is at or under the floor, until one where they're all up to the range's minimum, the humidity target is at least the floor humidity.
-- **Conditioning** follows evening out, unless its time is none. It has the same target, with the conditioning humidity if that's damper. Its time counts as a stage's does, but only while the air is no more than 5 degrees and 5 points under the target.
-- **Cooling** begins when that time is up, with no weighing. The humidity target is evening out's again, and the temperature target falls at your rate to the unloading temperature. The heat is off if the air is 5 degrees or more under the target.
-- **Finishing.** Once a step with no fault has both the target and the air at or under the unloading temperature, each sample without a fresh weight is asked for. The load has then cooled. It finishes at a later step, when they all have one, there's no fault, and the reading is again at or under the unloading temperature. It keeps its last target. One bad low reading can't finish a hot load, but **a bad reading at that later step too still can.**
-- **Going back.** In conditioning and cooling, a sample may be over the final range by the gain, if it's still dry enough for the last drying stage. One that's wetter, or under the range, sends the load back to the drying stage that suits the wettest, or to evening out if none is over the range. Both phases are then done again in full.
+## Limits
 
-The two phases keep evening out's stage number, and have no minimum time. In C they're numbered after `drying_Phase_finished`, so compare phases only for equality.
+**The kiln needs a thermal cutout of its own.** The library can't see a welded relay, a sensor that drifts, or a program that has stopped calling it.
 
-**A kiln that can't get damp or cool enough never finishes.** Neither phase has a time limit. If the air stays too dry or too cold for conditioning to count, the kiln goes on working toward that target, so watch that the time left is falling. Choose an unloading temperature that the kiln can reach on a hot day.
+### Sensors and equipment
 
-## What's proved
+- A runaway heater raises no fault up to 150 C. The vent opens, but that air counts toward conditioning. Above 150 C the reading is a fault, which shuts the vent.
+- A stuck hygrometer raises no fault. If it reads too damp, the vent stays open and dries the air without limit.
+- A thermometer that freezes at a reading that calls for no heat is never called stuck. The kiln goes cold, while stage and conditioning time can go on counting.
+- A dead thermometer keeps getting heat if it flickers by 2 degrees. Half a degree is enough if the heat keeps stopping, as it does for missing readings, restarts, very dry air or a flicker that reaches the target.
+- A probe that has fallen out gets another half hour of heat whenever the room warms by half a degree, or cools by 2.
+- A sound kiln that warms slowly can be called stuck, whether or not it dips under heat first. So can one whose clock jumps ahead under heat.
+- Two bad low readings can finish a hot load.
+- The humidifier is taken to be a water mist, and may run while the kiln is too hot. Steam would add heat.
 
-- **Fresh weights.** The load moves on by one stage exactly when the minimum time is up, and every sample has a fresh, undoubted weight that shows it's ready. It goes back just as far as a wetter sample needs. An ending has its own rules, below.
-- **Minimum time.** It starts again whenever the stage changes. Only a step with no air fault counts toward it, and for two minutes at most.
-- **Temperature limit.** The temperature target never exceeds any species' limit, and the heat is only on when the reading is under all of them.
-- **Merged schedules.** The drying stages reach the top of the final range. Each has the lowest temperature and the highest humidity that any schedule has for its moistures, within the temperature limits. In a new load, one ends just where that air changes, so a species that changes none of it adds no stage. Evening out is no hotter or drier than the stage before it.
-- **Gentlest limits.** The target is no hotter or drier than any schedule allows at any sample's estimate, leaving out a schedule's stages below the top of the final range. It's exactly the gentlest of the load's stage and the later drying stages that the driest sample has reached, until an ending makes it damper or cooler. The load is never in a stage that's meant for drier wood than its wettest sample, apart from an ending's gain.
-- **Relays.** They work toward the target that's reported, and each starts and stops exactly where NOTES.md says. In cooling, the heat is also off if the air is 5 degrees or more under the target.
-- **Estimates.** A moisture estimate is the exact figure for the weight and the moisture test, rounded up to a tenth of a percent. No single weighing moves it by more than the noise plus three days' change.
-- **Implausible weights.** Such a weight leaves the estimate as it was, and that board is asked for again. Meanwhile no stage ends, and the load doesn't finish. Unless the clock was behind, as below, waiting, repeating it or entering other bad weights never gets it believed, though it may be believed after a good weight, a retest or a taking back. A plausible weight is always believed, until the load is finished.
-- **Wrong clocks.** Whatever was doubted before, no weight is believed that came too fast by the time of its own weighing. A doubt while the clock is earlier than the board's test, or than any weight believed since, changes no later verdict.
-- **Weighings.** A sample is asked for in just these cases:
-  - Its latest weight was doubted.
-  - A weight was taken back, and it has had no believed weight or retest since.
-  - It has no fresh weight, the load isn't finished, and the regular weighing is due, the stage looks done or the load has cooled.
-- **Rounds.** Only a weighing that leaves every sample fresh completes a round. The next is due one interval after the oldest of those weights, or if the clock goes back to before that weight.
-- **Taking back.** A board's last believed weight can be taken back once, however old it is, unless the board has been retested since or the load is finished. The board then has the estimate, weighing time and doubt that it had just before that weight, and later weights are judged as if it had never been entered. The other samples are untouched, and no stage ends until that board is weighed again.
-- **Failed sensor.** Everything is off when the air reading is missing, impossible or old, or when the thermometer is called stuck by [the rule above](#how-it-dries). A fault is reported in just those cases. A stuck thermometer gets no more heat until it rises by half a degree or falls by 2.
-- **Evened out.** A finished load has been through every stage for its minimum time, and each sample's estimate is in the final range, plus the gain if it has an ending.
-- **Floor.** Each step switches it exactly [as above](#the-ending), and while it's on the humidity target is at least the floor's.
-- **Ending.** Evening out, conditioning and cooling come in that order. Conditioning gets its whole time, counted as above. A weight, a retest or a taking back sends the load back exactly as above, and the ending then starts over.
-- **Cooling.** Unless the load is sent back, the temperature target never rises from step to step. It starts at evening out's, and falls at your rate for the time counted, rounded up to a tenth, down to the unloading temperature.
-- **Finishing.** A load with an ending finishes at the first step, after the one where it cooled, that has no fault, a reading at or under the unloading temperature, and a fresh, undoubted weight of every sample. The weights that ended evening out don't count again.
-- **Saves.** What `save` returns is always restored, to the same load with its relays off. Bytes whose checksum is wrong are refused.
-- **Refusals.** A refused call changes nothing. (A doubted weight isn't a refusal.) Calls are refused in just these cases:
-  - A new load has no schedules or no samples, or a bad schedule, final range, humidity, setting, moisture test or ending.
-  - A weighing, a retest or a taking back is for a finished load or an unknown sample.
-  - A retest has a bad moisture test, or there's no weight to take back.
-- No call changes a load's schedules, stages, settings or ending values. Every call on a load returns, apart from the aborts under "Checked at run time".
+### Stages and endings
 
-### Where the proofs stop
-
-- They're about the Stet source, and each is about one call, or a save and its restore. They take your times, weights and moisture tests as given, and don't say that the wood will ever dry.
-- **A wrong clock is only noticed if it's earlier than the board's test or a believed weight.** One that's behind by less stops the allowance too soon at a doubt. While one is ahead, a slip of up to 15.5 points can be believed.
-- **Taking back restores the board, and not the whole load.** A load that the slip sent back stays back, and repeats its ending. A floor that the slip switched off stays off until a sample is down to it again.
+- **Wood that's wetter than every sample will be rushed.** A species needn't have a sample, so cut samples from the wettest and thickest wood of each.
 - A stage's time counts whether or not the air has reached its target.
-- A restored load knows nothing of what happened after its save. Conditioning since then is done again, the cooling target goes back to what it was, and heating on a stuck thermometer is forgotten. A program that keeps restarting from one save would heat without end, which is why it has to save every few minutes.
-- A release's out/drying.h lists two `every method` claims as "not proved": that the stages and settings never change, and that only `step` moves the load on. Both are proved for each call that changes a load, and the header lists them again under those calls. A header from `stet build` lists every claim as not proved, since a build proves none.
+- A schedule's stages below the top of the final range are ignored, even if they're gentler.
+- One gram over the final range undoes evening out. The load goes back to drying for a whole minimum time, even if the next weight is in range.
+- **A kiln that can't get damp or cool enough never finishes,** since evening out, conditioning and cooling have no time limit. Watch that the conditioning time left is falling, and choose an unloading temperature that the kiln can reach on a hot day.
+- A true gain within the ending's allowed gain can still be doubted as too fast, which holds the load.
 
-**Only tested:** which settings are usable, and their defaults; which reason a refusal gives; that a new load begins with its floor off; that the checksum notices a flipped bit or a save that's cut short; that saves from earlier releases are still read, whatever their tests' dates, with the stages that they had and, for the first four releases, nothing to take back; that the first release's samples are judged by their last weights; the code that passes values to and from C; and the C caller.
+### Weights and moisture tests
 
-**Checked at run time:** a `now` that's more than 18,000 years from 1970, or a setting of twice that long, aborts the program. So does running out of memory. A reading with such a time is just stale, and a moisture test is refused. `restore` checks the temperature limits and the stage of what it reads, but not that the plan is the gentlest, so don't edit a save and mend its checksum.
+- **A slip inside the allowance is believed.** It can advance a stage, and get the true weight doubted.
+- A slip can finish a load for good, since a finished load refuses weights, retests and taking back.
+- A slip that's believed twice can't be undone by taking back.
+- The allowance stops growing at a sudden change, so a doubted slip that's left overnight can get the next true weight doubted.
+- A mistyped retest is never doubted, and nor is a wrong first test. A test that's dated too early can excuse a slip.
+- Taking back restores the board, and not the whole load. A load that the slip sent back stays back, and repeats its ending. A floor that the slip switched stays so until the estimates switch it again. If the slip ended evening out, the ending carries on while the board is within the allowed gain.
+- Taking back a good weight can get a later, doubted one believed. It also brings back any doubt that the weight had cleared, which can get true weights doubted.
 
-The library can't see a welded relay, a stuck hygrometer, a sensor that drifts, a moisture test that's wrong or dated too early, a clock that has stopped or a program that has stopped calling it. Nor can it see these failed thermometers:
+### Clocks, saves and aborts
 
-- One that freezes at a reading that calls for no heat. The kiln then goes cold with no fault, while stage and conditioning time can go on counting.
-- One that flickers by 2 degrees or more.
-- One that flickers by half a degree or more, if the heat keeps stopping before it's called stuck, since a small fall then counts. Missing readings, restarts, very dry air or a flicker that reaches the target can each do that.
-- A probe that has fallen out and follows the room. Each half degree that the room warms, or 2 that it cools, buys another half hour of heat.
+- A wrong clock is only noticed if it's earlier than a board's test or a believed weight. One that's behind by less can leave true weights doubted, even after it's put right. Entering the board's first test again as a retest, with its date, can free it without a new offcut.
+- While the clock is ahead, a slip of up to 15.5 points can be believed. While it's stopped, a dead thermometer gets heat without end.
+- A restored load knows nothing of what happened after its save. It repeats that conditioning and cooling, and forgets that heating on a stuck thermometer. So a program that keeps restarting from one save can heat without end.
+- Restoring checks the temperature limits and the stage, but not that the stages are the gentlest. So don't edit a save and mend its checksum.
+- A `now` that's more than 18,000 years from 1970, or a setting of twice that long, aborts the program. So does running out of memory. A reading with such a time is just stale, and a moisture test is refused.
+- A round's time grows with the square of the number of samples. It has been measured at 0.1 seconds for 10,000, and 36 seconds for 100,000.
 
-The kiln still needs a thermal cutout of its own.
+## Earlier releases
+
+Saves from all five earlier releases still open, whatever the dates of their moisture tests. The first four releases can't read today's saves.
+
+- A load keeps the stages that it was saved with, even if neighbors have the same air.
+- A round that was already complete stays dated by its last weight, until the next one is complete.
+- A saved test may be dated more than an hour ahead. That board is allowed only the noise until that date, or until a retest.
+- Only the time of a board's first sudden change was saved. If the clock was behind then, the allowance grows until the next sudden change.
+- A board from the first four releases has nothing to take back until its next believed weight.
+- A load from the first release starts its stage's minimum time again, and its samples are judged by their last weights alone. A weight that it believed before the time of the board's test counts as made at that time.
