@@ -335,10 +335,11 @@ export fn Load.step(edit self, air: AirReading?, now: Moment) -> Instructions {
   // fresh until that or until it's stale, and no sample becomes fresh, drier or free of doubt.
   claim @position()
     == old @position() + (if (old self).may_move_on(served, fault_free_air, now) { 1 } else { 0 })
-  claim @samples.size == old @samples.size and every index, sample in @samples {
-    before = (old @samples)[index]
-    sample.has_only_aged_since(before)
-      and sample.counts == (not @is_past(old self) and @is_fresh(before, now))
+  claim @samples.size == old @samples.size
+    and every index, sample in @samples { sample.has_only_aged_since((old @samples)[index]) }
+
+  claim every index, sample in @samples {
+    sample.counts == (not @is_past(old self) and @is_fresh((old @samples)[index], now))
   }
 
   // **Minimum time.** It passes only while the kiln runs, and by two minutes a step at most.
