@@ -373,7 +373,7 @@ test "one bad reading doesn't finish a load whose weights are fresh, but two coo
   expect kiln.last.phase == phase and kiln.last.weighings_wanted == 0
 }
 
-test "a retest holds a load that has cooled until the board is weighed again, and so does warm air" {
+test "a retest holds a cooled load until the board is weighed again, and so does warm air" {
   var kiln = Kiln(new_load([12], ending: gentle_ending))
   kiln.tend_to(3484m, 2240)
   expect kiln.last.weighings_wanted == 0
@@ -547,7 +547,7 @@ test "taking back the weight that ended evening out sends the load back, if the 
   expect kiln.last.phase == phase and kiln.last.weighings_wanted == 1
 }
 
-test "a slip that ended evening out still counts once it's taken back, if the gain covers the truth" {
+test "a slip that ended evening out still counts once it's taken back, within the gain" {
   var kiln = Kiln(new_load([12], ending: gentle_ending))
   kiln.tend_to(2883m, 2240)
 
